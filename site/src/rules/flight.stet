@@ -1,0 +1,90 @@
+// The whole journey of an olive, from its branch to the ground.
+//
+// A flight depends only on the branch's tip and the nets. It knows nothing of the clock, so a
+// branch has one flight, which all of its olives share.
+import ./geometry { Point, Segment, pixel }
+import ./grove { Grove, ground_at, width }
+import ./meter { steps_per_loop }
+import ./olive { Olive }
+
+// After this many bounces, the next net keeps the olive.
+pub const most_bounces = 16
+
+// This only bounds the loop. An olive runs out of height or of bounces well before it.
+const most_steps: Int = 6 * steps_per_loop
+
+// How far past an edge of the grove an olive is followed.
+const margin: Int = 60 * pixel
+
+// `net` is a position in the grove's list, and `olive` is the olive as it leaves that net.
+pub data Bounce { step: Int, net: Size, force: Int, olive: Olive }
+
+// `path` has the olive's position at each step since it dropped.
+pub data Flight { path: List<Point>, bounces: List<Bounce> }
+
+pub fn flights_in(grove: Grove) -> List<Flight> {
+  cords = grove.nets.map(net => net.cord())
+  grove.branches.map(branch => fly(branch.tip(), cords))
+}
+
+pub fn fly(tip: Point, cords: [Segment]) -> Flight {
+  claim result.path.first() == tip
+
+  // An olive never passes through a net.
+  claim every step in 1..result.path.size {
+    is_clear(result.path[step - 1], result.path[step], cords)
+  }
+
+  // A note sounds only when the olive is drawn at the place of its bounce.
+  claim every bounce in result.bounces {
+    bounce.net < cords.size and result.path.get(bounce.step) == bounce.olive.at
+  }
+
+  var olive = Olive { at: tip }
+  var path: List<Point> = [tip]
+  var bounces = List<Bounce>()
+  for step in 0..most_steps {
+    invariant path.size == step + 1 and path[step] == olive.at
+    invariant every later in 1..path.size { is_clear(path[later - 1], path[later], cords) }
+
+    if is_gone(olive.at) { break }
+    if first_touched(olive.stride(), cords) is some(net) {
+      if bounces.size == most_bounces { break }
+      force = olive.rebound(cords[net])
+      bounces.push(Bounce { step, net, force, olive })
+    } else {
+      olive.fall()
+    }
+
+    path.push(olive.at)
+  }
+
+  Flight { path, bounces }
+}
+
+spec fn is_clear(from: Point, to: Point, cords: [Segment]) -> Bool {
+  from == to or every cord in cords { not cord.touches(Segment { from, to }) }
+}
+
+pub fn is_gone(at: Point) -> Bool {
+  at.y >= ground_at(at.x) or not (-margin <= at.x <= width * pixel + margin)
+}
+
+// Of the cords that the stride touches, the one that's nearest to where it begins.
+fn first_touched(stride: Segment, cords: [Segment]) -> Size? {
+  claim (result is none) == every cord in cords { not cord.touches(stride) }
+  claim if result is some(index) { index < cords.size and cords[index].touches(stride) }
+
+  var nearest: Size? = none
+  var least_gap = 0
+  for index, cord in cords {
+    if not cord.touches(stride) { continue }
+    gap = cord.span().cross(stride.from.minus(cord.from)).abs() / cord.span().length()
+    if nearest is none or gap < least_gap {
+      nearest = index
+      least_gap = gap
+    }
+  }
+
+  nearest
+}

@@ -1,0 +1,95 @@
+// A grove as music: the notes of its loop, and where its olives are at any moment.
+import ./flight { Bounce, Flight, flights_in }
+import ./geometry { Point }
+import ./grove { Branch, Grove }
+import ./meter { beats_per_loop, steps_per_beat, steps_per_loop, steps_per_tick }
+import ./tuning { Pitch }
+
+// No other file can change a score, so its flights are never out of date, and they stay the same
+// until a new score is made from an edited grove.
+pub type Score { pub readonly grove: Grove, pub readonly flights: List<Flight> }
+  claim @flights == flights_in(@grove)
+  claim @flights.size == @grove.branches.size
+
+pub fn Score.new(grove: Grove) -> Score {
+  claim result.grove == grove
+
+  Score { grove, flights: flights_in(grove) }
+}
+
+// One bounce of the olive that dropped at step `drop` of the loop. `age` is the number of steps
+// from the drop to the bounce.
+pub data Note {
+  branch: Size,
+  bounce: Size,
+  drop: Int,
+  age: Int,
+  net: Size,
+  pitch: Pitch,
+  force: Int,
+}
+
+// Where it sounds in the loop. A long flight runs over the end, and on into the start.
+pub fn Note.step(self) -> Int { (@drop + @age).floor_mod(steps_per_loop) }
+
+pub fn Note.is_on_tick(self) -> Bool { @step() % steps_per_tick == 0 }
+
+// The steps of the loop at which a branch lets an olive go.
+pub fn drops_of(branch: Branch) -> List<Int> {
+  gap = branch.interval.steps()
+  List.filled_by(steps_per_loop / gap, i => branch.first_drop() + i * gap)
+}
+
+pub fn Score.note(self, branch: Size, bounce: Size, drop: Int) -> Note {
+  Bounce { step, net, force, .. } = @flights[branch].bounces[bounce]
+  Note { branch, bounce, drop, age: step, net, pitch: @grove.nets[net].pitch, force }
+}
+
+// A branch's notes, olive by olive.
+pub fn Score.notes_of(self, branch: Size) -> List<Note> {
+  count = @flights[branch].bounces.size
+  drops_of(@grove.branches[branch])
+    .flat_map(drop => List.filled_by(count, i => @note(branch, i, drop)))
+}
+
+pub fn Score.notes(self) -> List<Note> {
+  var notes = List<Note>()
+  for branch in 0..@flights.size { notes.append(@notes_of(branch)) }
+  notes
+}
+
+// How many steps ago each of a branch's airborne olives dropped, which is also its place in the
+// branch's path. The loop has no beginning, so some are already falling at step 0.
+pub fn Score.olive_ages(self, branch: Size, step: Int) -> List<Int> {
+  claim every age in result { 0 <= age < @flights[branch].path.size }
+
+  source = @grove.branches[branch]
+  var ages = List<Int>()
+  var age = (step - source.first_drop()).floor_mod(source.interval.steps())
+  while age < @flights[branch].path.size {
+    ages.push(age)
+    age += source.interval.steps()
+  }
+
+  ages
+}
+
+// Where an olive is on a tick. If that's a beat, `beat` is its number for the loop's first olive.
+pub data Mark { at: Point, heading: Point, beat: Int? }
+
+pub fn Score.marks(self, branch: Size) -> List<Mark> {
+  path = @flights[branch].path
+  var marks = List<Mark>()
+  for age in steps_per_tick..path.size - 1 by steps_per_tick {
+    step = @grove.branches[branch].first_drop() + age
+    beat: Int? = if step % steps_per_beat == 0 {
+      step / steps_per_beat % beats_per_loop + 1
+    } else {
+      none
+    }
+
+    marks.push(Mark { at: path[age], heading: path[age + 1].minus(path[age - 1]), beat })
+  }
+
+  marks
+}

@@ -1,0 +1,180 @@
+// Fitting a net: sliding it along an olive's arc until the bounce lands on a chosen tick.
+//
+// `slide` works out where the net should go. `fit` then flies every olive again, and gives the new
+// score only if that keeps the rules, so a slip in the geometry can refuse a move but not spoil
+// one.
+import ./flight { Flight, is_gone }
+import ./geometry { Point, Segment, pixel }
+import ./grove { Grove, Net }
+import ./meter { steps_per_tick }
+import ./olive { Olive }
+import ./score { Score }
+import ./tuning { length_of }
+
+pub table Reason     | words: Str {
+  before_drop        | "The olive hasn't dropped yet."
+  before_last_bounce | "That isn't after the olive's previous bounce."
+  played_earlier     | "This net also plays an earlier bounce, which has to stay."
+  shared             | "Another branch plays this net too."
+  out_of_reach       | "The olive is gone by then."
+  no_room            | "There's no room for the net there."
+  intercepted        | "The olive would hit another net first."
+  blocks_arc         | "The net would block an earlier arc."
+  blocks_branch      | "The net would block another branch's arc."
+  missed             | "The olive would only graze the net."
+}
+
+// To show why, a refusal may have the net as it would have hung, and the place where it goes wrong.
+pub data Refusal { reason: Reason, net: Net? = none, clash: Point? = none }
+
+// Moves a branch's bounce to `tick`, which counts from the olive's drop.
+pub fn fit(score: Score, branch: Size, bounce: Size, tick: Int) -> Score fails Refusal {
+  require branch < score.flights.size and bounce < score.flights[branch].bounces.size
+  spec was = score.flights[branch]
+  spec moved = was.bounces[bounce].net
+  spec target = tick * steps_per_tick
+
+  // The bounce lands on the tick that was asked for, and on the same net as before.
+  claim if succeeds {
+    now = result.flights[branch].bounces[bounce]
+    now.step == target and now.net == moved
+  }
+
+  // Earlier bounces are left alone.
+  claim if succeeds {
+    result.flights[branch].bounces[..bounce] == was.bounces[..bounce]
+  }
+
+  // No earlier arc is blocked: the olive flies as it did until the old bounce or the new one.
+  claim if succeeds {
+    every step in 0..=min(target, was.bounces[bounce].step) {
+      result.flights[branch].path[step] == was.path[step]
+    }
+  }
+
+  // In a loop, all that the other branches do has come earlier, so none of it changes.
+  claim if succeeds {
+    every other in 0..score.flights.size {
+      other == branch or result.flights[other] == score.flights[other]
+    }
+  }
+
+  // Nothing is edited but the place of that one net, which stays in the grove.
+  claim if succeeds { differs_by_a_slide(score.grove, result.grove, moved) }
+
+  index = score.flights[branch].bounces[bounce].net
+  step = tick * steps_per_tick
+  check_net_is_free(score, branch, bounce)
+  net = slide(score.grove.nets[index], score.flights[branch], bounce, step)
+  if not net.is_in_grove() { fail Refusal { reason: :no_room, net } }
+
+  var edited = score.grove
+  edited.nets[index] = net
+  fitted = Score(edited)
+  check_landing(score.flights[branch], fitted.flights[branch], bounce, step, net)
+  check_other_branches(score.flights, fitted.flights, branch, net)
+  fitted
+}
+
+spec fn differs_by_a_slide(before: Grove, after: Grove, moved: Int) -> Bool {
+  (after.branches, after.hour, after.tempo) == (before.branches, before.hour, before.tempo)
+    and after.nets.size == before.nets.size
+    and after.nets[moved].pitch == before.nets[moved].pitch
+    and after.nets[moved].tilt == before.nets[moved].tilt
+    and after.nets[moved].is_in_grove()
+    and every i in 0..before.nets.size { i == moved or after.nets[i] == before.nets[i] }
+}
+
+fn check_net_is_free(score: Score, branch: Size, bounce: Size) {
+  net = score.flights[branch].bounces[bounce].net
+  if score.flights[branch].bounces[..bounce].any(earlier => earlier.net == net) {
+    fail Refusal { reason: :played_earlier }
+  }
+
+  if score.flights.count(flight => flight.bounces.any(other => other.net == net)) > 1 {
+    fail Refusal { reason: :shared }
+  }
+}
+
+// Carries the net to where the olive will be at `step`, so that it strikes the same part of it.
+fn slide(net: Net, flight: Flight, bounce: Size, step: Int) -> Net {
+  claim if succeeds { result.pitch == net.pitch and result.tilt == net.tilt }
+
+  landing = follow_arc(flight, bounce, step).stride().middle()
+  direction = net.cord().span()
+
+  // A strike on the very end is brought in a little, so that rounding can't make it a miss.
+  reach = (length_of(net.pitch) / 2 - 2) * pixel
+  offset = flight.bounces[bounce].olive.at.minus(net.middle).along(direction).clamp(-reach, reach)
+  Net { ..net, middle: landing.minus(direction.with_length(offset)) }
+}
+
+// The olive at `step`, if nothing stopped it on the arc that leads to this bounce.
+pub fn follow_arc(flight: Flight, bounce: Size, step: Int) -> Olive fails Refusal {
+  if step <= 0 { fail Refusal { reason: :before_drop } }
+  previous = flight.bounces[..bounce].last()
+  start = previous.map(it => it.step + 1) else 0
+  if step < start { fail Refusal { reason: :before_last_bounce } }
+
+  var olive = previous?.olive else Olive { at: flight.path[0] }
+  for _ in start..step {
+    olive.fall()
+    if is_gone(olive.at) { fail Refusal { reason: :out_of_reach } }
+  }
+
+  olive
+}
+
+fn check_landing(was: Flight, now: Flight, bounce: Size, step: Int, net: Net) {
+  require bounce < was.bounces.size
+  claim if succeeds {
+    every i in 0..=min(step, was.bounces[bounce].step) { now.path[i] == was.path[i] }
+  }
+
+  original = was.bounces[bounce]
+  shared = steps_in_common(was, now)
+  if shared <= min(step, original.step)
+      or now.bounces.size < bounce
+      or now.bounces[..bounce] != was.bounces[..bounce] {
+    fail Refusal { reason: :blocks_arc, net, clash: now.path.get(shared) }
+  }
+
+  landed = now.bounces.get(bounce) else fail Refusal { reason: :missed, net }
+  if landed.step > step { fail Refusal { reason: :missed, net } }
+  if landed.net != original.net {
+    fail Refusal { reason: :intercepted, net, clash: landed.olive.at }
+  }
+
+  if landed.step < step {
+    fail Refusal { reason: :blocks_arc, net, clash: landed.olive.at }
+  }
+}
+
+fn check_other_branches(before: [Flight], after: [Flight], branch: Size, net: Net) {
+  require before.size == after.size
+  claim if succeeds {
+    every i in 0..before.size { i == branch or after[i] == before[i] }
+  }
+
+  for i, was in before {
+    if i != branch and after[i] != was {
+      fail Refusal {
+        reason: :blocks_branch,
+        net,
+        clash: was.path.get(steps_in_common(was, after[i])),
+      }
+    }
+  }
+}
+
+fn steps_in_common(one: Flight, other: Flight) -> Size {
+  claim result <= min(one.path.size, other.path.size)
+  claim every step in 0..result { one.path[step] == other.path[step] }
+
+  shortest = min(one.path.size, other.path.size)
+  for step in 0..shortest {
+    if one.path[step] != other.path[step] { return step }
+  }
+
+  shortest
+}

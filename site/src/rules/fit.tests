@@ -1,0 +1,84 @@
+import ./grove { Branch }
+import ./samples { Placement, grove_with, net_at, tangled_grove }
+
+// The olive strikes this at step 100, and flies off to the right.
+fn ramp() -> Net { net_at(300, 250, tilt: 45) }
+
+fn refusal(grove: Grove, bounce: Size, tick: Int) -> Reason? {
+  _ = fit(Score(grove), 0, bounce, tick) catch refused { return refused.reason }
+  none
+}
+
+test "a net in open air can be fitted to every tick of the fall" {
+  tick = each(1..=9)
+  fitted = fit(Score(grove_with([ramp()])), 0, 0, tick)
+  step = tick * 16
+  expect fitted.flights[0].bounces[0].step == step
+
+  // An olive is halfway through step n when it has fallen 3 n² / 2.
+  expect fitted.grove.nets[0].middle.minus(Point { x: 300_00, y: 100_00 + 3 * step * step / 2 })
+      .length()
+    < 1_50
+}
+
+test "a bounce can't come before the drop, or after the olive has landed" {
+  expect refusal(grove_with([ramp()]), 0, each(-3, 0)) == :before_drop
+  expect refusal(grove_with([ramp()]), 0, 10) == :no_room
+  expect refusal(grove_with([ramp()]), 0, 11) == :out_of_reach
+}
+
+test "a bounce can't overtake the one before it" {
+  stairs = grove_with([ramp(), net_at(460, 310)])
+  expect refusal(stairs, 1, 6) == :before_last_bounce
+  expect refusal(stairs, 1, 9) is none
+}
+
+test "a net can't be slid across the fall that comes before it" {
+  // The olive rebounds steeply, so its second arc stays close to its first.
+  steep = grove_with([net_at(300, 400, tilt: 10), net_at(600, 400, pitch: 0)])
+  expect refusal(steep, 1, 21) is none
+  _ = fit(Score(steep), 0, 1, 12) catch refused {
+    expect refused.reason == :blocks_arc and refused.clash?.x == 300_00
+    return
+  }
+
+  expect false
+}
+
+test "a net can't be slid past another" {
+  expect refusal(grove_with([ramp(), net_at(300, 330)]), 0, 9) == :intercepted
+}
+
+test "a net that's struck twice moves only for the first strike" {
+  trampoline = grove_with([net_at(300, 250)])
+  expect refusal(trampoline, 0, 7) is none
+  expect refusal(trampoline, 1, 18) == :played_earlier
+}
+
+test "another branch's arcs and nets are left alone" {
+  var pair = grove_with([ramp(), net_at(430, 290, pitch: 15)])
+  pair.branches.push(Branch { x: 510, y: 100, variety: :picual })
+  expect refusal(pair, 1, 10) is none
+  expect refusal(pair, 1, 11) == :blocks_branch
+  pair.branches[1].x = 430
+  expect refusal(pair, 1, 10) == :shared
+}
+
+test "in any grove, a fitted net stays clear of the way that the olive came" (
+  placements: [Placement; 5],
+  pick: u8,
+) {
+  score = Score(tangled_grove(placements))
+  was = score.flights[0]
+  if was.bounces.is_empty() { return }
+  bounce = Int(pick) % min(was.bounces.size, 3)
+  for shift in -2..=2 {
+    tick = was.bounces[bounce].step / 16 + shift
+    fitted = fit(score, 0, bounce, tick) catch _ { continue }
+    expect fitted.grove.is_valid()
+    cord = fitted.grove.nets[was.bounces[bounce].net].cord()
+    for step in 0..min(tick * 16, was.bounces[bounce].step) {
+      expect not cord.touches(Segment { from: was.path[step], to: was.path[step + 1] })
+    }
+  }
+}

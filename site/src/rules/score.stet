@@ -1,7 +1,7 @@
 // A grove as music: the notes of its loop, and where its olives are at any moment.
 import ./flight { Bounce, Flight, flights_in }
 import ./geometry { Point }
-import ./grove { Branch, Grove }
+import ./grove { Branch, Grove, Variety }
 import ./meter { beats_per_loop, steps_per_beat, steps_per_loop, steps_per_tick }
 import ./tuning { Pitch }
 
@@ -56,6 +56,12 @@ pub fn Score.notes(self) -> List<Note> {
   var notes = List<Note>()
   for branch in 0..@flights.size { notes.append(@notes_of(branch)) }
   notes
+}
+
+// The kind of olive that strikes a net. If several do, it's the first branch's.
+pub fn Score.player_of(self, net: Size) -> Variety? {
+  branch = try @flights.find_where(flight => flight.bounces.any(bounce => bounce.net == net))
+  @grove.branches[branch].variety
 }
 
 // How many steps ago each of a branch's airborne olives dropped, which is also its place in the

@@ -73,8 +73,9 @@ fn hang_nets(score: Score, notes: [(Int, Pitch)], bounce: Size, edit rng: Rng) -
   for _ in 0..tries_per_net {
     tilt: Tilt = rng.between(-steepest_tilt, steepest_tilt)
     net = Net { middle: olive.stride().middle(), pitch, tilt }
-    is_struck_from_above = net.cord().span().cross(olive.velocity) > 0
-    if not (is_struck_from_above and has_room(net, score.grove.nets)) { continue }
+    if not (is_struck_squarely(net, olive.velocity) and has_room(net, score.grove.nets)) {
+      continue
+    }
 
     var edited = score.grove
     edited.nets.push(net)
@@ -84,6 +85,12 @@ fn hang_nets(score: Score, notes: [(Int, Pitch)], bounce: Size, edit rng: Rng) -
   }
 
   none
+}
+
+// The olive comes down on the net at 30 degrees or more, since a graze doesn't look like a note.
+fn is_struck_squarely(net: Net, velocity: Point) -> Bool {
+  span = net.cord().span()
+  2 * span.cross(velocity) >= span.length() * velocity.length()
 }
 
 fn adds_just_the_bounce(before: Score, after: Score, bounce: Size, step: Int) -> Bool {

@@ -9,15 +9,15 @@ const first_light = Tune {
     Part {
       variety: :picual,
       interval: :eight_beats,
-      drop_tick: 26,
-      notes: [(6, 7), (12, 8), (16, 10), (22, 9), (26, 8), (30, 6)],
+      drop_tick: 25,
+      notes: [(7, 7), (13, 8), (17, 10), (23, 9), (29, 8), (33, 6)],
     },
-    Part { variety: :kalamata, interval: :four_beats, drop_tick: 10, notes: [(6, 0), (14, 3)] },
+    Part { variety: :kalamata, interval: :four_beats, drop_tick: 8, notes: [(8, 0), (16, 3)] },
     Part {
       variety: :arbequina,
       interval: :eight_beats,
       drop_tick: 8,
-      notes: [(4, 12), (10, 11), (18, 13)],
+      notes: [(6, 12), (12, 11), (20, 13)],
     },
   ],
 }
@@ -29,17 +29,12 @@ const harvest_dance = Tune {
     Part {
       variety: :cerignola,
       interval: :eight_beats,
-      drop_tick: 28,
-      notes: [(4, 10), (7, 9), (10, 8), (16, 11), (20, 10), (26, 7)],
+      drop_tick: 26,
+      notes: [(6, 10), (12, 8), (18, 9), (22, 11), (28, 7)],
     },
-    Part { variety: :kalamata, interval: :four_beats, drop_tick: 11, notes: [(5, 0), (11, 3)] },
-    Part { variety: :picual, interval: :two_beats, drop_tick: 6, notes: [(4, 6), (7, 8)] },
-    Part {
-      variety: :arbequina,
-      interval: :eight_beats,
-      drop_tick: 20,
-      notes: [(4, 13), (7, 14), (10, 15)],
-    },
+    Part { variety: :kalamata, interval: :four_beats, drop_tick: 8, notes: [(8, 0), (14, 3)] },
+    Part { variety: :picual, interval: :two_beats, drop_tick: 7, notes: [(5, 6)] },
+    Part { variety: :arbequina, interval: :eight_beats, drop_tick: 19, notes: [(7, 13), (11, 14)] },
   ],
 }
 
@@ -50,8 +45,8 @@ const moonlit_press = Tune {
     Part {
       variety: :kalamata,
       interval: :four_beats,
-      drop_tick: 10,
-      notes: [(6, 0), (10, 3), (14, 5), (18, 7)],
+      drop_tick: 9,
+      notes: [(7, 0), (11, 3), (15, 5), (19, 7)],
     },
     Part {
       variety: :arbequina,
@@ -64,9 +59,9 @@ const moonlit_press = Tune {
 
 // These are planted when the page is built. Each seed was picked for a roomy layout.
 pub const presets: List<(Text, Grove)> = [
-  ("First light", planted(first_light, 73)),
-  ("Harvest dance", planted(harvest_dance, 69)),
-  ("Moonlit press", planted(moonlit_press, 177)),
+  ("First light", planted(first_light, 115)),
+  ("Harvest dance", planted(harvest_dance, 211)),
+  ("Moonlit press", planted(moonlit_press, 279)),
 ]
 
 fn planted(tune: Tune, seed: Int) -> Grove { plant(tune, seed) else panic("no room for the tune") }

@@ -1,3 +1,5 @@
+import widgets/tooltips { Tooltips }
+import ./views/controls { Controls }
 import ./views/stage { Stage }
 
 view Page() {
@@ -5,6 +7,8 @@ view Page() {
     <header class="masthead">
       <h1>"Olives " <em>"on"</em> " Tuned Nets"</h1>
     </header>
+    <Controls/>
     <Stage/>
+    <Tooltips/>
   </main>
 }

@@ -1,9 +1,61 @@
+import json
 import test_tabs { css, open_tab }
+import ./rules/grove { Grove }
+import ./visits { net_names, open_grove, saved_grove, stairs }
 
 with test_tabs
 
 test "the first visit shows a grove that's ready to play" {
   tab = open_tab("/")
-  expect tab.texts(css(".net")).join(" ") == "E4 G4 C5 A4 G4 D4 C3 G3 E5 D5 G5"
+  expect net_names(tab) == "E4 G4 C5 A4 G4 D4 C3 G3 E5 D5 G5"
   expect tab.count(css(".bough")) == 3 and tab.count(css(".flight")) == 3
+}
+
+test "a path has a mark wherever the olive is on a beat" {
+  tab = open_grove(Grove { ..stairs(), nets: [] })
+  expect tab.texts(css(".beat")) == ["2", "3"]
+  expect tab.attribute(css(".beat", text: "2"), "transform") == "translate(300 160.48)"
+  expect tab.attribute(css(".beat", text: "3"), "transform") == "translate(300 343.84)"
+  expect (tab.attribute(css(".ticks"), "d") else "").starts_with("M296 103.6L304 103.6M296 114.88")
+}
+
+test "the hour retunes the nets, and is still there after a reload" {
+  tab = open_grove(stairs())
+  expect net_names(tab) == "A4 C4"
+  tab.click("Night")
+  tab.reload()
+  expect net_names(tab) == "F4 A3"
+}
+
+test "each edit is one step to undo, and choosing the same thing twice is one edit" {
+  tab = open_grove(stairs())
+  tab.click("Dusk")
+  tab.click("Dusk")
+  tab.type("Tempo", "140")
+  tab.click("Undo")
+  expect tab.value("Tempo") == "96" and net_names(tab) == "C5 D4"
+  tab.click("Undo")
+  expect saved_grove(tab) == stairs() and tab.is_disabled("Undo")
+  tab.click("Redo")
+  tab.click("Redo")
+  expect tab.is_visible("140 bpm") and tab.is_disabled("Redo")
+}
+
+test "another tab's edit is shown, and can't be undone from here" {
+  tab = open_grove(stairs())
+  tab.click("Dusk")
+  tab.store(:local, "grove", json.encode(Grove { ..stairs(), hour: :night }))
+  expect net_names(tab) == "F4 A3" and tab.is_disabled("Undo")
+}
+
+test "a damaged save gives way to the first grove" {
+  expect open_grove(Grove { ..stairs(), branches: [] }).count(css(".bough")) == 3
+}
+
+test "the grove can still be edited when the browser's storage is full" {
+  tab = open_grove(stairs())
+  tab.set_storage_full(true)
+  tab.type("Tempo", "140")
+  tab.click("Night")
+  expect tab.is_visible("140 bpm") and net_names(tab) == "F4 A3"
 }

@@ -78,3 +78,10 @@ pub fn Grove.is_valid(self) -> Bool {
     and @nets.size <= most_nets
     and @nets.all(net => net.is_in_grove())
 }
+
+pub fn read_grove(text: Str) -> Grove? {
+  claim if result is some(found) { found.is_valid() }
+
+  found = try json.try_decode<Grove>(text)
+  if found.is_valid() { found } else { none }
+}

@@ -1,6 +1,59 @@
-// The grove that's being worked on.
+// The grove that's being worked on, which is saved at each edit, and its history.
+import storage
+import extra/undo { History }
+import ../rules/grove { Grove, read_grove }
 import ../rules/score { Score }
 import ../rules/tunes { presets }
 
-pub live grove = presets[0].1
+live slot =
+  storage.slot("grove", presets[0].1, from_text: read_grove, on.outside_change: forget_history())
+
+var history = History<Grove>.new()
+
+// An edit that's under way, such as a drag. It's seen and heard, but isn't saved yet.
+var draft: Grove? = none
+
+// Counts the changes to the saved grove. A gesture that began at another revision is void, since
+// what it was holding may have moved or gone.
+pub var revision = 0
+
+pub live saved = @slot.value
+pub live grove = @draft else @saved
 pub live score = Score(@grove)
+pub live can_undo = @history.can_undo()
+pub live can_redo = @history.can_redo()
+
+pub fn preview(edited: Grove) { @draft = edited }
+
+pub fn commit(edited: Grove) {
+  @draft = none
+  if edited == @saved { return }
+  @history.record(@saved)
+  save(edited)
+}
+
+pub fn undo() {
+  var restored = copy @saved
+  if @history.undo(edit restored) { save(restored) }
+}
+
+pub fn redo() {
+  var restored = copy @saved
+  if @history.redo(edit restored) { save(restored) }
+}
+
+fn save(edited: Grove) {
+  @slot.set(edited)
+  start_revision()
+}
+
+// Another tab has changed the grove, and Undo here would erase its work.
+fn forget_history() {
+  @history.clear()
+  start_revision()
+}
+
+fn start_revision() {
+  @draft = none
+  @revision += 1
+}

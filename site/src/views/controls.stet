@@ -1,0 +1,54 @@
+// The controls for the whole loop.
+import icons { Icon }
+import ../rules/grove { Grove }
+import ../rules/tuning { Hour }
+import ../state/editor
+
+pub view Controls() {
+  <section class="controls" aria-label="Controls">
+    <div class="row">
+      <label class="slider">
+        <span>"Tempo" <output>"{editor.grove.tempo} bpm"</output></span>
+        <input
+          type="range"
+          aria-label="Tempo"
+          min="60"
+          max="160"
+          value={editor.grove.tempo}
+          on.input={editor.preview(Grove { ..editor.grove, tempo: value })}
+          on.change={editor.commit(Grove { ..editor.grove, tempo: value })}
+        />
+      </label>
+    </div>
+    <div class="segmented" role="group" aria-label="Time of day, which sets the scale">
+      for hour in Hour.all {
+        <button
+          aria-pressed={editor.grove.hour == hour}
+          on.click={editor.commit(Grove { ..editor.grove, hour })}
+        >
+          {hour.label}
+        </button>
+      }
+    </div>
+    <div class="row tools">
+      <button
+        class="ghost icon end"
+        aria-label="Undo"
+        data-tip="Undo"
+        disabled={not editor.can_undo}
+        on.click={editor.undo()}
+      >
+        <Icon name={icons.undo_2}/>
+      </button>
+      <button
+        class="ghost icon"
+        aria-label="Redo"
+        data-tip="Redo"
+        disabled={not editor.can_redo}
+        on.click={editor.redo()}
+      >
+        <Icon name={icons.redo_2}/>
+      </button>
+    </div>
+  </section>
+}

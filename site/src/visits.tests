@@ -1,0 +1,23 @@
+// What the page tests share.
+import json
+import test_tabs { BrowserTab, css, open_blank_tab }
+import ./rules/grove { Grove, read_grove }
+import ./rules/samples { grove_with, net_at }
+
+// Its olive strikes an A4 after 100 steps, and then a C4 after 157.
+pub fn stairs() -> Grove {
+  grove_with([net_at(300, 250, tilt: 45), net_at(460, 310, pitch: 5)])
+}
+
+pub fn open_grove(grove: Grove) -> BrowserTab {
+  tab = open_blank_tab()
+  tab.store(:local, "grove", json.encode(grove))
+  tab.visit("/")
+  tab
+}
+
+pub fn saved_grove(tab: BrowserTab) -> Grove {
+  read_grove(tab.stored(:local, "grove") else "") else panic("no valid grove is saved")
+}
+
+pub fn net_names(tab: BrowserTab) -> Text { tab.texts(css(".net")).join(" ") }

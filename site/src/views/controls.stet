@@ -3,10 +3,18 @@ import icons { Icon }
 import ../rules/grove { Grove }
 import ../rules/tuning { Hour }
 import ../state/editor
+import ../state/player
 
 pub view Controls() {
   <section class="controls" aria-label="Controls">
     <div class="row">
+      <button class="primary play" on.click={player.toggle()}>
+        if player.is_playing {
+          <Icon name={icons.pause}/> "Pause"
+        } else {
+          <Icon name={icons.play}/> "Play"
+        }
+      </button>
       <label class="slider">
         <span>"Tempo" <output>"{editor.grove.tempo} bpm"</output></span>
         <input

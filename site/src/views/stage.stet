@@ -1,8 +1,8 @@
 // The picture of the grove.
 import ../rules/grove { height, width }
 import ../state/editor
+import ./motion { Olives, RingingNet, RipeningBough }
 import ./paths { FlightPath }
-import ./pieces { Bough, Hammock }
 import ./scenery { Scenery }
 
 pub view Stage() {
@@ -15,15 +15,16 @@ pub view Stage() {
       role="group"
       aria-label="The grove"
     >
-      for i, net in editor.grove.nets key i {
-        <g class="net {editor.score.player_of(i)?.name else "silent"}">
-          <Hammock net={net} label={editor.grove.hour.note_name(net.pitch)}/>
+      for net in 0..editor.grove.nets.size {
+        <g class="net {editor.score.player_of(net)?.name else "silent"}">
+          <RingingNet score={editor.score} index={net}/>
         </g>
       }
       for branch in 0..editor.score.flights.size {
         <FlightPath score={editor.score} branch={branch}/>
+        <RipeningBough score={editor.score} index={branch}/>
+        <Olives score={editor.score} branch={branch}/>
       }
-      for i, branch in editor.grove.branches key i { <Bough branch={branch} ripeness={1.0}/> }
     </svg>
   </div>
 }

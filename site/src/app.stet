@@ -1,6 +1,10 @@
 import widgets/tooltips { Tooltips }
+import ./sound/speaker { Speaker }
+import ./sound/synth { Synth }
 import ./views/controls { Controls }
 import ./views/stage { Stage }
+
+with Speaker = Synth {}
 
 view Page() {
   <main>

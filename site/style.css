@@ -43,3 +43,5 @@ h1 em { color: #c9d36a; }
 
 .segmented { display: flex; width: 100%; }
 .segmented button { flex: 1; }
+
+.timeline { grid-area: timeline; min-width: 0; background: var(--well); }

@@ -3,6 +3,7 @@ import ./sound/speaker { Speaker }
 import ./sound/synth { Synth }
 import ./views/controls { Controls }
 import ./views/stage { Stage }
+import ./views/timeline { Timeline }
 
 with Speaker = Synth {}
 
@@ -13,6 +14,9 @@ view Page() {
     </header>
     <Controls/>
     <Stage/>
+    <section class="timeline" aria-label="Timeline">
+      <Timeline/>
+    </section>
     <Tooltips/>
   </main>
 }

@@ -1,7 +1,7 @@
 import json
 import test_tabs { css, open_tab }
 import ./rules/grove { Grove }
-import ./visits { net_names, open_grove, saved_grove, stairs }
+import ./visits { net_names, note_names, open_grove, saved_grove, stairs }
 
 with test_tabs
 
@@ -58,4 +58,14 @@ test "the grove can still be edited when the browser's storage is full" {
   tab.type("Tempo", "140")
   tab.click("Night")
   expect tab.is_visible("140 bpm") and net_names(tab) == "F4 A3"
+}
+
+test "the timeline has every bounce of every olive, in its place" {
+  tab = open_tab("/")
+  expect note_names(tab) == ["C3 on beat 5", "G3 on beat 7", "C3 on beat 1", "G3 on beat 3"]
+  expect note_names(tab, lane: "arbequina") == ["E5 on beat 4½", "D5 on beat 6", "G5 on beat 8"]
+  note = tab.bounding_box("G3 on beat 3")
+  number = tab.bounding_box(css(".ruler span", text: "3"))
+  expect (note.x + note.width / 2.0).is_near(number.x + number.width / 2.0, 1.0)
+  expect note.y < tab.bounding_box("C3 on beat 5").y
 }

@@ -22,3 +22,9 @@ pub fn saved_grove(tab: BrowserTab) -> Grove {
 }
 
 pub fn net_names(tab: BrowserTab) -> Text { tab.texts(css(".net")).join(" ") }
+
+// What a screen reader calls each note on the timeline.
+pub fn note_names(tab: BrowserTab, lane: Str = "kalamata") -> List<Text> {
+  notes = ".lane.{lane} .track button"
+  List.filled_by(tab.count(css(notes)), i => tab.name_of(css("{notes}:nth-of-type({i + 1})")))
+}

@@ -28,3 +28,5 @@ claim every interval: Interval {
 }
 
 pub fn Interval.steps(self) -> Int { @ticks * steps_per_tick }
+
+pub fn nearest_tick(step: Int) -> Int { (step + steps_per_tick / 2).floor_div(steps_per_tick) }

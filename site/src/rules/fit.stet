@@ -6,10 +6,13 @@
 import ./flight { Flight, is_gone }
 import ./geometry { Point, Segment, pixel }
 import ./grove { Grove, Net }
-import ./meter { steps_per_tick }
+import ./meter { nearest_tick, steps_per_tick }
 import ./olive { Olive }
 import ./score { Score }
 import ./tuning { length_of }
+
+// In ticks. It takes less than this to rise through the whole grove and fall back.
+const longest_arc = 26
 
 pub table Reason     | words: Str {
   before_drop        | "The olive hasn't dropped yet."
@@ -83,6 +86,18 @@ spec fn differs_by_a_slide(before: Grove, after: Grove, moved: Int) -> Bool {
     and after.nets[moved].tilt == before.nets[moved].tilt
     and after.nets[moved].is_in_grove()
     and every i in 0..before.nets.size { i == moved or after.nets[i] == before.nets[i] }
+}
+
+// The ticks to which a bounce can be moved.
+pub fn open_ticks(score: Score, branch: Size, bounce: Size) -> List<Int> {
+  present = nearest_tick(score.flights[branch].bounces[bounce].step)
+  var ticks = List<Int>()
+  for tick in present - longest_arc..=present + longest_arc {
+    _ = fit(score, branch, bounce, tick) catch _ { continue }
+    ticks.push(tick)
+  }
+
+  ticks
 }
 
 fn check_net_is_free(score: Score, branch: Size, bounce: Size) {

@@ -82,3 +82,8 @@ test "in any grove, a fitted net stays clear of the way that the olive came" (
     }
   }
 }
+
+test "the open ticks end where something is in the way" {
+  expect open_ticks(Score(grove_with([ramp()])), 0, 0) == [1, 2, 3, 4, 5, 6, 7, 8, 9]
+  expect open_ticks(Score(grove_with([ramp(), net_at(300, 330)])), 0, 0) == [1, 2, 3, 4, 5, 6, 7]
+}

@@ -9,6 +9,7 @@
   --panel: #1d2118;
   --well: #14170f;
   --line: #ffffff1c;
+  --alarm: light-dark(#c0281c, #ff9484);
   --cream: #f4efd9;
 }
 

@@ -1,20 +1,23 @@
 import widgets/tooltips { Tooltips }
 import ./sound/speaker { Speaker }
 import ./sound/synth { Synth }
+import ./state/fitting
 import ./views/controls { Controls }
+import ./views/proposal { ProposalBar }
 import ./views/stage { Stage }
 import ./views/timeline { Timeline }
 
 with Speaker = Synth {}
 
 view Page() {
-  <main>
+  <main on.keydown.escape={fitting.cancel()}>
     <header class="masthead">
       <h1>"Olives " <em>"on"</em> " Tuned Nets"</h1>
     </header>
     <Controls/>
     <Stage/>
     <section class="timeline" aria-label="Timeline">
+      <ProposalBar/>
       <Timeline/>
     </section>
     <Tooltips/>

@@ -61,3 +61,14 @@ test "the loop goes on in a hidden tab" {
   wait(8s)
   expect gaps() == [58.0, 454.0, 58.0]
 }
+
+test "a proposed move is heard only when the player asks to hear it" {
+  tab = start_playing()
+  tab.press_in("C4 near beat 3½", "left")
+  wait(4s)
+  tab.click("Hear it first")
+  wait(4s)
+  tab.click("Cancel")
+  wait(4s)
+  expect gaps() == [58.0, 454.0, 44.0, 468.0, 58.0]
+}

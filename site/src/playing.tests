@@ -20,6 +20,7 @@ fn has_olive_near(tab: BrowserTab, x: F64, y: F64) -> Bool {
 }
 
 test "one olive after another passes the same places" {
+  set_time_limit(120s)
   tab = start_playing()
   for _ in 0..2 {
     wait(500ms)

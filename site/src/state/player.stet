@@ -4,6 +4,7 @@ import ../rules/grove { Net, Variety, width }
 import ../rules/pace { Pace, next_sounding }
 import ../sound/speaker { Speaker, Strike, now }
 import ./editor
+import ./fitting
 
 // Notes are sent this many seconds early, so that a slow frame can't make them late.
 const lookahead = 0.15
@@ -49,7 +50,7 @@ task keep_sounding {
 }
 
 fn send_notes(from: Int, to: Int) {
-  score = editor.score
+  score = fitting.sounding
   for note in score.notes() {
     step = next_sounding(note, from)
     if step >= to { continue }

@@ -48,3 +48,11 @@
 }
 .loose { background: var(--well); color: var(--tint); }
 .sounding { box-shadow: 0 0 14px 2px var(--tint); scale: 1.12; transition: none; }
+
+button.note { z-index: 1; cursor: ew-resize; touch-action: none; }
+.leaving { opacity: 0.3; }
+.coming { z-index: 1; border: 1.5px dashed var(--cream); background: var(--well); color: var(--cream); pointer-events: none; }
+button.moving { z-index: 2; --tint: var(--cream); }
+button.refused { --tint: var(--alarm); }
+
+.opening { inset-block: 2px; width: 2.95%; translate: -50%; border-radius: 5px; background: var(--tint); opacity: 0.17; }

@@ -14,6 +14,8 @@
   dominant-baseline: central;
 }
 
+.previewing :global(.net), .previewing :global(.flight) { opacity: 0.5; }
+
 .morning {
   color-scheme: light;
   --paper: #fdf8e8;

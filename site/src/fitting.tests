@@ -1,0 +1,124 @@
+import test_tabs { BrowserTab, css, role }
+import ./rules/samples { grove_with, net_at }
+import ./visits { note_names, open_grove, saved_grove, stairs }
+
+with test_tabs
+
+const untouched: List<Text> = ["A4 near beat 2½", "C4 near beat 3½"]
+
+fn track() -> Text { css(".kalamata .track") }
+
+fn x_of(tab: BrowserTab, tick: Int) -> F64 {
+  tab.bounding_box(track()).width * (F64(tick) + 0.5) / 32.0
+}
+
+fn hold_at(tab: BrowserTab, note: Str, tick: Int) {
+  tab.hover(note)
+  tab.pointer_down()
+  tab.point_at(track(), x_of(tab, tick), 20.0)
+}
+
+fn drag_to(tab: BrowserTab, note: Str, tick: Int) {
+  hold_at(tab, note, tick)
+  tab.pointer_up()
+}
+
+fn message(tab: BrowserTab) -> Text { tab.texts(css(".message > *")).join(" ") }
+
+test "a dragged note moves its net only once the move is accepted" {
+  tab = open_grove(stairs())
+  drag_to(tab, "C4 near beat 3½", 12)
+  expect message(tab) == "Move C4 to beat 4? There are no later bounces."
+  expect saved_grove(tab) == stairs()
+
+  // 91 steps after it leaves the first net, the olive has gone 91 × 277 across, and 91 × 158 down.
+  expect tab.attribute(css(".new-bounce"), "cx") == "552.07"
+  expect tab.attribute(css(".new-bounce"), "cy") == "392.28"
+  previewed = tab.attribute(css(".preview .hammock"), "transform")
+
+  tab.click("Accept")
+  expect note_names(tab) == ["A4 near beat 2½", "C4 on beat 4"]
+  expect tab.attribute(css(".hammock", text: "C4"), "transform") == previewed
+  expect saved_grove(tab).nets[0] == stairs().nets[0]
+  tab.click("Undo")
+  expect note_names(tab) == untouched
+}
+
+test "the preview shows what happens to later bounces" {
+  tab = open_grove(stairs())
+
+  // From tick 6, the olive leaves at 236.8 pixels down, and takes 63 more steps to fall to 310.
+  drag_to(tab, "A4 near beat 2½", 6)
+  expect message(tab) == "Move A4 to beat 2½? Later bounces: C4 0.1 ticks later"
+  expect tab.texts(css(".coming")) == ["C4"]
+  drag_to(tab, "A4 on beat 2½", 8)
+  expect message(tab) == "Move A4 to beat 3? Later bounces: C4 lost"
+  expect tab.count(css(".coming")) == 0
+  tab.click("Cancel")
+  expect note_names(tab) == untouched and tab.is_disabled("Undo")
+}
+
+test "a move that would block an earlier arc is refused, and the clash is marked" {
+  steep = grove_with([net_at(300, 400, tilt: 10), net_at(600, 400, pitch: 0)])
+  tab = open_grove(steep)
+  drag_to(tab, css(".note", text: "C3"), 12)
+  expect message(tab) == "C3 can't move to beat 4. The net would block an earlier arc."
+  expect (tab.attribute(css(".clash"), "transform") else "").starts_with("translate(300 ")
+  expect tab.is_disabled("Accept")
+  tab.press("enter")
+  expect saved_grove(tab) == steep
+}
+
+test "a click on a note only shades the ticks that it can reach" {
+  tab = open_grove(stairs())
+  tab.click("A4 near beat 2½")
+  expect tab.count(css(".opening")) == 9 and not tab.is_visible("Accept")
+  tab.point_at(track(), x_of(tab, 3), 20.0)
+  expect note_names(tab) == untouched
+}
+
+test "a note can be dragged to an opening at the other end of the loop" {
+  var late = stairs()
+  late.branches[0].drop_tick = 26
+  tab = open_grove(late)
+  drag_to(tab, "A4 near beat 1", 30)
+  tab.click("Accept")
+  expect note_names(tab)[0] == "A4 on beat 8½"
+}
+
+test "the keys move a note, and every olive from the branch follows" {
+  var twice = stairs()
+  twice.branches[0].interval = :four_beats
+  tab = open_grove(twice)
+  tab.press_in("C4 near beat 7½", "left")
+  tab.press("left")
+  tab.press("enter")
+  expect note_names(tab) == ["A4 near beat 2½", "C4 on beat 3", "A4 near beat 6½", "C4 on beat 7"]
+}
+
+test "Escape ends a drag, even though the pointer goes on" {
+  tab = open_grove(stairs())
+  hold_at(tab, "C4 near beat 3½", 12)
+  tab.press("escape")
+  tab.point_at(track(), x_of(tab, 11), 20.0)
+  tab.pointer_up()
+  expect note_names(tab) == untouched and not tab.is_visible("Accept")
+}
+
+test "an interrupted touch leaves no proposal" {
+  tab = open_grove(stairs())
+  tab.finger_down(track(), x_of(tab, 10), 27.0)
+  tab.finger_move(track(), x_of(tab, 12), 27.0)
+  expect tab.is_visible("Accept")
+  tab.cancel_touch()
+  expect note_names(tab) == untouched and not tab.is_visible("Accept")
+}
+
+test "another edit withdraws a proposal, and Undo doesn't bring it back" {
+  tab = open_grove(stairs())
+  tab.press_in("C4 near beat 3½", "right")
+  expect tab.is_visible("Accept")
+  tab.click("Dusk")
+  tab.click("Undo")
+  expect note_names(tab) == untouched and not tab.is_visible("Accept")
+}

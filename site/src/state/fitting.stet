@@ -1,0 +1,111 @@
+// Moving a note on the timeline. Nothing in the grove changes until the move is accepted.
+import ../rules/fit { Refusal, fit, open_ticks }
+import ../rules/meter { steps_per_tick, ticks_per_loop }
+import ../rules/score { Note, Score }
+import ./editor
+
+// A press that moves fewer pixels than this is a click.
+const least_drag = 4.0
+
+// `tick` counts from the olive's drop, and is none while the note is still in its own place.
+data Request { note: Note, tick: Int? = none, revision: Int }
+
+data Drag { pointer: Int, from_x: F64, from_age: Int, has_moved: Bool = false }
+
+pub type Outcome = fits(Score) | refused(Refusal)
+
+var latest: Request? = none
+var drag: Drag? = none
+
+// Any other edit withdraws the request, since its note may no longer be there.
+live request = if @latest?.revision == editor.revision and editor.grove == editor.saved {
+  @latest
+} else {
+  none
+}
+
+pub live held = @request?.note
+pub live tick = @request?.tick
+pub live openings = @held.map(note => open_ticks(editor.score, note.branch, note.bounce)) else []
+pub live outcome = try_fit()
+pub live proposed: Score? = if @outcome is some(:fits(score)) { score } else { none }
+
+// The player can listen to a move before deciding on it.
+pub var is_auditioning = false
+pub live sounding = if @is_auditioning and @proposed is some(score) { score } else { editor.score }
+
+fn try_fit() -> Outcome? {
+  note = try @held
+  score = fit(editor.score, note.branch, note.bounce, try @tick) catch refusal {
+    return :refused(refusal)
+  }
+
+  :fits(score)
+}
+
+// The note as the timeline shows it, which is at the requested tick if it's the one being moved.
+pub fn as_shown(note: Note) -> Note {
+  if @held == note and @tick is some(tick) {
+    Note { ..note, age: tick * steps_per_tick }
+  } else {
+    note
+  }
+}
+
+pub fn would_replace(note: Note) -> Bool {
+  moved = @held else return false
+  @proposed is not none and note.branch == moved.branch and note.bounce >= moved.bounce
+}
+
+fn ask(note: Note, wanted: Int) {
+  @latest = Request {
+    note,
+    tick: if wanted * steps_per_tick == note.age { none } else { wanted },
+    revision: editor.revision,
+  }
+}
+
+pub fn nudge_later(note: Note) { ask(note, as_shown(note).age.floor_div(steps_per_tick) + 1) }
+pub fn nudge_earlier(note: Note) { ask(note, as_shown(note).age.ceil_div(steps_per_tick) - 1) }
+
+pub fn grab(note: Note, event: PointerEvent) {
+  if event.button != 0 { return }
+  if @held != note { @latest = Request { note, revision: editor.revision } }
+  @drag = Drag { pointer: event.id, from_x: event.client_x, from_age: as_shown(note).age }
+}
+
+// The event is the lane's, so its width is that of the whole loop.
+pub fn follow(event: PointerEvent) {
+  note = @held else return
+  grip = @drag else return
+  distance = event.client_x - grip.from_x
+  if event.id != grip.pointer or (distance.abs() < least_drag and not grip.has_moved) { return }
+  @drag = Drag { ..grip, has_moved: true }
+
+  exact = F64(grip.from_age) / F64(steps_per_tick) + distance / event.width * F64(ticks_per_loop)
+  wanted = exact.round().to_int_clamped(-1000, 1000)
+
+  // An arc can run over the end of the loop, so an opening may be at the lane's other end.
+  ask(note, @openings.first_where(open => (open - wanted) % ticks_per_loop == 0) else wanted)
+}
+
+pub fn release(event: PointerEvent) {
+  if @drag?.pointer == event.id { @drag = none }
+}
+
+pub fn interrupt(event: PointerEvent) {
+  if @drag?.pointer == event.id { cancel() }
+}
+
+pub fn audition(is_on: Bool) { @is_auditioning = is_on }
+
+pub fn accept() {
+  editor.commit((@proposed else return).grove)
+  cancel()
+}
+
+pub fn cancel() {
+  @latest = none
+  @drag = none
+  @is_auditioning = false
+}

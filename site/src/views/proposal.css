@@ -1,0 +1,19 @@
+/* Its height is fixed, so that the lanes never shift under a note that's being dragged. */
+.proposal {
+  display: flex;
+  align-items: center;
+  gap: 0.5rem;
+  height: 3.3rem;
+  padding: 0 1rem;
+  border-block: 1px solid var(--line);
+}
+
+.message { display: flex; flex: 1; flex-wrap: wrap; align-items: center; gap: 0.15rem 0.5rem; max-height: 100%; overflow-y: auto; }
+p { margin: 0; color: var(--muted-foreground); }
+strong { color: var(--cream); }
+.refusal { color: var(--alarm); }
+
+@media (max-width: 52rem) {
+  .proposal { flex-wrap: wrap; justify-content: end; align-content: center; height: 7rem; }
+  .message { flex-basis: 100%; max-height: 3.4rem; }
+}

@@ -1,7 +1,9 @@
+import widgets/toasts { ToastList }
 import widgets/tooltips { Tooltips }
 import ./sound/speaker { Speaker }
 import ./sound/synth { Synth }
 import ./state/fitting
+import ./state/hand
 import ./views/controls { Controls }
 import ./views/proposal { ProposalBar }
 import ./views/stage { Stage }
@@ -10,7 +12,12 @@ import ./views/timeline { Timeline }
 with Speaker = Synth {}
 
 view Page() {
-  <main on.keydown.escape={fitting.cancel()}>
+  <main
+    on.keydown.escape={
+      fitting.cancel()
+      hand.cancel()
+    }
+  >
     <header class="masthead">
       <h1>"Olives " <em>"on"</em> " Tuned Nets"</h1>
     </header>
@@ -20,6 +27,7 @@ view Page() {
       <ProposalBar/>
       <Timeline/>
     </section>
+    <ToastList/>
     <Tooltips/>
   </main>
 }

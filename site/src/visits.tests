@@ -28,3 +28,15 @@ pub fn note_names(tab: BrowserTab, lane: Str = "kalamata") -> List<Text> {
   notes = ".lane.{lane} .track button"
   List.filled_by(tab.count(css(notes)), i => tab.name_of(css("{notes}:nth-of-type({i + 1})")))
 }
+
+// Presses at one place in the grove, and drags to another without letting go.
+pub fn pull(tab: BrowserTab, from: (Int, Int), to: (Int, Int)) {
+  tab.point_at(css("#grove"), F64(from.0), F64(from.1))
+  tab.pointer_down()
+  tab.point_at(css("#grove"), F64(to.0), F64(to.1))
+}
+
+pub fn drag(tab: BrowserTab, from: (Int, Int), to: (Int, Int)) {
+  pull(tab, from, to)
+  tab.pointer_up()
+}

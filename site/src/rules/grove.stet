@@ -51,8 +51,13 @@ pub table Variety | label: Str  | sound: Str {
 }
 
 // Where a branch's tip can be, in pixels.
-pub type TipX = Int where 40 <= it <= 1040
-pub type TipY = Int where 50 <= it <= 200
+const leftmost_tip = 40
+const rightmost_tip = 1040
+const highest_tip = 50
+const lowest_tip = 200
+
+pub type TipX = Int where leftmost_tip <= it <= rightmost_tip
+pub type TipY = Int where highest_tip <= it <= lowest_tip
 
 pub data Branch {
   x: TipX,
@@ -64,6 +69,11 @@ pub data Branch {
 }
 
 pub fn Branch.tip(self) -> Point { geometry.pixels(@x, @y) }
+
+pub fn Branch.move_by(edit self, shift: Point) {
+  @x = (@x + shift.x / pixel).clamp(leftmost_tip, rightmost_tip)
+  @y = (@y + shift.y / pixel).clamp(highest_tip, lowest_tip)
+}
 
 // The step at which the loop's first olive drops.
 pub fn Branch.first_drop(self) -> Int { @drop_tick % @interval.ticks * steps_per_tick }

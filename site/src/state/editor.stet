@@ -1,7 +1,7 @@
 // The grove that's being worked on, which is saved at each edit, and its history.
 import storage
 import extra/undo { History }
-import ../rules/grove { Grove, read_grove }
+import ../rules/grove { Grove, Net, read_grove }
 import ../rules/score { Score }
 import ../rules/tunes { presets }
 
@@ -23,7 +23,23 @@ pub live score = Score(@grove)
 pub live can_undo = @history.can_undo()
 pub live can_redo = @history.can_redo()
 
+pub type Piece = net(index: Size) | branch(index: Size)
+
+var chosen: Piece? = none
+
+// A net can be chosen while it's only in the draft, and then go with it.
+pub live selected = if @chosen is some(:net(index)) and index >= @grove.nets.size {
+  none
+} else {
+  @chosen
+}
+
+pub live selected_net: Net? = if @selected is some(:net(index)) { @grove.nets[index] } else { none }
+
+pub fn select(piece: Piece?) { @chosen = piece }
+
 pub fn preview(edited: Grove) { @draft = edited }
+pub fn discard_draft() { @draft = none }
 
 pub fn commit(edited: Grove) {
   @draft = none
@@ -34,12 +50,18 @@ pub fn commit(edited: Grove) {
 
 pub fn undo() {
   var restored = copy @saved
-  if @history.undo(edit restored) { save(restored) }
+  if @history.undo(edit restored) { restore(restored) }
 }
 
 pub fn redo() {
   var restored = copy @saved
-  if @history.redo(edit restored) { save(restored) }
+  if @history.redo(edit restored) { restore(restored) }
+}
+
+// Pieces are known by their positions, which may mean other pieces in another version.
+fn restore(version: Grove) {
+  @chosen = none
+  save(version)
 }
 
 fn save(edited: Grove) {
@@ -50,6 +72,7 @@ fn save(edited: Grove) {
 // Another tab has changed the grove, and Undo here would erase its work.
 fn forget_history() {
   @history.clear()
+  @chosen = none
   start_revision()
 }
 

@@ -64,6 +64,13 @@ fn send_notes(from: Int, to: Int) {
   }
 }
 
+// Sounds the selected net at once, so that it can be tuned by ear.
+pub fn pluck_selected() {
+  some(:net(index)) = editor.selected else return
+  Speaker.wake()
+  strike(editor.grove.nets[index], editor.score.player_of(index) else :kalamata, 0.5, now())
+}
+
 fn strike(net: Net, variety: Variety, loudness: F64, time: F64) {
   pan = F64(net.middle.x) / F64(width * pixel) - 0.5
   Speaker.play(Strike { variety, hertz: editor.grove.hour.hertz(net.pitch), loudness, pan, time })

@@ -58,8 +58,13 @@ view NoteChip(note: Note) {
     style.left="{percent_along(F64(@shown.step()))}%"
     style.top="{percent_down(note.pitch)}%"
     aria-label="{@name} {when(@shown.step())}"
-    on.pointerdown={fitting.grab(note, event)}
+    on.pointerdown={
+      fitting.grab(note, event)
+      editor.select(:net(note.net))
+      player.pluck_selected()
+    }
     on.pointermove={}
+    on.focus={editor.select(:net(note.net))}
     on.keydown.left.prevent={fitting.nudge_earlier(note)}
     on.keydown.right.prevent={fitting.nudge_later(note)}
     on.keydown.enter={fitting.accept()}

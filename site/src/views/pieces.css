@@ -9,3 +9,5 @@
 .mesh { fill: none; stroke: var(--tint); stroke-width: 0.9; }
 .cord { fill: none; stroke: var(--tint); stroke-width: 3.2; }
 .knot { fill: var(--paper); stroke: var(--tint); stroke-width: 2.2; }
+
+.highlight { fill: var(--tint); stroke: var(--tint); stroke-width: 20; stroke-linecap: round; opacity: var(--highlight, 0); }

@@ -14,6 +14,7 @@ pub view Bough(branch: Branch, ripeness: F64) {
       <path class="leaves pale" d={leaves(@rise, 172.0)}/>
       <path class="leaves" d={leaves(@rise, 58.0)}/>
     </g>
+    <circle class="highlight" r="10"/>
     <g transform="scale({0.45 + 0.55 * ripeness})"><Fruit/></g>
   </g>
 }
@@ -44,6 +45,7 @@ pub view Hammock(net: Net, label: Str, give: F64 = 0.0) {
     class="hammock"
     transform="translate({px(net.middle.x)} {px(net.middle.y)}) rotate({net.tilt})"
   >
+    <path class="highlight" d="M{-@half} 0H{@half}"/>
     <path class="bag" d="M{-@half} 0Q0 {give * 2.0} {@half} 0Q0 {@belly + give * 2.0} {-@half} 0"/>
     <path class="mesh" d={mesh(@half, @belly, give)}/>
     <path class="cord" d="M{-@half} 0Q0 {give * 2.0} {@half} 0"/>

@@ -1,6 +1,13 @@
 .stage { grid-area: stage; position: relative; overflow: hidden; user-select: none; }
 
-#grove { position: absolute; inset: 0; width: 100%; height: 100%; will-change: transform; }
+#grove { position: absolute; inset: 0; width: 100%; height: 100%; will-change: transform; touch-action: none; }
+
+/* A wide window shows more hillside than nets can be hung in. */
+.outskirts { fill: var(--panel); opacity: 0.16; }
+
+/* The picture works out for itself what a press is on, so these take the focus only from Tab. */
+.piece { outline: none; pointer-events: none; }
+.selected { --highlight: 0.22; }
 
 .stage :global(text) {
   fill: var(--tint);

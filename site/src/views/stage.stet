@@ -1,11 +1,19 @@
 // The picture of the grove.
+import ../rules/grips { Grip }
 import ../rules/grove { height, width }
 import ../state/editor
 import ../state/fitting
+import ../state/hand
 import ./motion { Olives, RingingNet, RipeningBough }
 import ./paths { FlightPath }
 import ./preview { Preview }
 import ./scenery { Scenery }
+
+table cursor_for(grip: Grip) -> Literal {
+  :air        => "crosshair"
+  :knot(_, _) => "ew-resize"
+  else        => "grab"
+}
 
 pub view Stage() {
   <div class="stage {editor.grove.hour.name}">
@@ -13,22 +21,54 @@ pub view Stage() {
     <svg
       id="grove"
       class.previewing={fitting.outcome is not none}
+      style.cursor={cursor_for(hand.hovered)}
       viewBox="0 0 {width} {height}"
       preserveAspectRatio="xMidYMin meet"
       role="group"
       aria-label="The grove"
+      on.pointerdown={hand.press(event)}
+      on.pointermove={hand.follow(event)}
+      on.pointerup={hand.release(event)}
+      on.pointercancel={hand.cancel()}
     >
-      for net in 0..editor.grove.nets.size {
-        <g class="net {editor.score.player_of(net)?.name else "silent"}">
-          <RingingNet score={fitting.sounding} index={net}/>
-        </g>
-      }
+      <path class="outskirts" d="M0 0H-2000V2000H0ZM{width} 0H3000V2000H{width}Z"/>
+      for net in 0..editor.grove.nets.size { <NetPiece index={net}/> }
       for branch in 0..editor.score.flights.size {
         <FlightPath score={editor.score} branch={branch}/>
-        <RipeningBough score={editor.score} index={branch}/>
+        <BranchPiece index={branch}/>
         <Olives score={fitting.sounding} branch={branch}/>
       }
       <Preview/>
     </svg>
   </div>
+}
+
+view NetPiece(index: Size) {
+  net = editor.grove.nets.get(index) else return
+
+  <g
+    class="piece net {editor.score.player_of(index)?.name else "silent"}"
+    class.selected={editor.selected == :net(index)}
+    tabindex="0"
+    role="group"
+    aria-label="{editor.grove.hour.note_name(net.pitch)} net"
+    on.focus={editor.select(:net(index))}
+  >
+    <RingingNet score={fitting.sounding} index={index}/>
+  </g>
+}
+
+view BranchPiece(index: Size) {
+  branch = editor.grove.branches.get(index) else return
+
+  <g
+    class="piece"
+    class.selected={editor.selected == :branch(index)}
+    tabindex="0"
+    role="group"
+    aria-label="{branch.variety.label} branch"
+    on.focus={editor.select(:branch(index))}
+  >
+    <RipeningBough score={editor.score} index={index}/>
+  </g>
 }

@@ -1,0 +1,103 @@
+// Dragging things in the grove.
+import widgets/toasts
+import ../rules/geometry { Point, Segment, pixel }
+import ../rules/grips { Grip, dragged, grip_at }
+import ../rules/grove { height, most_nets, width }
+import ./editor { Piece }
+import ./fitting
+import ./player
+
+// These are in the screen's pixels.
+const mouse_reach = 16.0
+const finger_reach = 22.0
+const least_drag = 4.0
+const least_new_net = 14.0
+
+data Gesture { pointer: Int, grip: Grip, from: Point, revision: Int, has_moved: Bool = false }
+
+var latest: Gesture? = none
+
+// What a press would take hold of, where the pointer is now.
+pub var hovered = Grip.air
+
+fn gesture_of(event: PointerEvent) -> Gesture? {
+  if @latest?.pointer == event.id and @latest?.revision == editor.revision { @latest } else { none }
+}
+
+pub fn press(event: PointerEvent) {
+  if event.button != 0 { return }
+  cancel()
+  fitting.cancel()
+  grip = grip_under(event)
+  @latest = Gesture { pointer: event.id, grip, from: place_of(event), revision: editor.revision }
+  editor.select(piece_of(grip))
+  player.pluck_selected()
+}
+
+pub fn follow(event: PointerEvent) {
+  gesture = gesture_of(event) else {
+    @hovered = grip_under(event)
+    return
+  }
+
+  drag = Segment { from: gesture.from, to: place_of(event) }
+  least = if gesture.grip == :air { least_new_net } else { least_drag }
+  if not gesture.has_moved and drag.span().length() < in_grove_units(least, event) { return }
+  @latest = Gesture { ..gesture, has_moved: true }
+
+  // Past an edge, a net stays at the last place where it fitted.
+  edited = dragged(editor.saved, gesture.grip, drag) else return
+  pitch_before = editor.selected_net?.pitch
+  editor.preview(edited)
+  if gesture.grip == :air { editor.select(:net(editor.saved.nets.size)) }
+  if editor.selected_net?.pitch != pitch_before { player.pluck_selected() }
+}
+
+pub fn release(event: PointerEvent) {
+  gesture = gesture_of(event) else return
+  if gesture.grip == :air and gesture.has_moved and editor.grove == editor.saved {
+    explain_missing_net()
+  }
+
+  @latest = none
+  editor.commit(editor.grove)
+}
+
+fn explain_missing_net() {
+  if editor.saved.nets.size == most_nets {
+    toasts.show("A grove holds {most_nets} nets. Take one down first.")
+  } else {
+    toasts.show("A net has to hang inside the grove, above the terraces.")
+  }
+}
+
+pub fn cancel() {
+  @latest = none
+  editor.discard_draft()
+}
+
+fn piece_of(grip: Grip) -> Piece? {
+  match grip {
+    :air => none
+    :net(index) | :knot(index, _) => :net(index)
+    :branch(index) => :branch(index)
+  }
+}
+
+fn grip_under(event: PointerEvent) -> Grip {
+  reach = in_grove_units(if event.touch { finger_reach } else { mouse_reach }, event)
+  grip_at(editor.saved, place_of(event), reach)
+}
+
+// The picture is scaled to fit its element, in which it hangs from the middle of the top edge.
+fn place_of(event: PointerEvent) -> Point {
+  Point {
+    x: width * pixel / 2 + in_grove_units(event.x - event.width / 2.0, event),
+    y: in_grove_units(event.y, event),
+  }
+}
+
+fn in_grove_units(screen_pixels: F64, event: PointerEvent) -> Int {
+  scale = min(event.width / F64(width), event.height / F64(height))
+  (screen_pixels / scale).round().to_int_clamped(-100_000, 100_000) * pixel
+}

@@ -1,5 +1,5 @@
 import json
-import test_tabs { css, open_tab }
+import test_tabs { css, open_tab, wait }
 import ./rules/grove { Grove }
 import ./visits { net_names, note_names, open_grove, saved_grove, stairs }
 
@@ -9,6 +9,15 @@ test "the first visit shows a grove that's ready to play" {
   tab = open_tab("/")
   expect net_names(tab) == "E4 G4 C5 A4 G4 D4 C3 G3 E5 D5 G5"
   expect tab.count(css(".bough")) == 3 and tab.count(css(".flight")) == 3
+}
+
+test "the real synthesizer plays without an error" {
+  set_time_limit(120s)
+  tab = open_tab("/")
+  tab.set_frame_rate(4)
+  tab.click("Play")
+  wait(3s)
+  expect tab.is_visible("Pause")
 }
 
 test "a path has a mark wherever the olive is on a beat" {

@@ -1,8 +1,9 @@
 import test_tabs { BrowserTab, css, role }
 import ./rules/samples { grove_with, net_at }
-import ./visits { note_names, open_grove, saved_grove, stairs }
+import ./sound/speaker { Speaker }
+import ./visits { Ear, note_names, open_grove, saved_grove, stairs }
 
-with test_tabs
+with test_tabs, Speaker = Ear {}
 
 const untouched: List<Text> = ["A4 near beat 2½", "C4 near beat 3½"]
 

@@ -1,16 +1,9 @@
 import test_tabs { BrowserTab, wait }
 import ./rules/grove { Grove }
 import ./sound/speaker { Speaker, Strike }
-import ./visits { open_grove, stairs }
+import ./visits { Ear, open_grove, stairs }
 
 with test_tabs, Speaker = Ear {}
-
-data Ear {}
-
-Ear is Speaker {
-  fn wake(self) {}
-  fn play(self, _strike: Strike) {}
-}
 
 fn heard() -> List<Strike> { Speaker.play.calls.map(call => call.args.strike) }
 

@@ -1,8 +1,9 @@
 import test_tabs { BrowserTab, css, wait }
 import ./rules/grove { Grove }
-import ./visits { open_grove, stairs }
+import ./sound/speaker { Speaker }
+import ./visits { Ear, open_grove, stairs }
 
-with test_tabs
+with test_tabs, Speaker = Ear {}
 
 // At this tempo there are 128 steps in a second, and the loop takes 4 seconds.
 fn start_playing() -> BrowserTab {
@@ -20,7 +21,6 @@ fn has_olive_near(tab: BrowserTab, x: F64, y: F64) -> Bool {
 }
 
 test "one olive after another passes the same places" {
-  set_time_limit(120s)
   tab = start_playing()
   for _ in 0..2 {
     wait(500ms)

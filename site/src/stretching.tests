@@ -2,11 +2,13 @@ import json
 import test_tabs { css }
 import ./rules/grove { Grove }
 import ./rules/samples { grove_with, net_at }
-import ./visits { drag, net_names, note_names, open_grove, pull, saved_grove, stairs }
+import ./sound/speaker { Speaker }
+import ./visits { Ear, drag, net_names, note_names, open_grove, pull, saved_grove, stairs }
 
-with test_tabs
+with test_tabs, Speaker = Ear {}
 
 test "a drag through the air stretches a net there, in a window of any shape" {
+  set_time_limit(120s)
   tab = open_grove(grove_with([]))
   (across, down) = each((1280, 800), (1900, 700), (900, 1100))
   tab.resize(across, down)

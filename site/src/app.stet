@@ -5,6 +5,7 @@ import ./sound/synth { Synth }
 import ./state/fitting
 import ./state/hand
 import ./views/controls { Controls }
+import ./views/inspector { Inspector }
 import ./views/proposal { ProposalBar }
 import ./views/stage { Stage }
 import ./views/timeline { Timeline }
@@ -23,6 +24,7 @@ view Page() {
     </header>
     <Controls/>
     <Stage/>
+    <Inspector/>
     <section class="timeline" aria-label="Timeline">
       <ProposalBar/>
       <Timeline/>

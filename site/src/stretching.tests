@@ -68,7 +68,7 @@ test "a drag ends if another tab takes its net away" {
 test "the page says why a net can't be stretched" {
   tab = open_grove(stairs())
   drag(tab, (100, 550), (200, 550))
-  expect tab.is_visible("A net has to hang inside the grove, above the terraces.")
+  expect tab.is_visible("There's no room. A net has to hang inside the grove, above the terraces.")
   tab.store(:local, "grove", json.encode(grove_with(List.filled(32, net_at(900, 100)))))
   drag(tab, (100, 250), (200, 250))
   expect tab.is_visible("A grove holds 32 nets. Take one down first.")

@@ -15,10 +15,10 @@ pub type LoopTick = Int where 0 <= it < ticks_per_loop
 
 // The time from one of a branch's olives to the next.
 pub table Interval | ticks: Int | label: Str {
-  one_beat         | 4          | "Every beat"
-  two_beats        | 8          | "Every 2 beats"
-  four_beats       | 16         | "Every 4 beats"
-  eight_beats      | 32         | "Every 8 beats"
+  one_beat         | 4          | "An olive every beat"
+  two_beats        | 8          | "An olive every 2 beats"
+  four_beats       | 16         | "An olive every 4 beats"
+  eight_beats      | 32         | "An olive every 8 beats"
 }
 
 // A branch stays regular where the loop comes round, and its olives all pass a beat's mark on a

@@ -77,10 +77,7 @@ fn hang_nets(score: Score, notes: [(Int, Pitch)], bounce: Size, edit rng: Rng) -
       continue
     }
 
-    var edited = score.grove
-    edited.nets.push(net)
-    grown = Score(edited)
-    if not adds_just_the_bounce(score, grown, bounce, step) { continue }
+    grown = with_bounce(score, net, branch, bounce, step) else continue
     if hang_nets(grown, notes, bounce + 1, edit rng) is some(finished) { return finished }
   }
 
@@ -88,17 +85,23 @@ fn hang_nets(score: Score, notes: [(Int, Pitch)], bounce: Size, edit rng: Rng) -
 }
 
 // The olive comes down on the net at 30 degrees or more, since a graze doesn't look like a note.
-fn is_struck_squarely(net: Net, velocity: Point) -> Bool {
+pub fn is_struck_squarely(net: Net, velocity: Point) -> Bool {
   span = net.cord().span()
   2 * span.cross(velocity) >= span.length() * velocity.length()
 }
 
-fn adds_just_the_bounce(before: Score, after: Score, bounce: Size, step: Int) -> Bool {
-  branch = before.flights.size - 1
-  bounces = after.flights[branch].bounces
-  bounces.find_where(it => it.net == before.grove.nets.size) == bounce
-    and bounces[bounce].step == step
-    and after.flights[..branch] == before.flights[..branch]
+// The score with one more net, if that gives the branch this bounce and disturbs no other branch.
+pub fn with_bounce(score: Score, net: Net, branch: Size, bounce: Size, step: Int) -> Score? {
+  var edited = score.grove
+  edited.nets.push(net)
+  grown = Score(edited)
+  bounces = grown.flights[branch].bounces
+  if bounces.find_where(it => it.net == score.grove.nets.size) != bounce { return none }
+  for other, flight in score.flights {
+    if other != branch and grown.flights[other] != flight { return none }
+  }
+
+  if bounces[bounce].step == step { grown } else { none }
 }
 
 // A net needs air round it, to look tidy and to leave the player room to slide it.

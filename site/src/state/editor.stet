@@ -39,6 +39,7 @@ pub live selected_net: Net? = if @selected is some(:net(index)) { @grove.nets[in
 pub fn select(piece: Piece?) { @chosen = piece }
 
 pub fn preview(edited: Grove) { @draft = edited }
+pub fn keep_draft() { commit(@grove) }
 pub fn discard_draft() { @draft = none }
 
 pub fn commit(edited: Grove) {

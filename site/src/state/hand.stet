@@ -1,10 +1,10 @@
 // Dragging things in the grove.
-import widgets/toasts
 import ../rules/geometry { Point, Segment, pixel }
 import ../rules/grips { Grip, dragged, grip_at }
-import ../rules/grove { height, most_nets, width }
+import ../rules/grove { height, width }
 import ./editor { Piece }
 import ./fitting
+import ./pieces
 import ./player
 
 // These are in the screen's pixels.
@@ -56,19 +56,11 @@ pub fn follow(event: PointerEvent) {
 pub fn release(event: PointerEvent) {
   gesture = gesture_of(event) else return
   if gesture.grip == :air and gesture.has_moved and editor.grove == editor.saved {
-    explain_missing_net()
+    pieces.explain_missing_net()
   }
 
   @latest = none
-  editor.commit(editor.grove)
-}
-
-fn explain_missing_net() {
-  if editor.saved.nets.size == most_nets {
-    toasts.show("A grove holds {most_nets} nets. Take one down first.")
-  } else {
-    toasts.show("A net has to hang inside the grove, above the terraces.")
-  }
+  editor.keep_draft()
 }
 
 pub fn cancel() {

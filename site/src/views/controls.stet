@@ -24,7 +24,7 @@ pub view Controls() {
           max="160"
           value={editor.grove.tempo}
           on.input={editor.preview(Grove { ..editor.grove, tempo: value })}
-          on.change={editor.commit(Grove { ..editor.grove, tempo: value })}
+          on.change={editor.keep_draft()}
         />
       </label>
     </div>

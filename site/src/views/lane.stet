@@ -19,7 +19,10 @@ pub view Lane(index: Size) {
   branch = editor.grove.branches.get(index) else return
 
   <div class="lane {branch.variety.name}" role="group" aria-label="{branch.variety.label}'s notes">
-    <div class="name">{branch.variety.label} <small>{branch.variety.sound}</small></div>
+    <button class="plain name" on.click={editor.select(:branch(index))}>
+      {branch.variety.label}
+      <small>{branch.variety.sound}</small>
+    </button>
     <div
       class="track"
       on.pointermove={fitting.follow(event)}

@@ -4,6 +4,7 @@ import ../rules/grove { height, width }
 import ../state/editor
 import ../state/fitting
 import ../state/hand
+import ../state/pieces
 import ./motion { Olives, RingingNet, RipeningBough }
 import ./paths { FlightPath }
 import ./preview { Preview }
@@ -53,6 +54,7 @@ view NetPiece(index: Size) {
     role="group"
     aria-label="{editor.grove.hour.note_name(net.pitch)} net"
     on.focus={editor.select(:net(index))}
+    on.keydown={pieces.nudge(:net(index), event)}
   >
     <RingingNet score={fitting.sounding} index={index}/>
   </g>
@@ -68,6 +70,7 @@ view BranchPiece(index: Size) {
     role="group"
     aria-label="{branch.variety.label} branch"
     on.focus={editor.select(:branch(index))}
+    on.keydown={pieces.nudge(:branch(index), event)}
   >
     <RipeningBough score={editor.score} index={index}/>
   </g>

@@ -1,0 +1,133 @@
+// The panel for whichever net or branch is selected.
+import icons { Icon }
+import ../rules/edits { stray_count }
+import ../rules/grove { Branch, Net, most_branches }
+import ../rules/meter { Interval, LoopTick }
+import ../rules/tuning { highest_pitch, length_of }
+import ../state/editor
+import ../state/pieces
+import ./wording { beat_name }
+
+pub view Inspector() {
+  <section class="inspector" aria-label="Selection" tabindex="-1">
+    match editor.selected {
+      some(:net(index)) => <NetPanel key={index} index={index}/>
+      some(:branch(index)) => <BranchPanel key={index} index={index}/>
+      none => <Introduction/>
+    }
+  </section>
+}
+
+view Introduction() {
+  <ol>
+    <li>
+      <strong>"Press Play."</strong>
+      " Each bounce is a note, and the marks on each path count the beats."
+    </li>
+    <li>
+      <strong>"Drag across the sky"</strong>
+      " to stretch a net. Shorter nets sound higher. Pull a knot to retune one."
+    </li>
+    <li>
+      <strong>"Drag a note on the timeline."</strong>
+      " See how the later bounces would change, and then accept or cancel."
+    </li>
+  </ol>
+  <button disabled={editor.grove.branches.size == most_branches} on.click={pieces.add_branch()}>
+    <Icon name={icons.plus}/>"Add a branch"
+  </button>
+}
+
+view Heading(children: view(), ...header) {
+  <header ...>
+    <h2>children()</h2>
+    <button class="ghost icon small" aria-label="Deselect" on.click={editor.select(none)}>
+      <Icon name={icons.x}/>
+    </button>
+  </header>
+}
+
+view NetPanel(index: Size) {
+  net = editor.grove.nets.get(index) else return
+  variety = editor.score.player_of(index)
+
+  <Heading class="tinted {variety?.name else "silent"}">
+    "{editor.grove.hour.note_name(net.pitch)} net"
+  </Heading>
+  <label class="slider">
+    <span>
+      "Pitch"
+      <output>
+        "{length_of(net.pitch)} cm, {editor.grove.hour.hertz(net.pitch).to_fixed(0)} Hz"
+      </output>
+    </span>
+    <input
+      type="range"
+      aria-label="Pitch"
+      min="0"
+      max={highest_pitch}
+      value={net.pitch}
+      on.input={pieces.adjust_net(index, Net { ..net, pitch: value })}
+      on.change={editor.keep_draft()}
+    />
+  </label>
+  <label class="slider">
+    <span>"Tilt" <output>"{net.tilt}°"</output></span>
+    <input
+      type="range"
+      aria-label="Tilt"
+      min="-90"
+      max="90"
+      value={net.tilt}
+      on.input={pieces.adjust_net(index, Net { ..net, tilt: value })}
+      on.change={editor.keep_draft()}
+    />
+  </label>
+  <button on.click={pieces.remove_selected()}><Icon name={icons.scissors}/>"Take it down"</button>
+  if variety is none {
+    <p>"No olive lands here, so it's silent. Drag it onto a flight path."</p>
+  }
+}
+
+view BranchPanel(index: Size) {
+  branch = editor.grove.branches.get(index) else return
+  drop_tick: LoopTick = branch.drop_tick % branch.interval.ticks
+
+  <Heading class="tinted {branch.variety.name}">"{branch.variety.label} branch"</Heading>
+  <select
+    aria-label="How often it drops"
+    value={branch.interval}
+    on.change={
+      pieces.adjust_branch(index, Branch { ..branch, interval: value })
+      editor.keep_draft()
+    }
+  >
+    for interval in Interval.all { <option value={interval.name}>{interval.label}</option> }
+  </select>
+  <label class="slider">
+    <span>"First drop" <output>{beat_name(branch.first_drop())}</output></span>
+    <input
+      type="range"
+      key={branch.interval}
+      aria-label="First drop"
+      min="0"
+      max={branch.interval.ticks - 1}
+      value={drop_tick}
+      on.input={pieces.adjust_branch(index, Branch { ..branch, drop_tick: value })}
+      on.change={editor.keep_draft()}
+    />
+  </label>
+  <div class="pair">
+    <button on.click={pieces.hang_net(index)}><Icon name={icons.plus}/>"Hang a net"</button>
+    <button
+      data-tip="Fit each hollow note to a tick beside it"
+      disabled={stray_count(editor.score, index) == 0}
+      on.click={pieces.snap_to_ticks(index)}
+    >
+      <Icon name={icons.magnet}/>"Snap to ticks"
+    </button>
+  </div>
+  <button disabled={editor.grove.branches.size == 1} on.click={pieces.remove_selected()}>
+    <Icon name={icons.scissors}/>"Prune this branch"
+  </button>
+}

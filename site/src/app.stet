@@ -6,6 +6,7 @@ import ./state/fitting
 import ./state/hand
 import ./views/controls { Controls }
 import ./views/inspector { Inspector }
+import ./views/invitation { Invitation }
 import ./views/proposal { ProposalBar }
 import ./views/stage { Stage }
 import ./views/timeline { Timeline }
@@ -29,6 +30,7 @@ view Page() {
       <ProposalBar/>
       <Timeline/>
     </section>
+    <Invitation/>
     <ToastList/>
     <Tooltips/>
   </main>

@@ -18,6 +18,7 @@ var draft: Grove? = none
 pub var revision = 0
 
 pub live saved = @slot.value
+pub live is_first_visit = @slot.found is none
 pub live grove = @draft else @saved
 pub live score = Score(@grove)
 pub live can_undo = @history.can_undo()
@@ -47,6 +48,11 @@ pub fn commit(edited: Grove) {
   if edited == @saved { return }
   @history.record(@saved)
   save(edited)
+}
+
+pub fn open(other: Grove) {
+  @chosen = none
+  commit(other)
 }
 
 pub fn undo() {

@@ -1,8 +1,11 @@
 // The controls for the whole loop.
 import icons { Icon }
+import widgets/menus { Menu, MenuItem }
 import ../rules/grove { Grove }
+import ../rules/tunes { presets }
 import ../rules/tuning { Hour }
 import ../state/editor
+import ../state/library
 import ../state/player
 
 pub view Controls() {
@@ -38,25 +41,46 @@ pub view Controls() {
         </button>
       }
     </div>
-    <div class="row tools">
-      <button
-        class="ghost icon end"
-        aria-label="Undo"
-        data-tip="Undo"
-        disabled={not editor.can_undo}
-        on.click={editor.undo()}
-      >
-        <Icon name={icons.undo_2}/>
-      </button>
-      <button
-        class="ghost icon"
-        aria-label="Redo"
-        data-tip="Redo"
-        disabled={not editor.can_redo}
-        on.click={editor.redo()}
-      >
-        <Icon name={icons.redo_2}/>
-      </button>
-    </div>
+    <Tools/>
   </section>
+}
+
+view Tools() {
+  <div class="row tools">
+    <Menu>
+      view label() { <Icon name={icons.trees}/> "Groves" }
+      for (name, grove) in presets key name {
+        <MenuItem on.click={editor.open(grove)}>{name}</MenuItem>
+      }
+      <hr/>
+      <MenuItem on.click={library.surprise()}>"Surprise me"</MenuItem>
+      <MenuItem on.click={library.start_bare()}>"Start from nothing"</MenuItem>
+    </Menu>
+    <button
+      class="ghost icon end"
+      aria-label="Undo"
+      data-tip="Undo"
+      disabled={not editor.can_undo}
+      on.click={editor.undo()}
+    >
+      <Icon name={icons.undo_2}/>
+    </button>
+    <button
+      class="ghost icon"
+      aria-label="Redo"
+      data-tip="Redo"
+      disabled={not editor.can_redo}
+      on.click={editor.redo()}
+    >
+      <Icon name={icons.redo_2}/>
+    </button>
+    <button
+      class="ghost icon"
+      aria-label="Copy a link"
+      data-tip="Copy a link to this grove"
+      on.click={library.copy_link()}
+    >
+      <Icon name={icons.link}/>
+    </button>
+  </div>
 }

@@ -1,0 +1,47 @@
+import test_tabs { css, open_tab }
+import ./visits { net_names, open_grove, saved_grove, stairs }
+
+with test_tabs
+
+test "another grove can be opened, and Undo brings back the player's own" {
+  tab = open_grove(stairs())
+  (choice, nets) = each(("Moonlit press", 9), ("Surprise me", 9), ("Start from nothing", 0))
+  tab.click("Groves")
+  tab.click(choice)
+  expect tab.count(css(".net")) == nets
+  tab.click("Undo")
+  expect saved_grove(tab) == stairs()
+}
+
+fn link_to_stairs() -> Text {
+  tab = open_grove(stairs())
+  tab.click("Copy a link")
+  link = tab.copied() else ""
+  tab.close()
+  "/#{link.cut('#').1 else ""}"
+}
+
+test "a link opens the same grove for a friend, whose edits then outlast a reload" {
+  friend = open_tab(link_to_stairs(), browser: "friend")
+  expect saved_grove(friend) == stairs()
+  friend.click("Night")
+  friend.reload()
+  expect net_names(friend) == "F4 A3" and not friend.is_visible("Open it")
+}
+
+test "a link asks before it replaces a grove" {
+  link = link_to_stairs()
+  friend = open_tab("/", browser: "friend")
+  friend.click("Night")
+  friend.visit(link)
+  friend.click("Keep mine")
+  expect saved_grove(friend).hour == :night
+  friend.visit(link)
+  friend.click("Open it")
+  expect saved_grove(friend) == stairs()
+}
+
+test "a link that's cut short is reported" {
+  friend = open_tab(link_to_stairs().first_bytes(60), browser: "friend")
+  expect friend.is_visible("That link has no grove in it. It may have been cut short.")
+}

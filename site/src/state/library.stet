@@ -1,0 +1,64 @@
+// Opening other groves, and sharing this one.
+import browser
+import codec
+import json
+import router
+import widgets/toasts
+import ../rules/grove { Branch, Grove, read_grove }
+import ../rules/improvising { improvise }
+import ./editor
+
+pub fn start_bare() {
+  editor.open(Grove {
+    ..editor.saved,
+    branches: [Branch { x: 300, y: 90, variety: :kalamata }],
+    nets: [],
+  })
+}
+
+pub fn surprise() {
+  editor.open(
+    improvise(Random.below(1 << 30)) else return toasts.show("Nothing took root. Try again.")
+  )
+}
+
+pub action copy_link() {
+  skip if running
+
+  link = "{window.location.href.cut('#').0}#{codec.base64(json.encode(editor.saved))}"
+  if await Clipboard.write(link) {
+    toasts.show("A link to this grove is on your clipboard.", kind: :success)
+  } else {
+    toasts.show("This browser wouldn't copy the link.", kind: :error)
+  }
+}
+
+live shared_code = router.fragment()
+
+// The grove that's in the page's address.
+pub live offered = decode(@shared_code)
+
+fn decode(code: Str) -> Grove? {
+  bytes = try codec.from_base64(code)
+  read_grove(try bytes.utf8())
+}
+
+// An offer only waits for an answer if the player has something to lose.
+task settle_offer {
+  restart on @shared_code
+
+  if @shared_code.is_empty() { return }
+  if @offered is none {
+    toasts.show("That link has no grove in it. It may have been cut short.", kind: :error)
+    close_offer()
+  } else if editor.is_first_visit or @offered == editor.saved {
+    take_offer()
+  }
+}
+
+pub fn take_offer() {
+  editor.open(@offered else return)
+  close_offer()
+}
+
+pub fn close_offer() { router.replace("/") }

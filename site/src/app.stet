@@ -2,8 +2,7 @@ import widgets/toasts { ToastList }
 import widgets/tooltips { Tooltips }
 import ./sound/speaker { Speaker }
 import ./sound/synth { Synth }
-import ./state/fitting
-import ./state/hand
+import ./state/keys
 import ./views/controls { Controls }
 import ./views/inspector { Inspector }
 import ./views/invitation { Invitation }
@@ -14,12 +13,7 @@ import ./views/timeline { Timeline }
 with Speaker = Synth {}
 
 view Page() {
-  <main
-    on.keydown.escape={
-      fitting.cancel()
-      hand.cancel()
-    }
-  >
+  <main on.keydown={keys.press(event)}>
     <header class="masthead">
       <h1>"Olives " <em>"on"</em> " Tuned Nets"</h1>
     </header>

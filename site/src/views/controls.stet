@@ -7,6 +7,7 @@ import ../rules/tuning { Hour }
 import ../state/editor
 import ../state/library
 import ../state/player
+import ./help { Help }
 
 pub view Controls() {
   <section class="controls" aria-label="Controls">
@@ -46,6 +47,8 @@ pub view Controls() {
 }
 
 view Tools() {
+  var shows_help = false
+
   <div class="row tools">
     <Menu>
       view label() { <Icon name={icons.trees}/> "Groves" }
@@ -82,5 +85,14 @@ view Tools() {
     >
       <Icon name={icons.link}/>
     </button>
+    <button
+      class="ghost icon"
+      aria-label="Help"
+      data-tip="How it works"
+      on.click={@shows_help = true}
+    >
+      <Icon name={icons.circle_question_mark}/>
+    </button>
+    if @shows_help { <Help on.close={@shows_help = false}/> }
   </div>
 }

@@ -5,7 +5,7 @@
 /* A wide window shows more hillside than nets can be hung in. */
 .outskirts { fill: var(--panel); opacity: 0.16; }
 
-/* The picture works out for itself what a press is on, so these take the focus only from Tab. */
+/* The picture works out for itself what a press is on. */
 .piece { outline: none; pointer-events: none; }
 .selected { --highlight: 0.22; }
 

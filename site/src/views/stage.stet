@@ -16,6 +16,14 @@ table cursor_for(grip: Grip) -> Literal {
   else        => "grab"
 }
 
+// This lets the arrow keys go on from where the pointer left off.
+fn focus_selected() {
+  match editor.selected else return {
+    :net(index) => Window.focus("net-{index}")
+    :branch(index) => Window.focus("branch-{index}")
+  }
+}
+
 pub view Stage() {
   <div class="stage {editor.grove.hour.name}">
     <Scenery/>
@@ -29,7 +37,10 @@ pub view Stage() {
       aria-label="The grove"
       on.pointerdown={hand.press(event)}
       on.pointermove={hand.follow(event)}
-      on.pointerup={hand.release(event)}
+      on.pointerup={
+        hand.release(event)
+        focus_selected()
+      }
       on.pointercancel={hand.cancel()}
     >
       <path class="outskirts" d="M0 0H-2000V2000H0ZM{width} 0H3000V2000H{width}Z"/>
@@ -48,6 +59,7 @@ view NetPiece(index: Size) {
   net = editor.grove.nets.get(index) else return
 
   <g
+    id="net-{index}"
     class="piece net {editor.score.player_of(index)?.name else "silent"}"
     class.selected={editor.selected == :net(index)}
     tabindex="0"
@@ -64,6 +76,7 @@ view BranchPiece(index: Size) {
   branch = editor.grove.branches.get(index) else return
 
   <g
+    id="branch-{index}"
     class="piece"
     class.selected={editor.selected == :branch(index)}
     tabindex="0"

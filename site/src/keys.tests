@@ -1,0 +1,56 @@
+import test_tabs { css }
+import ./sound/speaker { Speaker }
+import ./visits { Ear, drag, net_names, note_names, open_grove, pull, saved_grove, stairs }
+
+with test_tabs, Speaker = Ear {}
+
+test "Space plays and pauses once, even while the Play button has the focus" {
+  tab = open_grove(stairs())
+  tab.press("space")
+  tab.press_in("Pause", "space")
+  expect tab.is_visible("Play")
+}
+
+test "Delete takes down one net, however often it's pressed" {
+  tab = open_grove(stairs())
+  key = each("delete", "backspace")
+  tab.press_in(css(".net", text: "A4"), key)
+  tab.press(key)
+  expect net_names(tab) == "C4"
+  tab.press("ctrl+z")
+  expect net_names(tab) == "A4 C4"
+  tab.press("ctrl+shift+z")
+  expect net_names(tab) == "C4"
+}
+
+test "Undo in the middle of a drag ends the drag" {
+  tab = open_grove(stairs())
+  drag(tab, (700, 200), (800, 200))
+  pull(tab, (750, 200), (750, 300))
+  tab.press("ctrl+z")
+  tab.point_at(css("#grove"), 750.0, 350.0)
+  tab.pointer_up()
+  expect saved_grove(tab) == stairs()
+}
+
+test "the arrows move a net that was clicked" {
+  tab = open_grove(stairs())
+  drag(tab, (460, 310), (460, 310))
+  tab.press("right")
+  expect saved_grove(tab).nets[1].middle.x == 468_00
+}
+
+test "Enter on Cancel cancels" {
+  tab = open_grove(stairs())
+  tab.press_in("C4 near beat 3½", "right")
+  tab.press_in("Cancel", "enter")
+  expect note_names(tab) == ["A4 near beat 2½", "C4 near beat 3½"]
+}
+
+test "the help lists the keys" {
+  tab = open_grove(stairs())
+  tab.click("Help")
+  expect tab.is_visible("Play or pause")
+  tab.press("escape")
+  expect not tab.is_visible("Play or pause")
+}

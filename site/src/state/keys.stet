@@ -1,0 +1,41 @@
+// The page's keyboard shortcuts.
+import widgets/shortcuts { Command, Listener }
+import ./editor
+import ./fitting
+import ./hand
+import ./pieces
+import ./player
+
+pub type Shortcut = play | accept | cancel | remove | undo | redo
+
+pub const commands: List<Command<Shortcut>> = [
+  Command { id: :play, label: "Play or pause", keys: "space" },
+  Command { id: :accept, label: "Accept a move", keys: "enter" },
+  Command { id: :cancel, label: "Cancel a move or a drag", keys: "escape" },
+  Command { id: :remove, label: "Remove the selected net or branch", keys: "delete" },
+  Command { id: :undo, label: "Undo", keys: "mod+z" },
+  Command { id: :redo, label: "Redo", keys: "mod+shift+z" },
+]
+
+// The key that a Mac calls Delete sends Backspace.
+const mac_delete: Command<Shortcut> = Command { id: :remove, label: "Remove", keys: "backspace" }
+
+var listener = Listener()
+
+pub fn press(event: KeyEvent) {
+  // Enter belongs to whichever control has the focus.
+  available = commands.filter(command => command.id != :accept or event.target_is_self)
+  match @listener.press(event, available + [mac_delete]) else return {
+    :play => if not event.repeat { player.toggle() }
+    :accept => fitting.accept()
+    :cancel => cancel()
+    :remove => pieces.remove_selected()
+    :undo => editor.undo()
+    :redo => editor.redo()
+  }
+}
+
+fn cancel() {
+  fitting.cancel()
+  hand.cancel()
+}

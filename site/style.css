@@ -30,7 +30,7 @@ main {
     "inspector stage" minmax(0, 1fr)
     "timeline timeline" auto / 19.5rem minmax(0, 1fr);
   height: 100dvh;
-  min-height: 38rem;
+  min-height: 34rem;
 }
 
 .masthead { grid-area: masthead; padding: 1rem 1rem 0; }
@@ -46,3 +46,22 @@ h1 em { color: #c9d36a; }
 .segmented button { flex: 1; }
 
 .timeline { grid-area: timeline; min-width: 0; background: var(--well); }
+
+/* Notices stay clear of the timeline. */
+.toasts { --toasts-inset: 1rem 1rem auto auto; }
+
+/* In a low window, the side panel needs the whole height. */
+@media (max-height: 44rem) {
+  main { grid-template-areas: "masthead stage" "controls stage" "inspector stage" "inspector timeline"; }
+}
+
+@media (max-width: 52rem) {
+  main {
+    grid-template: "masthead" "controls" "stage" "timeline" "inspector" / minmax(0, 1fr);
+    align-content: start;
+    height: auto;
+  }
+
+  /* Below the lanes, the proposal can grow without moving them. */
+  .timeline { display: flex; flex-direction: column-reverse; }
+}

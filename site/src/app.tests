@@ -78,3 +78,12 @@ test "the timeline has every bounce of every olive, in its place" {
   expect (note.x + note.width / 2.0).is_near(number.x + number.width / 2.0, 1.0)
   expect note.y < tab.bounding_box("C3 on beat 5").y
 }
+
+test "the page fits a phone, and a proposal doesn't move the lanes" {
+  tab = open_tab("/")
+  tab.resize(390, 800)
+  lanes = tab.bounding_box(css(".lanes"))
+  tab.press_in("G4 on beat 2½", "left")
+  expect tab.is_visible("Accept") and tab.bounding_box(css(".lanes")) == lanes
+  expect not tab.overflows_horizontally(css("html"))
+}

@@ -50,10 +50,10 @@ test "the preview shows what happens to later bounces" {
 
   // From tick 6, the olive leaves at 236.8 pixels down, and takes 63 more steps to fall to 310.
   drag_to(tab, "A4 near beat 2½", 6)
-  expect message(tab) == "Move A4 to beat 2½? Later bounces: C4 0.1 ticks later"
+  expect message(tab) == "Move A4 to beat 2½? Later bounces: C4: 0.1 ticks later"
   expect tab.texts(css(".coming")) == ["C4"]
   drag_to(tab, "A4 on beat 2½", 8)
-  expect message(tab) == "Move A4 to beat 3? Later bounces: C4 lost"
+  expect message(tab) == "Move A4 to beat 3? Later bounces: C4: lost"
   expect tab.count(css(".coming")) == 0
   tab.click("Cancel")
   expect note_names(tab) == untouched and tab.is_disabled("Undo")

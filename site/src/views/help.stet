@@ -7,6 +7,9 @@ pub view Help(on.close) {
   <Dialog aria-label="How it works" on.close={on.close()}>
     <h2>"How it works"</h2>
     <p>
+      "The loop has eight beats of four ticks each. A long flight runs over its end, and on into its start."
+    </p>
+    <p>
       "Every olive from a branch takes the same path. A dash on the path marks each tick, and a "
       "circle marks each beat. The numbers are the timeline's beats for the loop's first olive."
     </p>

@@ -1,14 +1,15 @@
-.lane { display: grid; grid-template-columns: var(--label-width) 1fr; height: 3rem; }
+.lane { display: grid; grid-template-columns: var(--label-width) 1fr; height: clamp(2.4rem, 6dvh, 3.6rem); }
 
 .name {
   position: sticky;
   left: 0;
   z-index: 3;
+  overflow: hidden;
   display: grid;
   gap: 0;
   align-content: center;
   justify-content: start;
-  padding-left: 2.3rem;
+  padding: 0 0 0 2.3rem;
   border-radius: 0;
   background: radial-gradient(5.5px 7.5px at 1.4rem 50%, var(--tint) 90%, transparent) var(--well);
   color: var(--tint);

@@ -14,6 +14,6 @@ strong { color: var(--cream); }
 .refusal { color: var(--alarm); }
 
 @media (max-width: 52rem) {
-  .proposal { flex-wrap: wrap; justify-content: end; align-content: center; height: 7rem; }
-  .message { flex-basis: 100%; max-height: 3.4rem; }
+  .proposal { flex-wrap: wrap; justify-content: end; height: auto; padding-block: 0.7rem; }
+  .message { flex-basis: 100%; max-height: none; }
 }

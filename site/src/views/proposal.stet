@@ -76,7 +76,7 @@ view LaterBounces(note: Note, fitted: Score) {
       class.success={change.fate is :added}
       class.warning={change.fate is :shifted(_)}
     >
-      "{fitted.grove.hour.note_name(fitted.grove.nets[change.net].pitch)} {fate_words(change.fate)}"
+      "{fitted.grove.hour.note_name(fitted.grove.nets[change.net].pitch)}: {fate_words(change.fate)}"
     </span>
   }
 }

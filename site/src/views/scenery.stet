@@ -26,7 +26,19 @@ pub view Scenery() {
     <Terraces/>
     <path class="canopy far" d={canopy(1, 20.0)}/>
     <path class="canopy near" d={canopy(2, 8.0)}/>
+    <Outskirts/>
   </svg>
+}
+
+// A wide window shows more hillside than nets can be hung in, and this puts that in the shade.
+view Outskirts() {
+  <linearGradient id="shade" gradientUnits="userSpaceOnUse" x1={-width / 2} x2={width * 3 / 2}>
+    <stop offset="0" stop-opacity="0.7"/>
+    <stop offset="0.25" stop-opacity="0"/>
+    <stop offset="0.75" stop-opacity="0"/>
+    <stop offset="1" stop-opacity="0.7"/>
+  </linearGradient>
+  <rect x="-2000" width="5000" height="2000" fill="url(#shade)"/>
 }
 
 view Sky() {

@@ -2,9 +2,6 @@
 
 #grove { position: absolute; inset: 0; width: 100%; height: 100%; will-change: transform; touch-action: none; }
 
-/* A wide window shows more hillside than nets can be hung in. */
-.outskirts { fill: var(--panel); opacity: 0.16; }
-
 /* The picture works out for itself what a press is on. */
 .piece { outline: none; pointer-events: none; }
 .selected { --highlight: 0.22; }
@@ -48,4 +45,13 @@
   --sun: #9db4cc; --sun-place: 930px 190px; --starlight: 0.7;
   --sea: #122a44; --hill: #14252f; --stone: #2b3945;
   --leaf: #1d3a38; --leaf-light: #3d625a; --bark: #3b3d42;
+}
+
+@media (max-width: 52rem) {
+  /* A finger can't scroll the page from the grove, so it never fills the screen. */
+  .stage { width: 100%; max-height: 78dvh; aspect-ratio: 1080 / 600; }
+}
+
+@media (max-width: 34rem) {
+  .stage :global(text) { font-size: 24px; }
 }

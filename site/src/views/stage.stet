@@ -43,7 +43,6 @@ pub view Stage() {
       }
       on.pointercancel={hand.cancel()}
     >
-      <path class="outskirts" d="M0 0H-2000V2000H0ZM{width} 0H3000V2000H{width}Z"/>
       for net in 0..editor.grove.nets.size { <NetPiece index={net}/> }
       for branch in 0..editor.score.flights.size {
         <FlightPath score={editor.score} branch={branch}/>

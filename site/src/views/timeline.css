@@ -6,3 +6,7 @@
 
 .sweep { position: absolute; inset: 1.4rem 0 0 var(--label-width); overflow: hidden; pointer-events: none; }
 .playhead { height: 100%; border-left: 2px solid var(--cream); opacity: 0.7; will-change: translate; }
+
+@media (max-width: 52rem) {
+  .lanes { --label-width: 2.3rem; min-width: 50rem; }
+}

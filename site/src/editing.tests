@@ -83,3 +83,11 @@ test "Snap to ticks owns up to the bounces that it can't fit" {
   tab.click("Snap to ticks")
   expect tab.has_text(css(".toast"), "{tab.count(css(".loose"))} bounces couldn't be snapped.")
 }
+
+test "random clicks and keys never break the page" {
+  set_time_limit(180s)
+  tab = open_grove(stairs())
+  tab.set_frame_rate(2)
+  tab.run_random_steps(80)
+  expect saved_grove(tab).is_valid()
+}

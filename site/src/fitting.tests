@@ -123,3 +123,14 @@ test "another edit withdraws a proposal, and Undo doesn't bring it back" {
   tab.click("Undo")
   expect note_names(tab) == untouched and not tab.is_visible("Accept")
 }
+
+test "a drag whose note has gone doesn't take hold of the next one" {
+  tab = open_grove(stairs())
+  hold_at(tab, "C4 near beat 3½", 12)
+  tab.press("delete")
+  tab.point_at(css("h1"), 10.0, 10.0)
+  tab.pointer_up()
+  tab.press_in("A4 near beat 2½", "left")
+  tab.point_at(track(), x_of(tab, 3), 20.0)
+  expect note_names(tab) == ["A4 on beat 2½"]
+}

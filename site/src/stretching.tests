@@ -73,3 +73,13 @@ test "the page says why a net can't be stretched" {
   drag(tab, (100, 250), (200, 250))
   expect tab.is_visible("A grove holds 32 nets. Take one down first.")
 }
+
+test "a pinch stretches no net" {
+  tab = open_grove(stairs())
+  tab.finger_down(css("#grove"), 700.0, 200.0)
+  tab.finger_down(css("#grove"), 800.0, 200.0, finger: 2)
+  tab.finger_move(css("#grove"), 900.0, 200.0, finger: 2)
+  tab.finger_up(finger: 2)
+  tab.finger_up()
+  expect saved_grove(tab) == stairs()
+}

@@ -54,7 +54,7 @@ fn try_branch(score: Score, part: Part, edit rng: Rng) -> Score? {
   y: TipY = rng.between(70, 130)
   if score.grove.branches.any(other => (other.x - x).abs() < 170) { return none }
 
-  var edited = score.grove
+  var edited = copy score.grove
   Part { variety, interval, drop_tick, notes } = part
   edited.branches.push(Branch { x, y, variety, interval, drop_tick })
   hang_nets(Score(edited), notes, 0, edit rng)

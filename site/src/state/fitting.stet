@@ -65,12 +65,27 @@ fn ask(note: Note, wanted: Int) {
   }
 }
 
-pub fn nudge_later(note: Note) { ask(note, as_shown(note).age.floor_div(steps_per_tick) + 1) }
-pub fn nudge_earlier(note: Note) { ask(note, as_shown(note).age.ceil_div(steps_per_tick) - 1) }
+pub fn nudge_later(note: Note) {
+  nudge(note, as_shown(note).age.floor_div(steps_per_tick) + 1)
+}
+
+pub fn nudge_earlier(note: Note) { nudge(note, as_shown(note).age.ceil_div(steps_per_tick) - 1) }
+
+fn nudge(note: Note, wanted: Int) {
+  hold(note)
+  ask(note, wanted)
+}
+
+// Taking hold of another note forgets all about the last one, even a drag that never ended.
+fn hold(note: Note) {
+  if @held == note { return }
+  cancel()
+  @latest = Request { note, revision: editor.revision }
+}
 
 pub fn grab(note: Note, event: PointerEvent) {
   if event.button != 0 { return }
-  if @held != note { @latest = Request { note, revision: editor.revision } }
+  hold(note)
   @drag = Drag { pointer: event.id, from_x: event.client_x, from_age: as_shown(note).age }
 }
 

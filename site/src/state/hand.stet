@@ -26,7 +26,12 @@ fn gesture_of(event: PointerEvent) -> Gesture? {
 
 pub fn press(event: PointerEvent) {
   if event.button != 0 { return }
+
+  // A second finger means a pinch or a resting palm, and not an edit.
+  is_second_finger = event.touch and @latest is not none
   cancel()
+  if is_second_finger { return }
+
   fitting.cancel()
   grip = grip_under(event)
   @latest = Gesture { pointer: event.id, grip, from: place_of(event), revision: editor.revision }
@@ -54,7 +59,7 @@ pub fn follow(event: PointerEvent) {
 }
 
 pub fn release(event: PointerEvent) {
-  gesture = gesture_of(event) else return
+  gesture = gesture_of(event) else return cancel()
   if gesture.grip == :air and gesture.has_moved and editor.grove == editor.saved {
     pieces.explain_missing_net()
   }

@@ -3,7 +3,7 @@
 // `slide` works out where the net should go. `fit` then flies every olive again, and gives the new
 // score only if that keeps the rules, so a slip in the geometry can refuse a move but not spoil
 // one.
-import ./flight { Flight, is_gone }
+import ./flight { Flight, is_clear, is_gone }
 import ./geometry { Point, Segment, pixel }
 import ./grove { Grove, Net }
 import ./meter { nearest_tick, steps_per_tick }
@@ -52,6 +52,13 @@ pub fn fit(score: Score, branch: Size, bounce: Size, tick: Int) -> Score fails R
   claim if succeeds {
     every step in 0..=min(target, was.bounces[bounce].step) {
       result.flights[branch].path[step] == was.path[step]
+    }
+  }
+
+  // Put another way, the net never hangs across the way that the olive came.
+  claim if succeeds {
+    every step in 1..=min(target, was.bounces[bounce].step) {
+      is_clear(was.path[step - 1], was.path[step], [result.grove.nets[moved].cord()])
     }
   }
 

@@ -35,7 +35,7 @@ pub fn fly(tip: Point, cords: [Segment]) -> Flight {
     is_clear(result.path[step - 1], result.path[step], cords)
   }
 
-  // A note sounds only when the olive is drawn at the place of its bounce.
+  // Each bounce is on the path, at its own step.
   claim every bounce in result.bounces {
     bounce.net < cords.size and result.path.get(bounce.step) == bounce.olive.at
   }
@@ -62,7 +62,7 @@ pub fn fly(tip: Point, cords: [Segment]) -> Flight {
   Flight { path, bounces }
 }
 
-spec fn is_clear(from: Point, to: Point, cords: [Segment]) -> Bool {
+pub spec fn is_clear(from: Point, to: Point, cords: [Segment]) -> Bool {
   from == to or every cord in cords { not cord.touches(Segment { from, to }) }
 }
 

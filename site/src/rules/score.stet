@@ -68,16 +68,24 @@ pub fn Score.player_of(self, net: Size) -> Variety? {
 // branch's path. The loop has no beginning, so some are already falling at step 0.
 pub fn Score.olive_ages(self, branch: Size, step: Int) -> List<Int> {
   claim every age in result { 0 <= age < @flights[branch].path.size }
+  claim every age in result { drops_at(@grove.branches[branch], step - age) }
 
   source = @grove.branches[branch]
   var ages = List<Int>()
   var age = (step - source.first_drop()).floor_mod(source.interval.steps())
   while age < @flights[branch].path.size {
+    invariant drops_at(source, step - age)
+    invariant every younger in ages { drops_at(source, step - younger) }
+
     ages.push(age)
     age += source.interval.steps()
   }
 
   ages
+}
+
+spec fn drops_at(branch: Branch, step: Int) -> Bool {
+  (step - branch.first_drop()).floor_mod(branch.interval.steps()) == 0
 }
 
 // Where an olive is on a tick. If that's a beat, `beat` is its number for the loop's first olive.

@@ -1,5 +1,5 @@
 import test_tabs { BrowserTab, wait }
-import ./rules/grove { Grove }
+import ./rules/grove { Branch, Grove }
 import ./sound/speaker { Speaker, Strike }
 import ./visits { Ear, open_grove, stairs }
 
@@ -64,4 +64,13 @@ test "a proposed move is heard only when the player asks to hear it" {
   tab.click("Cancel")
   wait(4s)
   expect gaps() == [58.0, 454.0, 44.0, 468.0, 58.0]
+}
+
+test "two branches sound one net at the same pitch, each in its own tone" {
+  var duet = stairs()
+  duet.branches.push(Branch { ..duet.branches[0], variety: :picual, drop_tick: 2 })
+  open_grove(duet).click("Play")
+  wait(2s)
+  expect pitches() == [440.0, 440.0, 262.0, 262.0]
+  expect heard().map(strike => strike.variety) == [:kalamata, :picual, :kalamata, :picual]
 }

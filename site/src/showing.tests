@@ -1,0 +1,47 @@
+// Reads back the drawings that a player steers by.
+import test_tabs { BrowserTab, css }
+import ./rules/grove { Branch }
+import ./visits { open_grove, stairs }
+
+with test_tabs
+
+// The tick on which each match is centered, to a tenth.
+fn ticks_of(tab: BrowserTab, selector: Str) -> List<F64> {
+  track = tab.bounding_box(css(".track"))
+  centers = tab.bounding_boxes(css(selector)).map(box => box.x + box.width / 2.0 - track.x)
+  centers.map(x => (x / track.width * 32.0 - 0.5).round_to(1))
+}
+
+fn outline(tab: BrowserTab, selector: Str) -> Text { tab.attribute(css(selector), "d") else "" }
+
+test "drops, openings and previewed notes are in their places on the timeline" {
+  var delayed = stairs()
+  delayed.branches[0].interval = :four_beats
+  delayed.branches[0].drop_tick = 3
+  tab = open_grove(delayed)
+  tab.press_in("A4 near beat 7¼", "left")
+  expect ticks_of(tab, ".drop") == [3.0, 19.0]
+  expect ticks_of(tab, ".opening") == [20.0, 21.0, 22.0, 23.0, 24.0, 25.0, 26.0, 27.0, 28.0]
+  expect ticks_of(tab, ".moving") == [25.0]
+  expect ticks_of(tab, ".coming") == [9.0, 13.0, 29.0]
+}
+
+test "the previewed arc is the one that the olives take once it's accepted" {
+  tab = open_grove(stairs())
+  tab.press_in("A4 near beat 2½", "right")
+  previewed = outline(tab, ".new-arc").replace("M", "L")
+  expect not outline(tab, ".arc").ends_with(previewed)
+  tab.click("Accept")
+  expect outline(tab, ".arc").ends_with(previewed)
+}
+
+test "nets are drawn at their own lengths and tilts, and paths from their own branches" {
+  var pair = stairs()
+  pair.nets.truncate(1)
+  pair.branches.push(Branch { x: 900, y: 60, variety: :picual })
+  tab = open_grove(pair)
+  expect outline(tab, ".cord") == "M-50 0Q0 0 50 0"
+  expect tab.attribute(css(".hammock"), "transform") == "translate(300 250) rotate(45)"
+  expect outline(tab, ".kalamata .arc").starts_with("M300 100L")
+  expect outline(tab, ".picual .arc").starts_with("M900 60L")
+}

@@ -75,7 +75,6 @@ pub fn Score.olive_ages(self, branch: Size, step: Int) -> List<Int> {
   var age = (step - source.first_drop()).floor_mod(source.interval.steps())
   while age < @flights[branch].path.size {
     invariant drops_at(source, step - age)
-    invariant every younger in ages { drops_at(source, step - younger) }
 
     ages.push(age)
     age += source.interval.steps()

@@ -34,7 +34,7 @@
 .note {
   display: grid;
   place-content: center;
-  width: max(3%, 1.8rem);
+  width: max(3%, 1.5rem);
   height: 1.35rem;
   min-height: 0;
   padding: 0;

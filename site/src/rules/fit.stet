@@ -1,8 +1,7 @@
 // Fitting a net: sliding it along an olive's arc until the bounce lands on a chosen tick.
 //
 // `slide` works out where the net should go. `fit` then flies every olive again, and gives the new
-// score only if that keeps the rules, so a slip in the geometry can refuse a move but not spoil
-// one.
+// score only if that keeps the rules. A slip in `slide` can refuse a move, but can't spoil one.
 import ./flight { Flight, is_clear, is_gone }
 import ./geometry { Point, Segment, pixel }
 import ./grove { Grove, Net }
@@ -23,6 +22,7 @@ pub table Reason     | words: Str {
   no_room            | "There's no room for the net there."
   intercepted        | "The olive would hit another net first."
   blocks_arc         | "The net would block an earlier arc."
+  too_soon           | "The net would cross this arc sooner, before that tick."
   blocks_branch      | "The net would block another branch's arc."
   missed             | "The olive would only graze the net."
 }
@@ -155,11 +155,12 @@ fn check_landing(was: Flight, now: Flight, bounce: Size, step: Int, net: Net) {
 
   original = was.bounces[bounce]
   shared = steps_in_common(was, now)
-  if shared <= min(step, original.step)
-      or now.bounces.size < bounce
-      or now.bounces[..bounce] != was.bounces[..bounce] {
-    fail Refusal { reason: :blocks_arc, net, clash: now.path.get(shared) }
+  clash = now.path.get(shared)
+  if now.bounces.size < bounce or now.bounces[..bounce] != was.bounces[..bounce] {
+    fail Refusal { reason: :blocks_arc, net, clash }
   }
+
+  if shared <= min(step, original.step) { fail Refusal { reason: :too_soon, net, clash } }
 
   landed = now.bounces.get(bounce) else fail Refusal { reason: :missed, net }
   if landed.step > step { fail Refusal { reason: :missed, net } }
@@ -168,7 +169,7 @@ fn check_landing(was: Flight, now: Flight, bounce: Size, step: Int, net: Net) {
   }
 
   if landed.step < step {
-    fail Refusal { reason: :blocks_arc, net, clash: landed.olive.at }
+    fail Refusal { reason: :too_soon, net, clash: landed.olive.at }
   }
 }
 

@@ -45,6 +45,11 @@ test "a net can't be slid across the fall that comes before it" {
   expect false
 }
 
+test "a wide net can't wait just past the top of an arc, where it would be hit on the way up" {
+  steep = grove_with([net_at(300, 400, tilt: 10), net_at(600, 400, pitch: 0)])
+  expect refusal(steep, 1, 17) == :too_soon
+}
+
 test "a net can't be slid past another" {
   expect refusal(grove_with([ramp(), net_at(300, 330)]), 0, 9) == :intercepted
 }

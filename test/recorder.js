@@ -1,0 +1,64 @@
+// sound.py loads this ahead of the built page, along with a `scene`. It presses Play, and sends back
+// the samples that would have reached the speakers.
+//
+// Every audio node is the browser's own. Only the clocks are stand-ins, so that a recording comes
+// out the same however busy the machine is.
+
+// The page has been open for a while, so its clock is well ahead of the audio's.
+let now = 5000
+const timers = new Map()
+let lastTimer = 0
+const realSetTimeout = setTimeout
+
+performance.now = () => now
+window.clearTimeout = id => timers.delete(id)
+window.setTimeout = (run, delay = 0) => {
+  timers.set(++lastTimer, { run, due: now + delay })
+  return lastTimer
+}
+
+const settle = () => new Promise(resolve => realSetTimeout(resolve))
+
+async function wait(seconds) {
+  const end = now + seconds * 1000
+  await settle()
+  for (; now < end; now++) {
+    for (const [id, timer] of [...timers]) {
+      if (timer.due > now || !timers.delete(id)) continue
+      timer.run()
+      await settle()
+    }
+  }
+}
+
+// Like a strict browser's context, this is silent until it's resumed. Its clock starts when the
+// device has woken, which is also where the recording starts.
+let device
+window.AudioContext = class extends OfflineAudioContext {
+  #wakesAt = Infinity
+
+  constructor() {
+    super(2, scene.seconds * scene.rate, scene.rate)
+    device = this
+  }
+
+  get state() { return now >= this.#wakesAt ? "running" : "suspended" }
+  get currentTime() { return Math.max(now - this.#wakesAt, 0) / 1000 }
+  async resume() { this.#wakesAt = Math.min(this.#wakesAt, now + scene.wakes_after * 1000) }
+}
+
+async function record() {
+  await wait(0.1)
+  document.querySelector("button.play").click()
+  await wait(scene.wakes_after + scene.seconds)
+  if (!device) throw new Error("the page never asked for sound")
+  const sound = await device.startRendering()
+  return new Blob([sound.getChannelData(0), sound.getChannelData(1)])
+}
+
+const send = (address, body) => fetch(address, { method: "POST", body })
+
+localStorage.setItem("grove", JSON.stringify(scene.grove))
+addEventListener("error", event => send("/error", event.message))
+addEventListener("unhandledrejection", event => send("/error", String(event.reason)))
+addEventListener("load", async () => send("/sound", await record()))

@@ -1,7 +1,7 @@
-import test_tabs { BrowserTab, wait }
+import test_tabs { BrowserTab, css, wait }
 import ./rules/grove { Branch, Grove }
-import ./sound/speaker { Speaker, Strike }
-import ./visits { Ear, open_grove, stairs }
+import ./sound/speaker { Speaker, Strike, now }
+import ./visits { Ear, net_names, open_grove, stairs }
 
 with test_tabs, Speaker = Ear {}
 
@@ -28,6 +28,33 @@ test "each bounce sounds once in each loop, at its net's pitch and on time" {
   wait(8s)
   expect pitches() == [440.0, 262.0, 440.0, 262.0]
   expect gaps() == [58.0, 454.0, 58.0]
+}
+
+test "a note sounds at the moment that its olive reaches the net" {
+  _ = start_playing()
+  started = now()
+  wait(1s)
+  expect heard().map(strike => ((strike.time - started) * 128.0).round()) == [100.0]
+}
+
+test "at every time of day, the notes that are heard are the ones that are named" {
+  (hour, names, hertz) = each(
+    ("Morning", "A4 C4", [440.0, 262.0]),
+    ("Dusk", "C5 D4", [523.0, 294.0]),
+    ("Night", "F4 A3", [349.0, 220.0]),
+  )
+  tab = start_playing()
+  tab.click(hour)
+  wait(2s)
+  expect net_names(tab) == names and tab.texts(css(".note")).join(" ") == names
+  expect pitches() == hertz
+}
+
+test "a click on a note sounds the pitch that the panel gives, even before Play is pressed" {
+  tab = open_grove(Grove { ..stairs(), hour: :night })
+  tab.click("A3 near beat 3½")
+  expect tab.is_visible("A3 net") and tab.is_visible("140 cm, 220 Hz")
+  expect Speaker.wake.calls.size == 1 and pitches() == [220.0]
 }
 
 test "a pause is silent, and doesn't repeat a note that was about to sound" {
@@ -64,6 +91,16 @@ test "a proposed move is heard only when the player asks to hear it" {
   tab.click("Cancel")
   wait(4s)
   expect gaps() == [58.0, 454.0, 44.0, 468.0, 58.0]
+}
+
+test "asking to hear one move doesn't carry over to the next" {
+  tab = start_playing()
+  tab.press_in("C4 near beat 3½", "left")
+  tab.click("Hear it first")
+  tab.click("Cancel")
+  tab.press_in("C4 near beat 3½", "left")
+  wait(4s)
+  expect gaps() == [58.0]
 }
 
 test "two branches sound one net at the same pitch, each in its own tone" {

@@ -5,7 +5,7 @@
 import ./geometry { Point, Segment, pixel }
 import ./grove { Grove, ground_at, width }
 import ./meter { steps_per_loop }
-import ./olive { Olive }
+import ./olive { Olive, gravity }
 
 // After this many bounces, the next net keeps the olive.
 pub const most_bounces = 16
@@ -40,12 +40,42 @@ pub fn fly(tip: Point, cords: [Segment]) -> Flight {
     bounce.net < cords.size and result.path.get(bounce.step) == bounce.olive.at
   }
 
+  // The bounces are in order, and no two share a step.
+  claim every later in 0..result.bounces.size {
+    every earlier in 0..later { result.bounces[earlier].step < result.bounces[later].step }
+  }
+
+  // A bounce's net is one that the olive was about to touch, at the speed that it arrived with.
+  claim every bounce in result.bounces {
+    any arriving: Olive {
+      arriving.at == bounce.olive.at
+        and has_velocity_at(result.bounces, bounce.step, arriving.velocity.x, arriving.velocity.y)
+        and cords[bounce.net].touches(arriving.stride())
+    }
+  }
+
+  // At every other step the olive falls freely, so no net turns it without sounding.
+  claim every step in 0..result.path.size - 1 {
+    (from, to) = (result.path[step], result.path[step + 1])
+    has_velocity_at(result.bounces, step, to.x - from.x, to.y - from.y)
+      or any bounce in result.bounces { bounce.step == step }
+  }
+
+  // A flight goes on until the olive is gone, unless it reaches one of the two limits first.
+  claim every at in result.path[..result.path.size - 1] { not is_gone(at) }
+  claim is_gone(result.path[result.path.size - 1])
+    or result.bounces.size == most_bounces
+    or result.path.size > most_steps
+  claim result.bounces.size <= most_bounces
+
   var olive = Olive { at: tip }
   var path: List<Point> = [tip]
   var bounces = List<Bounce>()
   for step in 0..most_steps {
     invariant path.size == step + 1 and path[step] == olive.at
     invariant every later in 1..path.size { is_clear(path[later - 1], path[later], cords) }
+    invariant every bounce in bounces { bounce.step < step }
+    invariant has_velocity_at(bounces, step, olive.velocity.x, olive.velocity.y)
 
     if is_gone(olive.at) { break }
     if first_touched(olive.stride(), cords) is some(net) {
@@ -64,6 +94,17 @@ pub fn fly(tip: Point, cords: [Segment]) -> Flight {
 
 pub spec fn is_clear(from: Point, to: Point, cords: [Segment]) -> Bool {
   from == to or every cord in cords { not cord.touches(Segment { from, to }) }
+}
+
+// Whether (x, y) is what gravity has made of the olive's velocity since its last bounce or its
+// drop.
+spec fn has_velocity_at(bounces: [Bounce], step: Int, x: Int, y: Int) -> Bool {
+  last = bounces.last() else return x == 0 and y == gravity * step
+  if last.step >= step {
+    return has_velocity_at(bounces[..bounces.size - 1], step, x, y)
+  }
+
+  x == last.olive.velocity.x and y == last.olive.velocity.y + gravity * (step - last.step - 1)
 }
 
 pub fn is_gone(at: Point) -> Bool {

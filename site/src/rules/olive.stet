@@ -2,7 +2,7 @@
 import ./geometry { Point, Segment }
 
 // Speeds are in hundredths of a pixel for each step.
-const gravity = 3
+pub const gravity = 3
 const springiness_percent = 85
 
 // Even the softest touch throws an olive clear for two ticks, so it hops and never buzzes.

@@ -6,7 +6,10 @@ import ./flight { Flight, is_clear, is_gone }
 import ./geometry { Point, Segment, pixel }
 import ./grove { Grove, Net }
 import ./meter { nearest_tick, steps_per_tick }
-import ./olive { Olive }
+import ./olive { Olive, gravity }
+import ./refusals {
+  falls_to, is_gone_by, is_gone_within, is_justified, is_off_the_arc, is_shared, lands_badly, plays,
+}
 import ./score { Score }
 import ./tuning { length_of }
 
@@ -69,8 +72,16 @@ pub fn fit(score: Score, branch: Size, bounce: Size, tick: Int) -> Score fails R
     }
   }
 
+  // The net isn't pulled from under an earlier bounce, or from under another branch's.
+  claim if succeeds {
+    not plays(was.bounces[..bounce], moved) and not is_shared(score, branch, moved)
+  }
+
   // Nothing is edited but the place of that one net, which stays in the grove.
   claim if succeeds { differs_by_a_slide(score.grove, result.grove, moved) }
+
+  // A move is refused only for a reason that's true, so a fair one is allowed.
+  claim if fails refusal { is_justified(refusal, score, branch, bounce, target) }
 
   index = score.flights[branch].bounces[bounce].net
   step = tick * steps_per_tick
@@ -81,12 +92,13 @@ pub fn fit(score: Score, branch: Size, bounce: Size, tick: Int) -> Score fails R
   var edited = score.grove
   edited.nets[index] = net
   fitted = Score(edited)
+  prove differs_by_a_slide(score.grove, fitted.grove, moved)
   check_landing(score.flights[branch], fitted.flights[branch], bounce, step, net)
   check_other_branches(score.flights, fitted.flights, branch, net)
   fitted
 }
 
-spec fn differs_by_a_slide(before: Grove, after: Grove, moved: Int) -> Bool {
+pub spec fn differs_by_a_slide(before: Grove, after: Grove, moved: Int) -> Bool {
   (after.branches, after.hour, after.tempo) == (before.branches, before.hour, before.tempo)
     and after.nets.size == before.nets.size
     and after.nets[moved].pitch == before.nets[moved].pitch
@@ -108,6 +120,15 @@ pub fn open_ticks(score: Score, branch: Size, bounce: Size) -> List<Int> {
 }
 
 fn check_net_is_free(score: Score, branch: Size, bounce: Size) {
+  require branch < score.flights.size and bounce < score.flights[branch].bounces.size
+  spec moved = score.flights[branch].bounces[bounce].net
+  spec is_replayed = plays(score.flights[branch].bounces[..bounce], moved)
+  claim if succeeds { not is_replayed and not is_shared(score, branch, moved) }
+  claim if fails refusal {
+    (refusal.reason == :played_earlier and is_replayed)
+      or (refusal.reason == :shared and is_shared(score, branch, moved))
+  }
+
   net = score.flights[branch].bounces[bounce].net
   if score.flights[branch].bounces[..bounce].any(earlier => earlier.net == net) {
     fail Refusal { reason: :played_earlier }
@@ -133,14 +154,26 @@ fn slide(net: Net, flight: Flight, bounce: Size, step: Int) -> Net {
 
 // The olive at `step`, if nothing stopped it on the arc that leads to this bounce.
 pub fn follow_arc(flight: Flight, bounce: Size, step: Int) -> Olive fails Refusal {
+  claim if fails refusal { is_off_the_arc(refusal.reason, flight, bounce, step) }
+
+  claim if succeeds { step > 0 and not is_gone_by(flight, bounce, step) }
+
   if step <= 0 { fail Refusal { reason: :before_drop } }
   previous = flight.bounces[..bounce].last()
   start = previous.map(it => it.step + 1) else 0
   if step < start { fail Refusal { reason: :before_last_bounce } }
 
   var olive = previous?.olive else Olive { at: flight.path[0] }
-  for _ in start..step {
+  spec launched = olive
+  for reached in start..step {
+    invariant falls_to(launched, reached - start, olive.at)
+    invariant olive.velocity.x == launched.velocity.x
+    invariant olive.velocity.y == launched.velocity.y + gravity * (reached - start)
+    invariant not is_gone_within(launched, reached - start)
+
     olive.fall()
+    prove falls_to(launched, reached - start + 1, olive.at)
+    prove if is_gone(olive.at) { is_gone_within(launched, step - start) }
     if is_gone(olive.at) { fail Refusal { reason: :out_of_reach } }
   }
 
@@ -149,6 +182,17 @@ pub fn follow_arc(flight: Flight, bounce: Size, step: Int) -> Olive fails Refusa
 
 fn check_landing(was: Flight, now: Flight, bounce: Size, step: Int, net: Net) {
   require bounce < was.bounces.size
+  proved require was.bounces[bounce].step < was.path.size
+  claim if fails refusal {
+    refusal.net == net and lands_badly(refusal.reason, was, now, bounce, step)
+  }
+
+  claim if succeeds {
+    landed = now.bounces[bounce]
+    landed.step == step and landed.net == was.bounces[bounce].net
+  }
+
+  claim if succeeds { now.bounces[..bounce] == was.bounces[..bounce] }
   claim if succeeds {
     every i in 0..=min(step, was.bounces[bounce].step) { now.path[i] == was.path[i] }
   }
@@ -175,6 +219,12 @@ fn check_landing(was: Flight, now: Flight, bounce: Size, step: Int, net: Net) {
 
 fn check_other_branches(before: [Flight], after: [Flight], branch: Size, net: Net) {
   require before.size == after.size
+  claim if fails refusal {
+    refusal.reason == :blocks_branch
+      and refusal.net == net
+      and any i, was in before { i != branch and after[i] != was }
+  }
+
   claim if succeeds {
     every i in 0..before.size { i == branch or after[i] == before[i] }
   }

@@ -1,4 +1,5 @@
 import test_tabs { BrowserTab, css, role }
+import ./rules/grove { Branch, Grove, TipX }
 import ./rules/samples { grove_with, net_at }
 import ./sound/speaker { Speaker }
 import ./visits { Ear, note_names, open_grove, saved_grove, stairs }
@@ -68,6 +69,49 @@ test "a move that would block an earlier arc is refused, and the clash is marked
   expect tab.is_disabled("Accept")
   tab.press("enter")
   expect saved_grove(tab) == steep
+}
+
+// Moves the last note of the first lane with an arrow key, and reads why it can't go there.
+fn reason_given(grove: Grove, key: Str, presses: Int) -> Text {
+  tab = open_grove(grove)
+  tab.focus(css(".kalamata button.note:last-of-type"))
+  for _ in 0..presses { tab.press(key) }
+  expect tab.is_disabled("Accept")
+  reason = tab.texts(css(".message p")).join(" ")
+  tab.close()
+  reason
+}
+
+fn with_branch_at(take grove: Grove, x: TipX) -> Grove {
+  grove.branches.push(Branch { x, y: 100, variety: :picual })
+  grove
+}
+
+test "each kind of refusal is explained in its own words" {
+  ramp = grove_with([net_at(300, 250, tilt: 45)])
+  expect reason_given(ramp, "left", 7) == "The olive hasn't dropped yet."
+  expect reason_given(ramp, "right", 4) == "There's no room for the net there."
+  expect reason_given(ramp, "right", 5) == "The olive is gone by then."
+  expect reason_given(stairs(), "left", 4) == "That isn't after the olive's previous bounce."
+
+  stacked = grove_with([net_at(300, 250, tilt: 45), net_at(300, 330)])
+  expect reason_given(stacked, "right", 3) == "The olive would hit another net first."
+
+  shelf = grove_with([net_at(300, 250, tilt: 40), net_at(480, 310, tilt: 12)])
+  expect reason_given(shelf, "left", 3) == "The olive would only graze the net."
+
+  steep = grove_with([net_at(300, 400, tilt: 10), net_at(600, 400, pitch: 0)])
+  expect reason_given(steep, "left", 6) == "The net would cross this arc sooner, before that tick."
+
+  trampoline = grove_with([net_at(300, 250)])
+  expect reason_given(trampoline, "left", 1)
+    == "This net also plays an earlier bounce, which has to stay."
+
+  narrow = grove_with([net_at(300, 250, tilt: 45), net_at(430, 290, pitch: 15)])
+  expect reason_given(with_branch_at(narrow, 430), "right", 1)
+    == "Another branch plays this net too."
+  expect reason_given(with_branch_at(narrow, 510), "right", 2)
+    == "The net would block another branch's arc."
 }
 
 test "a click on a note only shades the ticks that it can reach" {

@@ -54,6 +54,19 @@ test "a net can't be slid past another" {
   expect refusal(grove_with([ramp(), net_at(300, 330)]), 0, 9) == :intercepted
 }
 
+test "a net can't go where the arc runs along it" {
+  // On tick 8, the olive is coming down at the second net's own tilt.
+  shelf = grove_with([net_at(300, 250, tilt: 40), net_at(480, 310, tilt: 12)])
+  expect refusal(shelf, 1, 8) == :missed
+  expect refusal(shelf, 1, 10) is none
+}
+
+test "a net can't go where a slow olive would slip down it, and strike it late" {
+  wall = grove_with([net_at(300, 250, tilt: 89)])
+  expect refusal(wall, 0, 1) == :missed
+  expect refusal(wall, 0, 5) is none
+}
+
 test "a net that's struck twice moves only for the first strike" {
   trampoline = grove_with([net_at(300, 250)])
   expect refusal(trampoline, 0, 7) is none

@@ -2,19 +2,16 @@
 //
 // `slide` works out where the net should go. `fit` then flies every olive again, and gives the new
 // score only if that keeps the rules. A slip in `slide` can refuse a move, but can't spoil one.
-import ./flight { Flight, is_clear, is_gone }
+import ./flight { Flight, is_clear, is_gone, most_steps }
 import ./geometry { Point, Segment, pixel }
 import ./grove { Grove, Net }
-import ./meter { nearest_tick, steps_per_tick }
+import ./meter { steps_per_tick }
 import ./olive { Olive, gravity }
 import ./refusals {
   falls_to, is_gone_by, is_gone_within, is_justified, is_off_the_arc, is_shared, lands_badly, plays,
 }
 import ./score { Score }
 import ./tuning { length_of }
-
-// In ticks. It takes less than this to rise through the whole grove and fall back.
-const longest_arc = 26
 
 pub table Reason     | words: Str {
   before_drop        | "The olive hasn't dropped yet."
@@ -80,6 +77,11 @@ pub fn fit(score: Score, branch: Size, bounce: Size, tick: Int) -> Score fails R
   // Nothing is edited but the place of that one net, which stays in the grove.
   claim if succeeds { differs_by_a_slide(score.grove, result.grove, moved) }
 
+  // The olive is still in the air by then.
+  claim if succeeds {
+    0 < target < most_steps and not is_gone_by(was, bounce, target)
+  }
+
   // A move is refused only for a reason that's true, so a fair one is allowed.
   claim if fails refusal { is_justified(refusal, score, branch, bounce, target) }
 
@@ -109,10 +111,25 @@ pub spec fn differs_by_a_slide(before: Grove, after: Grove, moved: Int) -> Bool 
 
 // The ticks to which a bounce can be moved.
 pub fn open_ticks(score: Score, branch: Size, bounce: Size) -> List<Int> {
-  present = nearest_tick(score.flights[branch].bounces[bounce].step)
+  require branch < score.flights.size and bounce < score.flights[branch].bounces.size
+  claim every tick in result { fit(score, branch, bounce, tick) succeeds }
+  claim every tick: Int {
+    if fit(score, branch, bounce, tick) succeeds { result.has(tick) }
+  }
+
   var ticks = List<Int>()
-  for tick in present - longest_arc..=present + longest_arc {
-    _ = fit(score, branch, bounce, tick) catch _ { continue }
+  for tick in 1..most_steps / steps_per_tick {
+    invariant every open in ticks { fit(score, branch, bounce, open) succeeds }
+    invariant every tried in 1..tick {
+      if fit(score, branch, bounce, tried) succeeds { ticks.has(tried) }
+    }
+
+    _ = fit(score, branch, bounce, tick) catch refusal {
+      // These rule out all the later ticks too.
+      if refusal.reason is :out_of_reach | :played_earlier | :shared { break }
+      continue
+    }
+
     ticks.push(tick)
   }
 

@@ -105,3 +105,16 @@ test "the open ticks end where something is in the way" {
   expect open_ticks(Score(grove_with([ramp()])), 0, 0) == [1, 2, 3, 4, 5, 6, 7, 8, 9]
   expect open_ticks(Score(grove_with([ramp(), net_at(300, 330)])), 0, 0) == [1, 2, 3, 4, 5, 6, 7]
 }
+
+test "the open ticks reach from one end of a tall arc to the other" {
+  // The olive falls from the highest tip to the lowest terrace, and comes down again 20 ticks
+  // later.
+  var lob =
+    grove_with([net_at(1040, 570, pitch: 15, tilt: -2), net_at(926, 566, pitch: 15, tilt: 30)])
+  lob.branches[0] = Branch { x: 1040, y: 50, variety: :kalamata }
+
+  // On tick 22, the net would hang just past the top of the arc.
+  reachable: List<Int> = [15, 16, 17, 18, 19, 20, 21, 23, 24, 25, 26, 27, 28, 29, 30, 31]
+  expect open_ticks(Score(lob), 0, 1) == reachable
+  expect open_ticks(fit(Score(lob), 0, 1, 15), 0, 1) == reachable
+}

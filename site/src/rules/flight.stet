@@ -11,7 +11,7 @@ import ./olive { Olive, gravity }
 pub const most_bounces = 16
 
 // This only bounds the loop. An olive runs out of height or of bounces well before it.
-const most_steps: Int = 6 * steps_per_loop
+pub const most_steps: Int = 6 * steps_per_loop
 
 // How far past an edge of the grove an olive is followed.
 const margin: Int = 60 * pixel
@@ -40,7 +40,8 @@ pub fn fly(tip: Point, cords: [Segment]) -> Flight {
     bounce.net < cords.size and result.path.get(bounce.step) == bounce.olive.at
   }
 
-  // The bounces are in order, and no two share a step.
+  // The bounces are in order, no two share a step, and all come before the end of the path.
+  claim every bounce in result.bounces { bounce.step < result.path.size - 1 }
   claim every later in 0..result.bounces.size {
     every earlier in 0..later { result.bounces[earlier].step < result.bounces[later].step }
   }
@@ -66,7 +67,7 @@ pub fn fly(tip: Point, cords: [Segment]) -> Flight {
   claim is_gone(result.path[result.path.size - 1])
     or result.bounces.size == most_bounces
     or result.path.size > most_steps
-  claim result.bounces.size <= most_bounces
+  claim result.bounces.size <= most_bounces and result.path.size <= most_steps + 1
 
   var olive = Olive { at: tip }
   var path: List<Point> = [tip]

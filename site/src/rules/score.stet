@@ -36,6 +36,13 @@ pub fn Note.is_on_tick(self) -> Bool { @step() % steps_per_tick == 0 }
 
 // The steps of the loop at which a branch lets an olive go.
 pub fn drops_of(branch: Branch) -> List<Int> {
+  claim every drop in result { 0 <= drop < steps_per_loop and drops_at(branch, drop) }
+  claim every step in 0..steps_per_loop {
+    if drops_at(branch, step) { result[step / branch.interval.steps()] == step }
+  }
+
+  claim every i in 1..result.size { result[i - 1] < result[i] }
+
   gap = branch.interval.steps()
   List.filled_by(steps_per_loop / gap, i => branch.first_drop() + i * gap)
 }
@@ -47,15 +54,48 @@ pub fn Score.note(self, branch: Size, bounce: Size, drop: Int) -> Note {
 
 // A branch's notes, olive by olive.
 pub fn Score.notes_of(self, branch: Size) -> List<Note> {
+  claim every note in result { note.branch == branch and @plays(note) }
+  claim @has_every_note(result, branch)
+
   count = @flights[branch].bounces.size
   drops_of(@grove.branches[branch])
     .flat_map(drop => List.filled_by(count, i => @note(branch, i, drop)))
 }
 
 pub fn Score.notes(self) -> List<Note> {
+  // Each note is a real bounce, and each bounce of each olive has a note.
+  claim every note in result { @plays(note) }
+  claim every branch in 0..@flights.size { @has_every_note(result, branch) }
+
   var notes = List<Note>()
-  for branch in 0..@flights.size { notes.append(@notes_of(branch)) }
+  for branch in 0..@flights.size {
+    invariant every note in notes { @plays(note) }
+
+    notes.append(@notes_of(branch))
+  }
+
   notes
+}
+
+spec fn Score.plays(self, note: Note) -> Bool {
+  opaque
+
+  flight = @flights.get(note.branch) else return false
+  bounce = flight.bounces.get(note.bounce) else return false
+  drops_at(@grove.branches[note.branch], note.drop)
+    and note.age == bounce.step
+    and note.net == bounce.net
+    and note.pitch == @grove.nets.get(bounce.net)?.pitch
+}
+
+spec fn Score.has_every_note(self, notes: [Note], branch: Int) -> Bool {
+  every drop in drops_of(@grove.branches[branch]) {
+    every bounce in 0..@flights[branch].bounces.size {
+      any note in notes {
+        note.branch == branch and note.bounce == bounce and note.drop == drop
+      }
+    }
+  }
 }
 
 // The kind of olive that strikes a net. If several do, it's the first branch's.
@@ -70,11 +110,21 @@ pub fn Score.olive_ages(self, branch: Size, step: Int) -> List<Int> {
   claim every age in result { 0 <= age < @flights[branch].path.size }
   claim every age in result { drops_at(@grove.branches[branch], step - age) }
 
+  // No olive is left out, and none is there twice.
+  claim every age in 0..@flights[branch].path.size {
+    if drops_at(@grove.branches[branch], step - age) { result.has(age) }
+  }
+
+  claim every i in 1..result.size { result[i - 1] < result[i] }
+
   source = @grove.branches[branch]
   var ages = List<Int>()
   var age = (step - source.first_drop()).floor_mod(source.interval.steps())
   while age < @flights[branch].path.size {
     invariant drops_at(source, step - age)
+    invariant every younger in 0..age {
+      if drops_at(source, step - younger) { ages.has(younger) }
+    }
 
     ages.push(age)
     age += source.interval.steps()
@@ -84,7 +134,7 @@ pub fn Score.olive_ages(self, branch: Size, step: Int) -> List<Int> {
 }
 
 spec fn drops_at(branch: Branch, step: Int) -> Bool {
-  (step - branch.first_drop()).floor_mod(branch.interval.steps()) == 0
+  (step - branch.drop_tick * steps_per_tick).floor_mod(branch.interval.ticks * steps_per_tick) == 0
 }
 
 // Where an olive is on a tick. If that's a beat, `beat` is its number for the loop's first olive.

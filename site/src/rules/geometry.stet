@@ -1,6 +1,8 @@
 // Points and segments in whole numbers, so that a flight comes out the same on every machine.
 import json { Json }
 
+part touching
+
 // The rules measure in hundredths of the picture's pixels.
 pub const pixel = 100
 

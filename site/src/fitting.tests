@@ -60,6 +60,32 @@ test "the preview shows what happens to later bounces" {
   expect note_names(tab) == untouched and tab.is_disabled("Undo")
 }
 
+test "the preview lists a bounce that the move would add" {
+  // From tick 6 the olive comes down on the second net, and from tick 8 it's already below it.
+  tab = open_grove(grove_with([net_at(300, 345, tilt: 45), stairs().nets[1]]))
+  tab.press_in("A4 on beat 3", "left")
+  tab.press("left")
+  expect message(tab) == "Move A4 to beat 2½? Later bounces: C4: new"
+}
+
+test "a drag asks for the tick that's nearest to the note" {
+  tab = open_grove(grove_with([net_at(300, 345, tilt: 45)]))
+  hold_at(tab, "A4 on beat 3", 4)
+  column = x_of(tab, 1) - x_of(tab, 0)
+  for (beyond, name) in [(-0.6, "1¾"), (-0.4, "2"), (0.4, "2"), (0.6, "2¼")] {
+    tab.point_at(track(), x_of(tab, 4) + beyond * column, 20.0)
+    expect note_names(tab) == ["A4 on beat {name}"]
+  }
+}
+
+test "a note that's brought back to its own tick leaves nothing to accept" {
+  tab = open_grove(grove_with([net_at(300, 345, tilt: 45)]))
+  tab.press_in("A4 on beat 3", "left")
+  expect tab.is_visible("Accept")
+  tab.press("right")
+  expect not tab.is_visible("Accept")
+}
+
 test "a move that would block an earlier arc is refused, and the clash is marked" {
   steep = grove_with([net_at(300, 400, tilt: 10), net_at(600, 400, pitch: 0)])
   tab = open_grove(steep)
@@ -166,6 +192,16 @@ test "another edit withdraws a proposal, and Undo doesn't bring it back" {
   tab.click("Dusk")
   tab.click("Undo")
   expect note_names(tab) == untouched and not tab.is_visible("Accept")
+}
+
+test "a proposal is withdrawn as soon as a slider starts to move" {
+  tab = open_grove(stairs())
+  tab.press_in("C4 near beat 3½", "right")
+  expect tab.is_visible("Accept")
+  tab.point_at("Tilt", 20.0, 8.0)
+  tab.pointer_down()
+  expect tab.value("Tilt") != "0"
+  expect saved_grove(tab) == stairs() and not tab.is_visible("Accept")
 }
 
 test "a drag whose note has gone doesn't take hold of the next one" {

@@ -31,6 +31,26 @@ test "one olive after another passes the same places" {
   }
 }
 
+test "while a move is being heard, the olives take its new path" {
+  tab = open_grove(Grove { ..stairs(), tempo: 120 })
+  tab.press_in("A4 near beat 2½", "right")
+  tab.press("right")
+  tab.press("right")
+  tab.click("Hear it first")
+  wait(1s)
+  expect has_olive_near(tab, 300.0, 343.8)
+}
+
+test "the playhead keeps time, and only the net that was just struck rings" {
+  tab = start_playing()
+  wait(1s)
+  tab.click("Pause")
+
+  // That's 8 of the loop's 32 ticks, and the first tick is half a column from the edge.
+  expect (tab.attribute(css(".playhead"), "style") else "").contains("translate: 26.56")
+  expect tab.count(css("#net-0 .ripple")) == 1 and tab.count(css("#net-1 .ripple")) == 0
+}
+
 test "Pause holds the olives in the air, and Play goes on from there" {
   tab = start_playing()
   wait(500ms)

@@ -1,6 +1,7 @@
 // Reads back the drawings that a player steers by.
 import test_tabs { BrowserTab, css }
 import ./rules/grove { Branch }
+import ./rules/samples { grove_with, net_at }
 import ./visits { open_grove, stairs }
 
 with test_tabs
@@ -44,4 +45,16 @@ test "nets are drawn at their own lengths and tilts, and paths from their own br
   expect tab.attribute(css(".hammock"), "transform") == "translate(300 250) rotate(45)"
   expect outline(tab, ".kalamata .arc").starts_with("M300 100L")
   expect outline(tab, ".picual .arc").starts_with("M900 60L")
+}
+
+test "a net with a higher note is drawn shorter" {
+  tab = open_grove(grove_with([
+    net_at(600, 100, pitch: 0),
+    net_at(600, 200, pitch: 5),
+    net_at(600, 300, pitch: 15),
+  ]))
+  expect tab.texts(css(".net")) == ["C3", "C4", "C6"]
+  expect outline(tab, "#net-0 .cord") == "M-95 0Q0 0 95 0"
+  expect outline(tab, "#net-1 .cord") == "M-70 0Q0 0 70 0"
+  expect outline(tab, "#net-2 .cord") == "M-20 0Q0 0 20 0"
 }

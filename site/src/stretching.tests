@@ -20,9 +20,10 @@ test "a drag through the air stretches a net there, in a window of any shape" {
 
 test "pulling a knot inward raises the pitch, and the other knot stays" {
   tab = open_grove(stairs())
-  drag(tab, (530, 310), (470, 310))
+  (from, to, middle) = each((530, 470, 430), (390, 450, 490))
+  drag(tab, (from, 310), (to, 310))
   expect net_names(tab) == "A4 D5"
-  expect saved_grove(tab).nets[1] == net_at(430, 310, pitch: 11)
+  expect saved_grove(tab).nets[1] == net_at(middle, 310, pitch: 11)
 }
 
 test "nets and branches are moved by dragging, and each drag is one step to undo" {

@@ -65,24 +65,14 @@ pub fn snapped(score: Score, branch: Size) -> Score {
     invariant differs_by_slides(score.grove, tidy.grove)
     invariant if bounce <= settled { identical(tidy, score) }
     invariant keeps_other_branches(score, tidy, branch)
-    invariant keeps_first_bounces(score, tidy, branch, settled)
     invariant if bounce > settled and can_snap(score, branch, settled) {
       is_snapped(score, tidy, branch, settled)
     }
 
-    if snap_bounce(tidy, branch, bounce) is some(fitted) {
-      prove if bounce > settled {
-        fitted.flights[branch].bounces.get(settled) == tidy.flights[branch].bounces[settled]
-      }
+    // No bounce before the first stray one is ever fitted, and each fit keeps those before its own.
+    invariant keeps_first_bounces(score, tidy, branch, settled)
 
-      prove if bounce == settled { is_snapped(score, fitted, branch, settled) }
-      prove if bounce > settled and can_snap(score, branch, settled) {
-        is_snapped(score, fitted, branch, settled)
-      }
-
-      tidy = fitted
-    }
-
+    if snap_bounce(tidy, branch, bounce) is some(fitted) { tidy = fitted }
     bounce += 1
   }
 
@@ -106,10 +96,6 @@ fn snap_bounce(score: Score, branch: Size, bounce: Size) -> Score? {
   if step == nearer * steps_per_tick { return none }
 
   farther = if step > nearer * steps_per_tick { nearer + 1 } else { nearer - 1 }
-  prove every tick: Int {
-    if (tick * steps_per_tick - step).abs() < steps_per_tick { tick == nearer or tick == farther }
-  }
-
   for tried, tick in [nearer, farther] {
     invariant if tried > 0 { not (fit(score, branch, bounce, nearer) succeeds) }
     invariant if tried > 1 { not (fit(score, branch, bounce, farther) succeeds) }

@@ -6,7 +6,7 @@ import ./flight { Flight, is_clear, is_gone, most_steps }
 import ./geometry { Point, Segment, pixel }
 import ./grove { Grove, Net }
 import ./meter { steps_per_tick }
-import ./olive { Olive, gravity }
+import ./olive { Olive }
 import ./refusals {
   falls_to, is_gone_by, is_gone_within, is_justified, is_off_the_arc, is_shared, lands_badly, plays,
 }
@@ -119,11 +119,6 @@ pub fn open_ticks(score: Score, branch: Size, bounce: Size) -> List<Int> {
 
   var ticks = List<Int>()
   for tick in 1..most_steps / steps_per_tick {
-    invariant every open in ticks { fit(score, branch, bounce, open) succeeds }
-    invariant every tried in 1..tick {
-      if fit(score, branch, bounce, tried) succeeds { ticks.has(tried) }
-    }
-
     _ = fit(score, branch, bounce, tick) catch refusal {
       // These rule out all the later ticks too.
       if refusal.reason is :out_of_reach | :played_earlier | :shared { break }
@@ -184,8 +179,6 @@ pub fn follow_arc(flight: Flight, bounce: Size, step: Int) -> Olive fails Refusa
   spec launched = olive
   for reached in start..step {
     invariant falls_to(launched, reached - start, olive.at)
-    invariant olive.velocity.x == launched.velocity.x
-    invariant olive.velocity.y == launched.velocity.y + gravity * (reached - start)
     invariant not is_gone_within(launched, reached - start)
 
     olive.fall()

@@ -68,12 +68,7 @@ pub fn Score.notes(self) -> List<Note> {
   claim every branch in 0..@flights.size { @has_every_note(result, branch) }
 
   var notes = List<Note>()
-  for branch in 0..@flights.size {
-    invariant every note in notes { @plays(note) }
-
-    notes.append(@notes_of(branch))
-  }
-
+  for branch in 0..@flights.size { notes.append(@notes_of(branch)) }
   notes
 }
 

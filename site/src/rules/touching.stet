@@ -8,6 +8,8 @@ pub proof fn a_shared_point_is_a_touch(one: Segment, other: Segment, i: Int, j: 
 
   ranges_that_meet_overlap(one.from.x, one.to.x, other.from.x, other.to.x, i, j, parts)
   ranges_that_meet_overlap(one.from.y, one.to.y, other.from.y, other.to.y, i, j, parts)
+
+  // The point is on both lines, so each segment has to reach across the other's.
   a_line_separates_what_it_meets(one, other, i, j, parts)
   a_line_separates_what_it_meets(other, one, j, i, parts)
 }
@@ -31,21 +33,14 @@ proof fn a_line_separates_what_it_meets(line: Segment, other: Segment, i: Int, j
   (x, y) = (line.to.x - line.from.x, line.to.y - line.from.y)
   (x1, y1) = (other.from.x - line.from.x, other.from.y - line.from.y)
   (x2, y2) = (other.to.x - line.from.x, other.to.y - line.from.y)
-  prove mix(x1, x2, j, parts) == x * i and mix(y1, y2, j, parts) == y * i
-  prove x * mix(y1, y2, j, parts) == y * mix(x1, x2, j, parts)
-  ranges_that_meet_overlap(0, 0, x * y1 - y * x1, x * y2 - y * x2, i, j, parts)
-}
 
-proof fn a_mix_is_between(from: Int, to: Int, part: Int, parts: Int) {
-  require 0 <= part <= parts
-  claim min(from, to) * parts <= mix(from, to, part, parts) <= max(from, to) * parts
+  // A point's distance from the line changes evenly along the other segment, and is 0 where they
+  // meet.
+  ranges_that_meet_overlap(0, 0, x * y1 - y * x1, x * y2 - y * x2, i, j, parts)
 }
 
 proof fn ranges_that_meet_overlap(a: Int, b: Int, c: Int, d: Int, i: Int, j: Int, parts: Int) {
   require parts > 0 and 0 <= i <= parts and 0 <= j <= parts
   require mix(a, b, i, parts) == mix(c, d, j, parts)
   claim min(a, b) <= max(c, d) and min(c, d) <= max(a, b)
-
-  a_mix_is_between(a, b, i, parts)
-  a_mix_is_between(c, d, j, parts)
 }

@@ -4,6 +4,7 @@ A musical toy in a web page. Branches drop olives over a terraced grove, the oli
 
     stet run --watch    # serves it, and prints the address
     stet test
+    stet test --scripts # also records the built page's sound, with Python 3 and Chromium
     stet prove
 
 ## How to play
@@ -18,24 +19,32 @@ A musical toy in a web page. Branches drop olives over a terraced grove, the oli
 
 | Rule | Proved | Only tested |
 |-|-|-|
-| Olives from one branch follow the same path until something is edited. | A branch has one path, which is worked out from the grove alone. Every airborne olive is at a step of that path, and dropped on the branch's schedule. | That no olive is left out, and that the page draws each one there. |
-| A fitted net lands its bounce on the requested tick, and leaves earlier bounces alone. | If a fit is allowed, the bounce is exactly on that tick and on the same net. The olive's earlier bounces and the other branches' flights are unchanged, and nothing is edited but that net's place. | That a drag asks for the tick under the pointer, and that Accept saves what was previewed. |
-| Moves that would block an earlier arc are refused. | If a fit is allowed, the olive's path is unchanged up to the old bounce or the new one, whichever is first, and the net touches none of that path. | That fair moves are allowed, that refusals give the right reason, and the geometry of whether two lines touch. |
-| Shorter nets sound higher. | In every scale, a shorter length has a higher note. | That a net is drawn at that length, and that the note's frequency is sent to the synthesizer on time. |
+| Olives from one branch follow the same path until something is edited. | A branch has one path, which is worked out from the grove alone. The olives in the air are exactly those that the branch's schedule has dropped along that path. | That the page draws each one there. |
+| Olives bounce off the nets. | An olive never passes through a net. Each bounce is on a net that the olive was about to touch, and between bounces it falls freely. | How fast and which way it leaves a net, that the nearer of two nets is struck, and where a net's cord and the ground lie. |
+| The bounces are heard as a loop. | Each bounce of each olive has a note. Each note is a real bounce, with its net's pitch. | That each note sounds once in a loop, and on time. |
+| A fitted net lands its bounce on the requested tick, and leaves earlier bounces alone. | If a fit is allowed, the bounce is exactly on that tick and on the same net. The olive's earlier bounces, the other branches' flights and the nets that they play are unchanged. Nothing is edited but that net's place. | That a drag asks for the tick under the pointer, and that Accept saves what was previewed. |
+| Moves that would block an earlier arc are refused. | If a fit is allowed, the olive's path is unchanged up to the old bounce or the new one, whichever is first, and the net touches none of that path. | That the page won't accept a refused move. |
+| A fair move is allowed, and its tick is shaded. | A refusal's reason is true, with the net in the place where it was tried. The ticks to shade are exactly those that a fit allows. | That the net is tried in the right place, and so that no fair move is refused. Also the words for each reason, and the drawing of the shading. |
+| A move shows how the later bounces would change. | Each old bounce is listed, and one that's kept or shifted is in the new flight at the time given. The list has as many new bounces as the flight does. A net is said to lose one only if it has fewer, and to gain one only if it has more. | How the bounces are paired if a net has several, and what the page draws and says. |
+| Snapping leaves alone all that comes earlier. | The other branches, and the bounces before the first hollow note, keep their times, arcs and nets. Only nets' places are edited. That first note ends on a tick beside it, if either is open. | That the nearer tick is chosen, and that the later hollow notes are snapped too. |
+| Shorter nets sound higher. | In every scale, a shorter length has a higher note. | That a net is drawn at that length, and that the note that's heard is the one that's named. |
 
-The two rules about fitting are checked on every call: `fit` flies every olive again with the net in its new place, and refuses the move if a rule would break. What's proved is that nothing gets past that check.
+Landing on the tick and blocking no arc are checked on every call: `fit` flies every olive again with the net in its new place, and refuses the move if a rule would break. What's proved is that nothing gets past that check, and that it raises no false alarm.
 
-It's also proved that an olive never passes through a net, by the same test of touching, and that the list of changes has as many old and new bounces as the flights do. Which bounce gets which change is only tested, as are the beat marks, saving, Undo and links. The synthesizer is only tested to run without an error.
+All of this uses one test of whether two lines touch. It's proved to miss no crossing, and only tested to find none where there isn't one. No proof covers a call that panics, or the page's handlers and views. The beat marks, saving, Undo and links are only tested.
+
+The sound is only tested. test/sound.py plays the built page in Chromium on a stand-in clock, and measures the samples that would reach the speakers: each tone's pitch and start, and that a crowd of olives doesn't clip. No test has a real sound device.
 
 ## Where the brief was silent
 
 - **"Earlier" means earlier in that olive's flight.** A long flight runs over the end of the loop, so a later bounce can show to the left on the timeline. Moving a note moves that bounce for every olive from its branch.
 - **A fit never changes another branch,** since in a loop all of its arcs have come earlier. So a net that two branches play can only be moved by hand.
 - **Edits by hand are free.** They may change any bounce, and Undo takes them back.
+- **Snapping has no preview.** Like any fit, it may shift or lose the bounces after a note that it moves.
 - A net is cut to one of 16 lengths, so it's always in the scale. A grove has up to 32 nets and four branches, and an olive bounces up to 16 times.
 
 ## The code
 
-In site/src, rules/ has the physics and the claims, with no vars or views. Start with flight.stet and fit.stet. state/ has what the page remembers, views/ draws it, and sound/ plays it. The page's tests are beside app.stet.
+In site/src, rules/ has the physics and the claims, with no vars or views. Start with flight.stet and fit.stet. state/ has what the page remembers, views/ draws it, and sound/ plays it. The page's tests are beside app.stet, and the synthesizer's are in test/.
 
 The page uses Stet's look, icons, dialogs, menus, toasts, tooltips, shortcuts and extra/undo. It leaves out extra/zoomable, which pans on a drag, since a drag here stretches a net; extra/sortable, since notes go to a time and not into an order; and extra/panes, since the timeline's height follows from its lanes.

@@ -82,7 +82,7 @@ pub fn fit(score: Score, branch: Size, bounce: Size, tick: Int) -> Score fails R
     0 < target < most_steps and not is_gone_by(was, bounce, target)
   }
 
-  // A move is refused only for a reason that's true, so a fair one is allowed.
+  // A move is refused only for a reason that's true. fairness.tests checks where the net is tried.
   claim if fails refusal { is_justified(refusal, score, branch, bounce, target) }
 
   index = score.flights[branch].bounces[bounce].net

@@ -1,4 +1,6 @@
-import test_tabs { css }
+import test_tabs { BrowserTab, css }
+import ./rules/grove { Branch, Grove }
+import ./rules/samples { net_at }
 import ./sound/speaker { Speaker }
 import ./visits { Ear, open_grove, saved_grove, stairs }
 
@@ -25,4 +27,48 @@ test "notes can still be moved after First drop is pulled away and back" {
   tab.pointer_up()
   tab.press_in("A4 near beat 2½", "left")
   expect tab.is_visible("Accept")
+}
+
+type Ending = let_go | brought_back | interrupted | tabbed_away
+
+fn pull_slider(tab: BrowserTab, slider: Str, ending: Ending) {
+  if ending == :interrupted {
+    tab.finger_down(slider, 4.0, 8.0)
+    tab.finger_move(slider, 100.0, 8.0)
+    return tab.cancel_touch()
+  }
+
+  tab.point_at(slider, 4.0, 8.0)
+  tab.pointer_down()
+  tab.point_at(slider, 100.0, 8.0)
+  if ending == :brought_back { tab.point_at(slider, 4.0, 8.0) }
+  if ending == :tabbed_away { tab.focus(css("#net-0")) }
+  tab.pointer_up()
+}
+
+test "however a slider's pull ends, what it shows is saved, and notes can be moved" {
+  set_time_limit(120s)
+  (piece, slider) =
+    each(("#net-2", "Tempo"), ("#net-2", "Pitch"), ("#net-2", "Tilt"), ("#branch-0", "First drop"))
+  ending = Ending.all[each(0..Ending.all.size)]
+
+  // Every slider starts at its left end.
+  tab = open_grove(Grove {
+    branches: [Branch { x: 300, y: 100, variety: :kalamata, drop_tick: 16 }],
+    nets: stairs().nets + [net_at(150, 200, pitch: 0, tilt: -90)],
+    tempo: 60,
+  })
+
+  tab.focus(css(piece))
+  start = tab.value(slider)
+  pull_slider(tab, slider, ending)
+  tab.focus(css(piece))
+  shown = tab.value(slider)
+  expect (shown == start) == (ending == :brought_back)
+
+  tab.press_in(css("button.note:first-of-type"), "left")
+  expect tab.is_visible("Accept")
+  tab.reload()
+  tab.focus(css(piece))
+  expect tab.value(slider) == shown
 }

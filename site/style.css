@@ -37,7 +37,7 @@ main {
 h1 { margin: 0; color: var(--cream); font-size: 1.55rem; font-weight: 500; }
 h1 em { color: #c9d36a; }
 
-.slider { gap: 0.1rem; }
+.slider { flex: 1; gap: 0.1rem; }
 .slider span { display: flex; justify-content: space-between; }
 .slider output { color: var(--muted-foreground); font-variant-numeric: tabular-nums; }
 .slider input { width: 100%; }

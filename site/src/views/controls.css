@@ -2,4 +2,3 @@
 .row { flex-wrap: nowrap; --gap: 0.9rem; }
 .play { width: 6.6rem; height: 2.8rem; border-radius: 2rem; font-size: 1.05rem; font-weight: 600; }
 .tools { --gap: 0.1rem; }
-.slider { flex: 1; }

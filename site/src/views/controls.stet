@@ -8,6 +8,7 @@ import ../state/editor
 import ../state/library
 import ../state/player
 import ./help { Help }
+import ./slider { Slider }
 
 pub view Controls() {
   <section class="controls" aria-label="Controls">
@@ -19,7 +20,7 @@ pub view Controls() {
           <Icon name={icons.play}/> "Play"
         }
       </button>
-      <label class="slider">
+      <Slider>
         <span>"Tempo" <output>"{editor.grove.tempo} bpm"</output></span>
         <input
           type="range"
@@ -28,9 +29,8 @@ pub view Controls() {
           max="160"
           value={editor.grove.tempo}
           on.input={editor.preview(Grove { ..editor.grove, tempo: value })}
-          on.change={editor.keep_draft()}
         />
-      </label>
+      </Slider>
     </div>
     <div class="segmented" role="group" aria-label="Time of day, which sets the scale">
       for hour in Hour.all {

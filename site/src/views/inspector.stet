@@ -6,6 +6,7 @@ import ../rules/meter { Interval, LoopTick }
 import ../rules/tuning { highest_pitch, length_of }
 import ../state/editor
 import ../state/pieces
+import ./slider { Slider }
 import ./wording { beat_name }
 
 pub view Inspector() {
@@ -54,7 +55,7 @@ view NetPanel(index: Size) {
   <Heading class="tinted {variety?.name else "silent"}">
     "{editor.grove.hour.note_name(net.pitch)} net"
   </Heading>
-  <label class="slider">
+  <Slider>
     <span>
       "Pitch"
       <output>
@@ -68,10 +69,9 @@ view NetPanel(index: Size) {
       max={highest_pitch}
       value={net.pitch}
       on.input={pieces.adjust_net(index, Net { ..net, pitch: value })}
-      on.change={editor.keep_draft()}
     />
-  </label>
-  <label class="slider">
+  </Slider>
+  <Slider>
     <span>"Tilt" <output>"{net.tilt}°"</output></span>
     <input
       type="range"
@@ -80,9 +80,8 @@ view NetPanel(index: Size) {
       max="90"
       value={net.tilt}
       on.input={pieces.adjust_net(index, Net { ..net, tilt: value })}
-      on.change={editor.keep_draft()}
     />
-  </label>
+  </Slider>
   <button on.click={pieces.remove_selected()}><Icon name={icons.scissors}/>"Take it down"</button>
   if variety is none {
     <p>"No olive lands here, so it's silent. Drag it onto a flight path."</p>
@@ -104,7 +103,7 @@ view BranchPanel(index: Size) {
   >
     for interval in Interval.all { <option value={interval.name}>{interval.label}</option> }
   </select>
-  <label class="slider">
+  <Slider>
     <span>"First drop" <output>{beat_name(branch.first_drop())}</output></span>
     <input
       type="range"
@@ -114,9 +113,8 @@ view BranchPanel(index: Size) {
       max={branch.interval.ticks - 1}
       value={drop_tick}
       on.input={pieces.adjust_branch(index, Branch { ..branch, drop_tick: value })}
-      on.change={editor.keep_draft()}
     />
-  </label>
+  </Slider>
   <div class="pair">
     <button on.click={pieces.hang_net(index)}><Icon name={icons.plus}/>"Hang a net"</button>
     <button

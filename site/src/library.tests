@@ -13,6 +13,14 @@ test "another grove can be opened, and Undo brings back the player's own" {
   expect saved_grove(tab) == stairs()
 }
 
+test "listening to a tune doesn't cost the player their own grove" {
+  tab = open_grove(stairs())
+  tab.click("Groves")
+  tab.click("Harvest dance")
+  tab.reload()
+  expect saved_grove(tab) == stairs()
+}
+
 fn link_to_stairs() -> Text {
   tab = open_grove(stairs())
   tab.click("Copy a link")

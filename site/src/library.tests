@@ -1,4 +1,4 @@
-import test_tabs { css, open_tab }
+import test_tabs { BrowserTab, css, open_tab, role }
 import ./visits { net_names, open_grove, saved_grove, stairs }
 
 with test_tabs
@@ -52,4 +52,47 @@ test "a link asks before it replaces a grove" {
 test "a link that's cut short is reported" {
   friend = open_tab(link_to_stairs().first_bytes(60), browser: "friend")
   expect friend.is_visible("That link has no grove in it. It may have been cut short.")
+}
+
+// The ways are the menu's five items, and then a link.
+fn choose_another_grove(tab: BrowserTab, way: Int) {
+  if way == 5 { return tab.visit(link_to_stairs()) }
+  tab.click("Groves")
+  items = tab.texts(role(:menuitem))
+  expect items.size == 5
+  tab.click(items[way])
+}
+
+test "a grove that the player has edited is replaced only if they agree, by any way" {
+  tab = open_tab("/", browser: "friend")
+  if each(false, true) {
+    tab.click("Groves")
+    tab.click("Start from nothing")
+  }
+
+  tab.click("Add a branch")
+  own = saved_grove(tab)
+  if each(false, true) { tab.reload() }
+
+  way = each(0..6)
+  choose_another_grove(tab, way)
+  expect saved_grove(tab) == own
+  tab.click("Keep mine")
+  expect saved_grove(tab) == own
+
+  choose_another_grove(tab, way)
+  tab.click("Open it")
+  expect saved_grove(tab) != own
+  tab.click("Undo")
+  expect saved_grove(tab) == own
+}
+
+test "the player isn't asked while they only go from tune to tune" {
+  tab = open_tab("/")
+  choose_another_grove(tab, 1)
+  tab.reload()
+  for (way, nets) in [(3, 9), (4, 0), (0, 11)] {
+    choose_another_grove(tab, way)
+    expect tab.count(css(".net")) == nets
+  }
 }

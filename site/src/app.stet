@@ -1,3 +1,4 @@
+import widgets/dialog { ConfirmDialog }
 import widgets/toasts { ToastList }
 import widgets/tooltips { Tooltips }
 import ./sound/speaker { Speaker }
@@ -25,6 +26,7 @@ view Page() {
       <Timeline/>
     </section>
     <Invitation/>
+    <ConfirmDialog/>
     <ToastList/>
     <Tooltips/>
   </main>

@@ -8,6 +8,7 @@ test "another grove can be opened, and Undo brings back the player's own" {
   (choice, nets) = each(("Moonlit press", 9), ("Surprise me", 9), ("Start from nothing", 0))
   tab.click("Groves")
   tab.click(choice)
+  tab.click("Open it")
   expect tab.count(css(".net")) == nets
   tab.click("Undo")
   expect saved_grove(tab) == stairs()

@@ -3,13 +3,41 @@ import browser
 import codec
 import json
 import router
+import widgets/dialog
 import widgets/toasts
 import ../rules/grove { Branch, Grove, read_grove }
 import ../rules/improvising { improvise }
+import ../rules/tunes { presets }
 import ./editor
 
+pub const replacement_warning =
+  "It takes the place of yours. Undo brings yours back until you leave the page."
+
+var last_from_menu: Grove? = none
+
+live has_own_grove =
+  editor.saved != @last_from_menu and presets.all(((_, preset)) => preset != editor.saved)
+
+// Only one grove is saved, so this asks before it replaces the player's own.
+pub action open_from_menu(grove: Grove) {
+  skip if running
+
+  if @has_own_grove {
+    is_wanted = await dialog.confirm(
+      "Open another grove?",
+      detail: "{replacement_warning} To keep it for good, copy a link to it first.",
+      accept: "Open it",
+      decline: "Keep mine",
+    )
+    if not is_wanted { return }
+  }
+
+  @last_from_menu = grove
+  editor.open(grove)
+}
+
 pub fn start_bare() {
-  editor.open(Grove {
+  open_from_menu(Grove {
     ..editor.saved,
     branches: [Branch { x: 300, y: 90, variety: :kalamata }],
     nets: [],
@@ -17,7 +45,7 @@ pub fn start_bare() {
 }
 
 pub fn surprise() {
-  editor.open(
+  open_from_menu(
     improvise(Random.below(1 << 30)) else return toasts.show("Nothing took root. Try again.")
   )
 }

@@ -53,7 +53,7 @@ view Tools() {
     <Menu>
       view label() { <Icon name={icons.trees}/> "Groves" }
       for (name, grove) in presets key name {
-        <MenuItem on.click={editor.open(grove)}>{name}</MenuItem>
+        <MenuItem on.click={library.open_from_menu(grove)}>{name}</MenuItem>
       }
       <hr/>
       <MenuItem on.click={library.surprise()}>"Surprise me"</MenuItem>

@@ -10,7 +10,7 @@ pub view Invitation() {
       on.close={library.close_offer()}
     >
       <h2>"Open the shared grove?"</h2>
-      <p>"It takes the place of yours. Undo brings yours back until you leave the page."</p>
+      <p>{library.replacement_warning}</p>
       <div class="confirm-buttons">
         <button on.click={library.close_offer()}>"Keep mine"</button>
         <button class="primary" on.click={library.take_offer()}>"Open it"</button>

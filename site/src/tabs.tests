@@ -1,10 +1,10 @@
 // A tab that's frozen, or in the browser's back/forward cache, doesn't hear what other tabs save.
 import json
-import test_tabs { BrowserTab }
+import test_tabs { BrowserTab, css }
 import ./rules/grove { Grove }
 import ./rules/samples { grove_with }
 import ./sound/speaker { Speaker }
-import ./visits { Ear, open_grove, saved_grove, stairs }
+import ./visits { Ear, drag, open_grove, saved_grove, stairs }
 
 with test_tabs, Speaker = Ear {}
 
@@ -21,4 +21,38 @@ test "changing the hour in a tab that has slept doesn't bring back its old grove
   miss_their_edit(tab)
   tab.click("Night")
   expect saved_grove(tab).nets == theirs().nets
+}
+
+fn make_edit(tab: BrowserTab, name: Str) {
+  match name {
+    "drag" => drag(tab, (460, 310), (600, 300))
+    "nudge" => tab.press_in(css("#net-1"), "up")
+    "slide" => tab.type("Tempo", "70")
+    "fit" => {
+      tab.press_in("C4 near beat 3½", "right")
+      tab.press("enter")
+    }
+    "remove" => tab.press_in(css("#net-1"), "delete")
+    "Add a branch" => {
+      tab.click("Deselect")
+      tab.click(name)
+    }
+    else => tab.click(name)
+  }
+}
+
+test "whatever a tab that has slept is asked to do, it shows the newer grove and leaves it saved" {
+  tab = open_grove(stairs())
+  tab.type("Tempo", "100")
+  tab.click("Dusk")
+  tab.click("Undo")
+  tab.click(css(".lane .name"))
+  miss_their_edit(tab)
+  make_edit(
+    tab,
+    each("drag", "nudge", "slide", "fit", "remove", "Add a branch", "Hang a net", "Undo", "Redo"),
+  )
+  expect saved_grove(tab) == theirs()
+  expect tab.is_visible("133 bpm") and tab.is_disabled("Undo") and tab.is_disabled("Redo")
+  expect tab.has_text(css(".toast"), "Another tab had changed the grove")
 }

@@ -56,3 +56,13 @@ test "whatever a tab that has slept is asked to do, it shows the newer grove and
   expect tab.is_visible("133 bpm") and tab.is_disabled("Undo") and tab.is_disabled("Redo")
   expect tab.has_text(css(".toast"), "Another tab had changed the grove")
 }
+
+test "a save that failed isn't taken for another tab's edit" {
+  tab = open_grove(stairs())
+  tab.set_storage_full(true)
+  tab.type("Tempo", "140")
+  tab.click("Add a branch")
+  tab.set_storage_full(false)
+  tab.click("Night")
+  expect saved_grove(tab).tempo == 140 and saved_grove(tab).branches.size == 2
+}

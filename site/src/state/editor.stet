@@ -1,5 +1,6 @@
 // The grove that's being worked on, which is saved at each edit, and its history.
 import storage
+import widgets/toasts
 import extra/undo { History }
 import ../rules/grove { Grove, Net, read_grove }
 import ../rules/score { Score }
@@ -72,6 +73,14 @@ fn restore(version: Grove) {
 }
 
 fn save(edited: Grove) {
+  // A tab that was frozen has missed what the others saved meanwhile.
+  known = copy @saved
+  @slot.read_again()
+  if @saved != known {
+    toasts.show("Another tab had changed the grove, and this is its version. Try your edit again.")
+    return forget_history()
+  }
+
   @slot.set(edited)
   start_revision()
 }

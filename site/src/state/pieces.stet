@@ -38,13 +38,15 @@ pub fn nudge(grip: Grip, event: KeyEvent) {
 }
 
 pub fn add_branch() {
-  editor.commit(with_new_branch(editor.grove) else return)
-  editor.select(:branch(editor.grove.branches.size - 1))
+  edited = with_new_branch(editor.grove) else return
+  editor.select(:branch(editor.grove.branches.size))
+  editor.commit(edited)
 }
 
 pub fn hang_net(branch: Size) {
-  editor.commit(with_net_under(editor.score, branch) else return explain_missing_net())
-  editor.select(:net(editor.grove.nets.size - 1))
+  edited = with_net_under(editor.score, branch) else return explain_missing_net()
+  editor.select(:net(editor.grove.nets.size))
+  editor.commit(edited)
 }
 
 pub fn explain_missing_net() {

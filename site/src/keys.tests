@@ -40,6 +40,15 @@ test "the arrows move a net that was clicked" {
   expect saved_grove(tab).nets[1].middle.x == 468_00
 }
 
+test "the second net can be retuned with the keys alone" {
+  tab = open_grove(stairs())
+  tab.press_in(css("#net-1"), "enter")
+  tab.press("tab")
+  tab.press("tab")
+  tab.press("right")
+  expect net_names(tab) == "A4 D4"
+}
+
 test "Enter on Cancel cancels" {
   tab = open_grove(stairs())
   tab.press_in("C4 near beat 3½", "right")

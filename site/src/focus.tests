@@ -1,0 +1,45 @@
+// These tests move the focus only as a person with a keyboard can.
+import test_tabs { BrowserTab, css, open_tab }
+import ./sound/speaker { Speaker }
+import ./visits { Ear }
+
+with test_tabs, Speaker = Ear {}
+
+fn tab_to(tab: BrowserTab, target: Str) {
+  for _ in 0..60 {
+    if tab.is_focused(target) { return }
+    tab.press("tab")
+  }
+
+  panic("Tab never reached {target}")
+}
+
+test "the keys lead from every net and branch to its own panel" {
+  tab = open_tab("/")
+  index = each(0..14)
+  (piece, control) = if index < 11 {
+    ("#net-{index}", "Take it down")
+  } else {
+    ("#branch-{index - 11}", "Prune this branch")
+  }
+
+  tab_to(tab, css(piece))
+  tab.press("enter")
+  tab.press("tab")
+  expect tab.is_focused("Deselect")
+  tab_to(tab, control)
+  expect tab.count(css("{piece}.selected")) == 1
+}
+
+test "the keys lead from every lane's name to its branch's panel" {
+  tab = open_tab("/")
+  (lane, heading) = each(
+    ("picual", "Picual branch"),
+    ("kalamata", "Kalamata branch"),
+    ("arbequina", "Arbequina branch"),
+  )
+  tab_to(tab, css(".{lane} .name"))
+  tab.press("enter")
+  tab.press("tab")
+  expect tab.is_focused("Deselect") and tab.texts(css(".inspector h2")) == [heading]
+}

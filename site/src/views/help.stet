@@ -21,7 +21,10 @@ pub view Help(on.close) {
     <p>
       "A hollow note falls between ticks. Click its lane's name to snap it, or to change how often the branch drops."
     </p>
-    <p>"Tab to a note, a net or a branch, and the arrow keys move it."</p>
+    <p>
+      "Tab to a note, a net or a branch, and the arrow keys move it. On a net or a branch, Shift "
+      "makes the steps finer, and Enter goes to its panel."
+    </p>
     <shortcuts.Sheet commands={keys.commands}/>
     <footer><button class="primary" on.click={on.close()}>"Back to the grove"</button></footer>
   </Dialog>

@@ -4,13 +4,19 @@ import ../rules/edits { stray_count }
 import ../rules/grove { Branch, Net, most_branches }
 import ../rules/meter { Interval, LoopTick }
 import ../rules/tuning { highest_pitch, length_of }
-import ../state/editor
+import ../state/editor { Piece }
 import ../state/pieces
 import ./slider { Slider }
 import ./wording { beat_name }
 
+// Tab is no way to get here, since it selects each piece and note that it passes.
+pub fn inspect(piece: Piece) {
+  editor.select(piece)
+  Window.focus("inspector")
+}
+
 pub view Inspector() {
-  <section class="inspector" aria-label="Selection" tabindex="-1">
+  <section id="inspector" class="inspector" aria-label="Selection" tabindex="-1">
     match editor.selected {
       some(:net(index)) => <NetPanel key={index} index={index}/>
       some(:branch(index)) => <BranchPanel key={index} index={index}/>

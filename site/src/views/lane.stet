@@ -5,6 +5,7 @@ import ../rules/tuning { Pitch, highest_pitch }
 import ../state/editor
 import ../state/fitting
 import ../state/player
+import ./inspector { inspect }
 import ./motion { ringing_progress }
 import ./wording { when }
 
@@ -19,7 +20,7 @@ pub view Lane(index: Size) {
   branch = editor.grove.branches.get(index) else return
 
   <div class="lane {branch.variety.name}" role="group" aria-label="{branch.variety.label}'s notes">
-    <button class="plain name" on.click={editor.select(:branch(index))}>
+    <button class="plain name" on.click={inspect(:branch(index))}>
       {branch.variety.label}
       <small>{branch.variety.sound}</small>
     </button>

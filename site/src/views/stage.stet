@@ -5,6 +5,7 @@ import ../state/editor
 import ../state/fitting
 import ../state/hand
 import ../state/pieces
+import ./inspector { inspect }
 import ./motion { Olives, RingingNet, RipeningBough }
 import ./paths { FlightPath }
 import ./preview { Preview }
@@ -66,6 +67,7 @@ view NetPiece(index: Size) {
     aria-label="{editor.grove.hour.note_name(net.pitch)} net"
     on.focus={editor.select(:net(index))}
     on.keydown={pieces.nudge(:net(index), event)}
+    on.keydown.enter={inspect(:net(index))}
   >
     <RingingNet score={fitting.sounding} index={index}/>
   </g>
@@ -83,6 +85,7 @@ view BranchPiece(index: Size) {
     aria-label="{branch.variety.label} branch"
     on.focus={editor.select(:branch(index))}
     on.keydown={pieces.nudge(:branch(index), event)}
+    on.keydown.enter={inspect(:branch(index))}
   >
     <RipeningBough score={editor.score} index={index}/>
   </g>

@@ -43,3 +43,13 @@ test "the keys lead from every lane's name to its branch's panel" {
   tab.press("tab")
   expect tab.is_focused("Deselect") and tab.texts(css(".inspector h2")) == [heading]
 }
+
+test "a net still shows that it has the focus after Undo" {
+  tab = open_tab("/")
+  expect not tab.is_visible(css("#net-0 .highlight"))
+  tab_to(tab, css("#net-0"))
+  tab.press("up")
+  expect tab.is_visible(css("#net-0 .highlight"))
+  tab.press("ctrl+z")
+  expect tab.is_focused(css("#net-0")) and tab.is_visible(css("#net-0 .highlight"))
+}

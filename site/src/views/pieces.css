@@ -10,4 +10,4 @@
 .cord { fill: none; stroke: var(--tint); stroke-width: 3.2; }
 .knot { fill: var(--paper); stroke: var(--tint); stroke-width: 2.2; }
 
-.highlight { fill: var(--tint); stroke: var(--tint); stroke-width: 20; stroke-linecap: round; opacity: var(--highlight, 0); }
+.highlight { fill: var(--tint); stroke: var(--tint); stroke-width: 20; stroke-linecap: round; opacity: 0.22; }

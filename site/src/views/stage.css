@@ -4,7 +4,8 @@
 
 /* The picture works out for itself what a press is on. */
 .piece { outline: none; pointer-events: none; }
-.selected { --highlight: 0.22; }
+.stage :global(.highlight) { visibility: hidden; }
+.selected :global(.highlight) { visibility: visible; }
 
 .stage :global(text) {
   fill: var(--tint);

@@ -53,3 +53,16 @@ test "a net still shows that it has the focus after Undo" {
   tab.press("ctrl+z")
   expect tab.is_focused(css("#net-0")) and tab.is_visible(css("#net-0 .highlight"))
 }
+
+test "whichever key is pressed on a piece, it stays highlighted while it has the focus" {
+  tab = open_tab("/")
+  piece = each("#net-0", "#branch-0")
+  tab_to(tab, css(piece))
+  for key in ["delete", "ctrl+z", "up", "ctrl+z", "ctrl+shift+z", "escape", "backspace"] {
+    tab.press(key)
+    expect tab.is_focused(css(piece)) and tab.is_visible(css("{piece} .highlight"))
+  }
+
+  tab.press("tab")
+  expect not tab.is_visible(css("{piece} .highlight"))
+}

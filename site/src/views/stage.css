@@ -5,7 +5,7 @@
 /* The picture works out for itself what a press is on. */
 .piece { outline: none; pointer-events: none; }
 .stage :global(.highlight) { visibility: hidden; }
-.selected :global(.highlight) { visibility: visible; }
+.selected :global(.highlight), .piece:focus :global(.highlight) { visibility: visible; }
 
 .stage :global(text) {
   fill: var(--tint);

@@ -1,4 +1,4 @@
-import test_tabs { css }
+import test_tabs { css, open_tab }
 import ./rules/samples { grove_with, net_at }
 import ./sound/speaker { Speaker }
 import ./visits { Ear, net_names, note_names, open_grove, saved_grove, stairs }
@@ -67,6 +67,13 @@ test "nets that are hung by the button land on ticks" {
   }
 
   expect note_names(tab) == ["G4 on beat 2½", "G4 on beat 4"]
+}
+
+test "Hang a net hangs one in the grove that the page opens with" {
+  tab = open_tab("/")
+  tab.click(css(".{each("picual", "kalamata", "arbequina")} .name"))
+  tab.click("Hang a net")
+  expect tab.count(css(".net")) == 12 and tab.count(css("#net-11.selected")) == 1
 }
 
 test "Snap to ticks fits each stray bounce" {

@@ -25,7 +25,8 @@ pub fn with_new_branch(grove: Grove) -> Grove? {
 
 // Hangs a net on a tick of a branch's last arc, tilted toward the grove's middle if it can be.
 pub fn with_net_under(score: Score, branch: Size) -> Grove? {
-  claim if result is some(changed) { changed.is_valid() }
+  claim if score.grove.is_valid() { (result is none) == (score.grove.nets.size == most_nets) }
+  claim if result is some(changed) { changed.is_valid() and adds_a_net(score.grove, changed) }
 
   flight = score.flights[branch]
   last_tick = nearest_tick(flight.bounces.last()?.step else 0)
@@ -109,6 +110,12 @@ fn snap_bounce(score: Score, branch: Size, bounce: Size) -> Score? {
 
 pub fn stray_count(score: Score, branch: Size) -> Int {
   score.flights[branch].bounces.count(bounce => bounce.step % steps_per_tick != 0)
+}
+
+spec fn adds_a_net(before: Grove, after: Grove) -> Bool {
+  (after.branches, after.hour, after.tempo) == (before.branches, before.hour, before.tempo)
+    and after.nets.size == before.nets.size + 1
+    and after.nets[..before.nets.size] == before.nets
 }
 
 spec fn first_stray(bounces: [Bounce]) -> Int {

@@ -1,7 +1,7 @@
 // The grove that's being worked on, which is saved at each edit, and its history.
 import storage
-import widgets/toasts
 import extra/undo { History }
+import widgets/toasts
 import ../rules/grove { Grove, Net, read_grove }
 import ../rules/score { Score }
 import ../rules/tunes { presets }

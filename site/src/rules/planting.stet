@@ -105,7 +105,7 @@ pub fn with_bounce(score: Score, net: Net, branch: Size, bounce: Size, step: Int
 }
 
 // A net needs air round it, to look tidy and to leave the player room to slide it.
-fn has_room(net: Net, others: [Net]) -> Bool {
+pub fn has_room(net: Net, others: [Net]) -> Bool {
   points = points_along(net.cord())
   taken = others.flat_map(other => points_along(other.cord()))
   points.all(

@@ -25,7 +25,7 @@ pub action open_from_menu(grove: Grove) {
   if @has_own_grove {
     is_wanted = await dialog.confirm(
       "Open another grove?",
-      detail: "{replacement_warning} To keep it for good, copy a link to it first.",
+      detail: "{replacement_warning} To keep yours for good, copy a link first.",
       accept: "Open it",
       decline: "Keep mine",
     )

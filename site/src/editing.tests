@@ -84,6 +84,16 @@ test "Snap to ticks fits each stray bounce" {
   expect tab.is_disabled("Snap to ticks")
 }
 
+test "Snap to ticks says which note it would lose, and can be canceled" {
+  narrow = grove_with([net_at(300, 262, tilt: 45), net_at(440, 310, pitch: 15)])
+  tab = open_grove(narrow)
+  tab.click(css(".lane .name"))
+  tab.click("Snap to ticks")
+  expect tab.count(css("button.note")) == 2 and tab.texts(css(".message .badge")) == ["C6: lost"]
+  tab.click("Cancel")
+  expect saved_grove(tab) == narrow
+}
+
 test "Snap to ticks owns up to the bounces that it can't fit" {
   tab = open_grove(grove_with([net_at(300, 250)]))
   tab.click(css(".lane .name"))

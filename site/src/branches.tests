@@ -43,6 +43,7 @@ test "Snap to ticks snaps the branch that's selected" {
   tab = open_grove(duet())
   tab.click(css(".picual .name"))
   tab.click("Snap to ticks")
+  tab.click("Accept")
   expect note_names(tab, lane: "picual") == ["A4 on beat 2½", "C4 on beat 3½"]
   expect note_names(tab) == ["G3 near beat 2¾"]
 }

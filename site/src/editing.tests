@@ -1,4 +1,5 @@
 import test_tabs { css, open_tab }
+import ./rules/grove { Branch }
 import ./rules/samples { grove_with, net_at }
 import ./sound/speaker { Speaker }
 import ./visits { Ear, net_names, note_names, open_grove, saved_grove, stairs }
@@ -80,6 +81,9 @@ test "Snap to ticks fits each stray bounce" {
   tab = open_grove(stairs())
   tab.click(css(".lane .name"))
   tab.click("Snap to ticks")
+  expect tab.texts(css(".message > *"))
+    == ["Snap A4 to beat 2½?", "Later bounces:", "C4: 0.1 ticks later"]
+  tab.press("enter")
   expect note_names(tab) == ["A4 on beat 2½", "C4 on beat 3½"]
   expect tab.is_disabled("Snap to ticks")
 }
@@ -98,7 +102,18 @@ test "Snap to ticks owns up to the bounces that it can't fit" {
   tab = open_grove(grove_with([net_at(300, 250)]))
   tab.click(css(".lane .name"))
   tab.click("Snap to ticks")
+  tab.click("Accept")
   expect tab.has_text(css(".toast"), "{tab.count(css(".loose"))} bounces couldn't be snapped.")
+}
+
+test "Snap to ticks proposes nothing if no bounce can be snapped" {
+  var shared = grove_with([net_at(300, 250, tilt: 45)])
+  shared.branches.push(Branch { x: 310, y: 100, variety: :picual })
+  tab = open_grove(shared)
+  tab.click(css(".kalamata .name"))
+  tab.click("Snap to ticks")
+  expect tab.has_text(css(".toast"), "1 bounce couldn't be snapped.")
+  expect not tab.is_visible("Accept")
 }
 
 test "random clicks and keys never break the page" {

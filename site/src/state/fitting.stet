@@ -1,4 +1,6 @@
 // Moving a note on the timeline. Nothing in the grove changes until the move is accepted.
+import widgets/toasts
+import ../rules/edits { snapped, stray_count }
 import ../rules/fit { Refusal, fit, open_ticks }
 import ../rules/meter { steps_per_tick, ticks_per_loop }
 import ../rules/score { Note, Score }
@@ -7,8 +9,9 @@ import ./editor
 // A press that moves fewer pixels than this is a click.
 const least_drag = 4.0
 
-// `tick` counts from the olive's drop, and is none while the note is still in its own place.
-data Request { note: Note, tick: Int? = none, revision: Int }
+// `tick` counts from the olive's drop, and is none while the note is still in its own place. In a
+// snap, this is the first note to move, and the later ones are snapped after it.
+data Request { note: Note, tick: Int? = none, is_snap: Bool = false, revision: Int }
 
 data Drag { pointer: Int, from_x: F64, from_age: Int, has_moved: Bool = false }
 
@@ -26,6 +29,7 @@ live request = if @latest?.revision == editor.revision and editor.grove == edito
 
 pub live held = @request?.note
 pub live tick = @request?.tick
+pub live is_snap = @request?.is_snap else false
 pub live openings = @held.map(note => open_ticks(editor.score, note.branch, note.bounce)) else []
 pub live outcome = try_fit()
 pub live proposed: Score? = if @outcome is some(:fits(score)) { score } else { none }
@@ -36,6 +40,7 @@ pub live sounding = if @is_auditioning and @proposed is some(score) { score } el
 
 fn try_fit() -> Outcome? {
   note = try @held
+  if @is_snap { return :fits(snapped(editor.score, note.branch)) }
   score = fit(editor.score, note.branch, note.bounce, try @tick) catch refusal {
     return :refused(refusal)
   }
@@ -74,6 +79,34 @@ pub fn nudge_earlier(note: Note) { nudge(note, as_shown(note).age.ceil_div(steps
 fn nudge(note: Note, wanted: Int) {
   hold(note)
   ask(note, wanted)
+}
+
+pub fn propose_snap(branch: Size) {
+  cancel()
+  tidy = snapped(editor.score, branch).flights[branch].bounces
+  for i, bounce in editor.score.flights[branch].bounces {
+    if tidy[i] == bounce { continue }
+    note = editor.score.note(branch, i, editor.grove.branches[branch].first_drop())
+    @latest = Request {
+      note,
+      tick: tidy[i].step / steps_per_tick,
+      is_snap: true,
+      revision: editor.revision,
+    }
+
+    return
+  }
+
+  report_strays(editor.score, branch)
+}
+
+fn report_strays(score: Score, branch: Size) {
+  strays = stray_count(score, branch)
+  if strays > 0 {
+    toasts.show(
+      "{strays.with_noun("bounce", "bounces")} couldn't be snapped. Drag a hollow note to see why."
+    )
+  }
 }
 
 // Taking hold of another note forgets all about the last one, even a drag that never ended.
@@ -115,7 +148,9 @@ pub fn interrupt(event: PointerEvent) {
 pub fn audition(is_on: Bool) { @is_auditioning = is_on }
 
 pub fn accept() {
-  editor.commit((@proposed else return).grove)
+  score = @proposed else return
+  if @is_snap and @held is some(note) { report_strays(score, note.branch) }
+  editor.commit(score.grove)
   cancel()
 }
 

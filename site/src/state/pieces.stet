@@ -1,6 +1,6 @@
 // Changing nets and branches with the buttons, sliders and keys.
 import widgets/toasts
-import ../rules/edits { snapped, stray_count, with_net_under, with_new_branch }
+import ../rules/edits { with_net_under, with_new_branch }
 import ../rules/geometry { Segment, pixels }
 import ../rules/grips { Grip, dragged }
 import ../rules/grove { Branch, Net, most_nets }
@@ -67,14 +67,4 @@ pub fn remove_selected() {
 
   editor.select(none)
   editor.commit(edited)
-}
-
-pub fn snap_to_ticks(branch: Size) {
-  editor.commit(snapped(editor.score, branch).grove)
-  strays = stray_count(editor.score, branch)
-  if strays > 0 {
-    toasts.show(
-      "{strays.with_noun("bounce", "bounces")} couldn't be snapped. Drag a hollow note to see why."
-    )
-  }
 }

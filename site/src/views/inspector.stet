@@ -5,6 +5,7 @@ import ../rules/grove { Branch, Net, most_branches }
 import ../rules/meter { Interval, LoopTick }
 import ../rules/tuning { highest_pitch, length_of }
 import ../state/editor { Piece }
+import ../state/fitting
 import ../state/pieces
 import ./slider { Slider }
 import ./wording { beat_name }
@@ -126,7 +127,10 @@ view BranchPanel(index: Size) {
     <button
       data-tip="Fit each hollow note to a tick beside it"
       disabled={stray_count(editor.score, index) == 0}
-      on.click={pieces.snap_to_ticks(index)}
+      on.click={
+        fitting.propose_snap(index)
+        if fitting.is_snap { Window.focus("accept") }
+      }
     >
       <Icon name={icons.magnet}/>"Snap to ticks"
     </button>

@@ -24,7 +24,9 @@ view Fitted(note: Note, score: Score) {
 
   <g class="preview">
     <path class="new-arc" d={line_through(flight.path[parting..])}/>
-    <SlidNet note={note} net={score.grove.nets[note.net]}/>
+    for index, net in score.grove.nets key index {
+      if net != editor.grove.nets[index] { <SlidNet index={index} net={net}/> }
+    }
     for i, bounce in flight.bounces[note.bounce..] key i {
       <circle class="new-bounce" cx={px(bounce.olive.at.x)} cy={px(bounce.olive.at.y)} r="6"/>
     }
@@ -33,7 +35,7 @@ view Fitted(note: Note, score: Score) {
 
 view Refused(note: Note, refusal: Refusal) {
   <g class="preview refused">
-    if refusal.net is some(net) { <SlidNet note={note} net={net}/> }
+    if refusal.net is some(net) { <SlidNet index={note.net} net={net}/> }
     if refusal.clash is some(at) {
       <g class="clash" transform="translate({px(at.x)} {px(at.y)})">
         <circle r="11"/>
@@ -43,8 +45,8 @@ view Refused(note: Note, refusal: Refusal) {
   </g>
 }
 
-view SlidNet(note: Note, net: Net) {
-  (from, to) = (editor.grove.nets[note.net].cord(), net.cord())
+view SlidNet(index: Size, net: Net) {
+  (from, to) = (editor.grove.nets[index].cord(), net.cord())
 
   <path class="rails" d="M{xy(from.from)}L{xy(to.from)}M{xy(from.to)}L{xy(to.to)}"/>
   <Hammock net={net} label={editor.grove.hour.note_name(net.pitch)}/>

@@ -19,7 +19,12 @@ pub view ProposalBar() {
       <button data-tip="Leave the net where it is" data-tip-keys="Esc" on.click={fitting.cancel()}>
         "Cancel"
       </button>
-      <button class="primary" disabled={fitting.proposed is none} on.click={fitting.accept()}>
+      <button
+        id="accept"
+        class="primary"
+        disabled={fitting.proposed is none}
+        on.click={fitting.accept()}
+      >
         "Accept"
       </button>
     }
@@ -37,7 +42,7 @@ view Message() {
     place = beat_name(fitting.as_shown(note).step())
     match fitting.outcome {
       some(:fits(score)) => {
-        <strong>"Move {name} to {place}?"</strong>
+        <strong>"{if fitting.is_snap { "Snap" } else { "Move" }} {name} to {place}?"</strong>
         <LaterBounces note={note} fitted={score}/>
       }
       some(:refused(refusal)) => {

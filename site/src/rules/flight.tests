@@ -30,6 +30,11 @@ test "of two nets within one stride, the nearer is struck" {
   expect flight_through([net_at(300, 249), net_at(300, 251)]).bounces[0].net == 0
 }
 
+test "a steep net can't be struck through a level one that covers it" {
+  // The olive's stride crosses the level net at 250, and the steep one at 251.
+  expect flight_through([net_at(300, 250), net_at(300, 251, tilt: 80)]).bounces[0].net == 0
+}
+
 test "an olive that never leaves a net is kept by it in the end" {
   flight = fly(pixels(1000, 50), [net_at(1000, 577).cord()])
   expect flight.bounces.size == most_bounces

@@ -1,5 +1,5 @@
 import ./geometry { pixels }
-import ./grove { Net }
+import ./grove { Net, Tilt }
 import ./samples { Placement, grove_with, net_at, tangled_grove }
 
 fn flight_through(nets: [Net]) -> Flight { flights_in(grove_with(nets))[0] }
@@ -33,6 +33,38 @@ test "of two nets within one stride, the nearer is struck" {
 test "a steep net can't be struck through a level one that covers it" {
   // The olive's stride crosses the level net at 250, and the steep one at 251.
   expect flight_through([net_at(300, 250), net_at(300, 251, tilt: 80)]).bounces[0].net == 0
+}
+
+// The first `parts` hundredths of a segment, drawn 100 times as large so that nothing is rounded.
+fn enlarged(segment: Segment, parts: Int = 100) -> Segment {
+  from = segment.from.times(100)
+  Segment { from, to: from.plus(segment.span().times(parts)) }
+}
+
+// A net that's hung across an olive's stride, by its middle or by its left end.
+data Crossing { depth: u8, tilt: Tilt, is_upright: Bool, is_by_end: Bool }
+
+fn Crossing.cord(self, stride: Segment) -> Segment {
+  middle = stride.from.plus(Point { x: 0, y: Int(@depth) + 1 })
+  net = Net { middle, pitch: 15, tilt: if @is_upright { 90 } else { @tilt } }
+  if @is_by_end { Net { ..net, middle: net.cord().to }.cord() } else { net.cord() }
+}
+
+test "an olive reaches no other net before the one that it strikes" (
+  crossings: [Crossing; 3],
+  sideways: i8,
+  is_straight: Bool,
+) {
+  velocity = Point { x: if is_straight { 0 } else { sideways }, y: 300 }
+  stride = Olive { at: pixels(300, 250), velocity }.stride()
+  cords = crossings.map(crossing => crossing.cord(stride))
+  struck = first_touched(stride, cords) else return
+  for parts in 0..=100 {
+    way = enlarged(stride, parts)
+    if cords.any(cord => enlarged(cord).touches(way)) {
+      expect enlarged(cords[struck]).touches(way)
+    }
+  }
 }
 
 test "an olive that never leaves a net is kept by it in the end" {

@@ -112,16 +112,16 @@ pub fn is_gone(at: Point) -> Bool {
   at.y >= ground_at(at.x) or not (-margin <= at.x <= width * pixel + margin)
 }
 
-// Of the cords that the stride touches, the one that's nearest to where it begins.
+// Of the cords that the stride touches, the one that it reaches first.
 fn first_touched(stride: Segment, cords: [Segment]) -> Size? {
   claim (result is none) == every cord in cords { not cord.touches(stride) }
   claim if result is some(index) { index < cords.size and cords[index].touches(stride) }
 
   var nearest: Size? = none
-  var least_gap = 0
+  var least_gap = 0.0
   for index, cord in cords {
     if not cord.touches(stride) { continue }
-    gap = cord.span().cross(stride.from.minus(cord.from)).abs() / cord.span().length()
+    gap = stride.share_before(cord)
     if nearest is none or gap < least_gap {
       nearest = index
       least_gap = gap

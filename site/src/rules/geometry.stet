@@ -49,6 +49,17 @@ pub fn Segment.touches(self, other: Segment) -> Bool {
     and other.separates(self)
 }
 
+// How much of this segment, from 0 to 1, comes before it reaches another that it touches.
+pub fn Segment.share_before(self, other: Segment) -> F64 {
+  (span, to_start, to_end) = (@span(), other.from.minus(@from), other.to.minus(@from))
+  turn = span.cross(other.span())
+  if turn != 0 { return F64(to_start.cross(other.span())) / F64(turn) }
+
+  // The two lie along one line.
+  ahead = min(to_start.dot(span), to_end.dot(span))
+  if ahead <= 0 { 0.0 } else { F64(ahead) / F64(span.dot(span)) }
+}
+
 fn overlap(a: Int, b: Int, c: Int, d: Int) -> Bool {
   min(a, b) <= max(c, d) and min(c, d) <= max(a, b)
 }

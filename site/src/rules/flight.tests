@@ -67,6 +67,10 @@ test "an olive reaches no other net before the one that it strikes" (
   }
 }
 
+test "a net through a branch's tip doesn't buzz" {
+  expect flight_through([net_at(300, 100)]).bounces.count(bounce => bounce.step < 16) == 1
+}
+
 test "an olive that never leaves a net is kept by it in the end" {
   flight = fly(pixels(1000, 50), [net_at(1000, 577).cord()])
   expect flight.bounces.size == most_bounces

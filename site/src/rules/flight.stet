@@ -23,6 +23,13 @@ pub data Bounce { step: Int, net: Size, force: Int, olive: Olive }
 pub data Flight { path: List<Point>, bounces: List<Bounce> }
 
 pub fn flights_in(grove: Grove) -> List<Flight> {
+  // No olive starts on a cord, which it could never get clear of.
+  claim every flight in result {
+    every net in grove.nets {
+      not net.cord().touches(Segment { from: flight.path[0], to: flight.path[0] })
+    }
+  }
+
   cords = grove.nets.map(net => net.cord())
   grove.branches.map(branch => fly(branch.tip(), cords))
 }

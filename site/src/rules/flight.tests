@@ -82,3 +82,22 @@ test "every flight ends by itself" (placements: [Placement; 8]) {
     expect is_gone(flight.path[flight.path.size - 1]) or flight.bounces.size == most_bounces
   }
 }
+
+test "an olive hops for a tick or more before it strikes the same net again" (
+  placements: [Placement; 3],
+  tilts: [Tilt; 2],
+  offset: u8,
+) {
+  // Two of the nets pass through a tip, or within a hair of it.
+  var grove = tangled_grove(placements)
+  tip = grove.branches[0].tip()
+  beside = tip.plus(Point { x: Int(offset) % 3 - 1, y: Int(offset) % 7 - 3 })
+  grove.nets.push(Net { middle: tip, pitch: 9, tilt: tilts[0] })
+  grove.nets.push(Net { middle: beside, pitch: 9, tilt: tilts[1] })
+  for flight in flights_in(grove) {
+    for i in 1..flight.bounces.size {
+      (last, next) = (flight.bounces[i - 1], flight.bounces[i])
+      expect next.net != last.net or next.step >= last.step + 16
+    }
+  }
+}

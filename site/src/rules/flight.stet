@@ -31,7 +31,18 @@ pub fn flights_in(grove: Grove) -> List<Flight> {
   }
 
   cords = grove.nets.map(net => net.cord())
-  grove.branches.map(branch => fly(branch.tip(), cords))
+  grove.branches.map(branch => fly(release_point(branch.tip(), cords), cords))
+}
+
+// If a cord passes through the tip, the olive starts a hair above it. It goes sideways too, since
+// the cord may be upright.
+fn release_point(tip: Point, cords: [Segment]) -> Point {
+  var at = tip
+  while cords.any(cord => cord.touches(Segment { from: at, to: at })) {
+    at = at.plus(Point { x: 1, y: -3 })
+  }
+
+  at
 }
 
 pub fn fly(tip: Point, cords: [Segment]) -> Flight {

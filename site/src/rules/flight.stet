@@ -23,6 +23,29 @@ pub data Bounce { step: Int, net: Size, force: Int, olive: Olive }
 pub data Flight { path: List<Point>, bounces: List<Bounce> }
 
 pub fn flights_in(grove: Grove) -> List<Flight> {
+  // Each flight starts at its own branch's tip, unless a cord is there.
+  claim result.size == grove.branches.size
+  claim every i, branch in grove.branches {
+    result[i].path[0] == branch.tip() or any net in grove.nets {
+      net.cord().touches(Segment { from: branch.tip(), to: branch.tip() })
+    }
+  }
+
+  // No olive passes through any of the grove's nets, and each bounce names the net that it's on.
+  claim every flight in result {
+    every step in 1..flight.path.size {
+      every net in grove.nets {
+        is_clear(flight.path[step - 1], flight.path[step], [net.cord()])
+      }
+    }
+  }
+
+  claim every flight in result {
+    every bounce in flight.bounces {
+      arrives_at(flight.bounces, bounce, grove.nets[bounce.net].cord())
+    }
+  }
+
   // No olive starts on a cord, which it could never get clear of.
   claim every flight in result {
     every net in grove.nets {
@@ -65,13 +88,7 @@ pub fn fly(tip: Point, cords: [Segment]) -> Flight {
   }
 
   // A bounce's net is one that the olive was about to touch, at the speed that it arrived with.
-  claim every bounce in result.bounces {
-    any arriving: Olive {
-      arriving.at == bounce.olive.at
-        and has_velocity_at(result.bounces, bounce.step, arriving.velocity.x, arriving.velocity.y)
-        and cords[bounce.net].touches(arriving.stride())
-    }
-  }
+  claim every bounce in result.bounces { arrives_at(result.bounces, bounce, cords[bounce.net]) }
 
   // At every other step the olive falls freely, so no net turns it without sounding.
   claim every step in 0..result.path.size - 1 {
@@ -113,6 +130,14 @@ pub fn fly(tip: Point, cords: [Segment]) -> Flight {
 
 pub spec fn is_clear(from: Point, to: Point, cords: [Segment]) -> Bool {
   from == to or every cord in cords { not cord.touches(Segment { from, to }) }
+}
+
+spec fn arrives_at(bounces: [Bounce], bounce: Bounce, cord: Segment) -> Bool {
+  any arriving: Olive {
+    arriving.at == bounce.olive.at
+      and has_velocity_at(bounces, bounce.step, arriving.velocity.x, arriving.velocity.y)
+      and cord.touches(arriving.stride())
+  }
 }
 
 // Whether (x, y) is what gravity has made of the olive's velocity since its last bounce or its

@@ -3,6 +3,7 @@ import ./flight { Bounce, Flight, flights_in }
 import ./geometry { Point }
 import ./grove { Branch, Grove, Variety }
 import ./meter { beats_per_loop, steps_per_beat, steps_per_loop, steps_per_tick }
+import ./pace { next_sounding }
 import ./tuning { Pitch }
 
 // No other file can change a score, so its flights are never out of date, and they stay the same
@@ -126,6 +127,24 @@ pub fn Score.olive_ages(self, branch: Size, step: Int) -> List<Int> {
   }
 
   ages
+}
+
+// What's heard agrees with what's seen.
+pub proof fn an_olive_is_there_when_a_note_sounds(score: Score, note: Note, from: Int) {
+  require drops_at(score.grove.branches[note.branch], note.drop)
+  require 0 <= note.age < score.flights[note.branch].path.size
+  claim if next_sounding(note, from) returns step {
+    if score.olive_ages(note.branch, step) returns ages { ages.has(note.age) }
+  }
+
+  if next_sounding(note, from) returns step {
+    drops_repeat_each_loop(score.grove.branches[note.branch], note.drop, step - note.age)
+  }
+}
+
+proof fn drops_repeat_each_loop(branch: Branch, drop: Int, other: Int) {
+  require drops_at(branch, drop) and (other - drop).floor_mod(steps_per_loop) == 0
+  claim drops_at(branch, other)
 }
 
 spec fn drops_at(branch: Branch, step: Int) -> Bool {

@@ -112,7 +112,6 @@ pub fn snapped(score: Score, branch: Size) -> Score {
   while bounce < tidy.flights[branch].bounces.size {
     invariant differs_by_slides(score.grove, tidy.grove)
     invariant if bounce <= settled { identical(tidy, score) }
-    invariant keeps_other_branches(score, tidy, branch)
     invariant if bounce > settled and can_snap(score, branch, settled) {
       is_snapped(score, tidy, branch, settled)
     }

@@ -7,40 +7,48 @@ A musical toy in a web page. Branches drop olives over a terraced grove, the oli
     stet test --scripts # also records the built page's sound, with Python 3 and Chromium
     stet prove
 
+## Questions for the owner
+
+- **Should the page keep more than one grove?** It saves one, and asks before another replaces the player's own. After that, only Undo or a link brings it back, and Undo ends with a reload or with an edit in another tab. The alternative is a shelf of saved groves.
+- **Should Snap to ticks refuse to lose a note?** It lists the notes that it would lose, and the player decides. The alternative leaves more notes hollow.
+- **Does "earlier" mean earlier in the olive's flight, or further left on the timeline?** The page takes the first. A long flight runs over the end of the loop, and a move applies to every olive from its branch, so notes to the left can change. The alternative refuses most moves on a branch that drops more than once in a loop.
+
 ## How to play
 
 - **Press Play.** On each flight path, a dash marks a tick and a numbered circle marks a beat. A beat has four ticks.
 - **Drag across the sky** to stretch a net. Drag a net or a branch's tip to move it, and pull a knot to retune a net.
 - **Drag a note on the timeline.** The ticks that it can reach are shaded. The page draws the slid net and the new path, and lists the later bounces that would shift, be lost or be added. You can hear the move first, and then accept or cancel it.
-- **Click a lane's name** to change when its branch drops, or to snap its hollow notes, which fall between ticks.
+- **Click a lane's name** to change when its branch drops, or to snap its hollow notes, which fall between ticks. A snap is previewed as a move is. **Hang a net** puts one on the branch's last arc, or else in open sky.
+- **With the keyboard,** Tab to a note, a net or a branch, and move it with the arrows. Enter goes from a net or a branch to its panel.
 - The time of day sets the scale. **Groves** has three tunes, and can make up more. Your grove is saved in the browser, and can be shared as a link. Help lists the keys.
 
 ## The rules
 
 | Rule | Proved | Only tested |
 |-|-|-|
-| Olives from one branch follow the same path until something is edited. | A branch has one path, which is worked out from the grove alone. The olives in the air are exactly those that the branch's schedule has dropped along that path. | That the page draws each one there. |
-| Olives bounce off the nets. | An olive never passes through a net. Each bounce is on a net that the olive was about to touch, and between bounces it falls freely. | How fast and which way it leaves a net, that the nearer of two nets is struck, and where a net's cord and the ground lie. |
-| The bounces are heard as a loop. | Each bounce of each olive has a note. Each note is a real bounce, with its net's pitch. | That each note sounds once in a loop, and on time. |
+| Olives from one branch follow the same path until something is edited. | A branch has one path, which is worked out from the grove alone, and starts at its tip unless a cord is there. The olives in the air are exactly those that the branch's schedule has dropped along that path. | That the page draws each one there. |
+| Olives bounce off the nets. | An olive never passes through a net. Each bounce is on a net that the olive was about to touch, and between bounces it falls freely. | How fast and which way it leaves a net, that it strikes the first net that it reaches and then hops clear, and where a net's cord and the ground lie. |
+| The bounces are heard as a loop. | Each bounce of each olive has a note. Each note is a real bounce, with its net's pitch, and is due only when an olive is at that bounce. | That each note sounds once in a loop, and on time. |
 | A fitted net lands its bounce on the requested tick, and leaves earlier bounces alone. | If a fit is allowed, the bounce is exactly on that tick and on the same net. The olive's earlier bounces, the other branches' flights and the nets that they play are unchanged. Nothing is edited but that net's place. | That a drag asks for the tick under the pointer, and that Accept saves what was previewed. |
 | Moves that would block an earlier arc are refused. | If a fit is allowed, the olive's path is unchanged up to the old bounce or the new one, whichever is first, and the net touches none of that path. | That the page won't accept a refused move. |
 | A fair move is allowed, and its tick is shaded. | A refusal's reason is true, with the net in the place where it was tried. The ticks to shade are exactly those that a fit allows. | That the net is tried in the right place, and so that no fair move is refused. Also the words for each reason, and the drawing of the shading. |
 | A move shows how the later bounces would change. | Each old bounce is listed, and one that's kept or shifted is in the new flight at the time given. The list has as many new bounces as the flight does. A net is said to lose one only if it has fewer, and to gain one only if it has more. | How the bounces are paired if a net has several, and what the page draws and says. |
-| Snapping leaves alone all that comes earlier. | The other branches, and the bounces before the first hollow note, keep their times, arcs and nets. Only nets' places are edited. That first note ends on a tick beside it, if either is open. | That the nearer tick is chosen, and that the later hollow notes are snapped too. |
+| Snapping leaves alone all that comes earlier. | The other branches, and the bounces before the first hollow note, keep their times, arcs and nets. Only nets' places are edited. That first note ends on a tick beside it, if either is open. | That the nearer tick is chosen, that the later hollow notes are snapped too, and that nothing is saved before Accept. |
+| Hang a net always hangs one. | It adds one net inside the grove and edits nothing else, unless there are 32 already. | That the net goes where it keeps the notes that were there. |
 | Shorter nets sound higher. | In every scale, a shorter length has a higher note. | That a net is drawn at that length, and that the note that's heard is the one that's named. |
 
 Landing on the tick and blocking no arc are checked on every call: `fit` flies every olive again with the net in its new place, and refuses the move if a rule would break. What's proved is that nothing gets past that check, and that it raises no false alarm.
 
-All of this uses one test of whether two lines touch. It's proved to miss no crossing, and only tested to find none where there isn't one. No proof covers a call that panics, or the page's handlers and views. The beat marks, saving, Undo and links are only tested.
+All of this uses one test of whether two lines touch. It's proved to miss no crossing, and only tested to find none where there isn't one. No proof covers a call that panics, or the page's handlers and views. The beat marks, the keyboard, saving, Undo and links are only tested.
 
 The sound is only tested. test/sound.py plays the built page in Chromium on a stand-in clock, and measures the samples that would reach the speakers: each tone's pitch and start, and that a crowd of olives doesn't clip. No test has a real sound device.
 
 ## Where the brief was silent
 
-- **"Earlier" means earlier in that olive's flight.** A long flight runs over the end of the loop, so a later bounce can show to the left on the timeline. Moving a note moves that bounce for every olive from its branch.
 - **A fit never changes another branch,** since in a loop all of its arcs have come earlier. So a net that two branches play can only be moved by hand.
 - **Edits by hand are free.** They may change any bounce, and Undo takes them back.
-- **Snapping has no preview.** Like any fit, it may shift or lose the bounces after a note that it moves.
+- **A preview pairs a net's bounces in order.** So if a net loses the first of two, the list says that one shifts and the other is lost. The timeline shows the notes as they would be.
+- **A tab that has missed another's edit gives way.** It drops its own next edit, shows the newer grove and says so.
 - A net is cut to one of 16 lengths, so it's always in the scale. A grove has up to 32 nets and four branches, and an olive bounces up to 16 times.
 
 ## The code

@@ -72,3 +72,12 @@ test "however a slider's pull ends, what it shows is saved, and notes can be mov
   tab.focus(css(piece))
   expect tab.value(slider) == shown
 }
+
+test "a whole pull is one step to undo, even if another slider had the focus" {
+  tab = open_grove(stairs())
+  tab.focus(css("#net-0"))
+  tab.focus("Tilt")
+  pull_slider(tab, "Tempo", each(Ending.let_go, Ending.interrupted))
+  tab.click("Undo")
+  expect saved_grove(tab) == stairs() and tab.is_disabled("Undo")
+}

@@ -96,6 +96,15 @@ test "every fair move is allowed, in any grove" (placements: [Placement; 6]) {
   }
 }
 
+test "fair moves are allowed when an upright net passes through a tip" {
+  score = Score(tangled_grove([
+    Placement { branch: 1, step: 0, pitch: 0, tilt: -90 },
+    Placement { branch: 1, step: 0, pitch: 0, tilt: -2 },
+  ]))
+  expect not score.flights[1].bounces.is_empty()
+  for bounce in 0..score.flights[1].bounces.size { _ = check_fair_moves(score, 1, bounce) }
+}
+
 test "every note of the page's own tunes has a fair move, besides staying where it is" {
   score = Score(presets[each(0..presets.size)].1)
   for branch, flight in score.flights {

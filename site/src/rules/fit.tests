@@ -106,6 +106,10 @@ test "the open ticks end where something is in the way" {
   expect open_ticks(Score(grove_with([ramp(), net_at(300, 330)])), 0, 0) == [1, 2, 3, 4, 5, 6, 7]
 }
 
+test "a net through the tip can be slid down the fall" {
+  expect open_ticks(Score(grove_with([net_at(300, 100)])), 0, 0) == [1, 2, 3, 4, 5, 6, 7, 8, 9, 10]
+}
+
 test "the open ticks reach from one end of a tall arc to the other" {
   // The olive falls from the highest tip to the lowest terrace, and comes down again 20 ticks
   // later.

@@ -26,7 +26,7 @@ A musical toy in a web page. Branches drop olives over a terraced grove, the oli
 
 | Rule | Proved | Only tested |
 |-|-|-|
-| Olives from one branch follow the same path until something is edited. | A branch has one path, which is worked out from the grove alone, and starts at its tip unless a cord is there. The olives in the air are exactly those that the branch's schedule has dropped along that path. | That the page draws each one there. |
+| Olives from one branch follow the same path until something is edited. | A branch has one path, which is worked out from the grove alone, and starts at its tip. The olives in the air are exactly those that the branch's schedule has dropped along that path. | That the page draws each one there. |
 | Olives bounce off the nets. | An olive never passes through a net. Each bounce is on a net that the olive was about to touch, and between bounces it falls freely. | How fast and which way it leaves a net, that it strikes the first net that it reaches and then hops clear, and where a net's cord and the ground lie. |
 | The bounces are heard as a loop. | Each bounce of each olive has a note. Each note is a real bounce, with its net's pitch, and is due only when an olive is at that bounce. | That each note sounds once in a loop, and on time. |
 | A fitted net lands its bounce on the requested tick, and leaves earlier bounces alone. | If a fit is allowed, the bounce is exactly on that tick and on the same net. The olive's earlier bounces, the other branches' flights and the nets that they play are unchanged. Nothing is edited but that net's place. | That a drag asks for the tick under the pointer, and that Accept saves what was previewed. |
@@ -49,7 +49,7 @@ The sound is only tested. test/sound.py plays the built page in Chromium on a st
 - **Edits by hand are free.** They may change any bounce, and Undo takes them back.
 - **A preview pairs a net's bounces in order.** So if a net loses the first of two, the list says that one shifts and the other is lost. The timeline shows the notes as they would be.
 - **A tab that has missed another's edit gives way.** It drops its own next edit, shows the newer grove and says so.
-- A net is cut to one of 16 lengths, so it's always in the scale. A grove has up to 32 nets and four branches, and an olive bounces up to 16 times.
+- A net is cut to one of 16 lengths, so it's always in the scale. A grove has up to 32 nets and four branches, and an olive bounces up to 16 times. A net that passes exactly through a tip plays one note as each olive drops, and keeps it.
 
 ## The code
 

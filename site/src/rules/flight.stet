@@ -23,13 +23,9 @@ pub data Bounce { step: Int, net: Size, force: Int, olive: Olive }
 pub data Flight { path: List<Point>, bounces: List<Bounce> }
 
 pub fn flights_in(grove: Grove) -> List<Flight> {
-  // Each flight starts at its own branch's tip, unless a cord is there.
+  // Each flight starts at its own branch's tip.
   claim result.size == grove.branches.size
-  claim every i, branch in grove.branches {
-    result[i].path[0] == branch.tip() or any net in grove.nets {
-      net.cord().touches(Segment { from: branch.tip(), to: branch.tip() })
-    }
-  }
+  claim every i, branch in grove.branches { result[i].path[0] == branch.tip() }
 
   // No olive passes through any of the grove's nets, and each bounce names the net that it's on.
   claim every flight in result {
@@ -46,26 +42,8 @@ pub fn flights_in(grove: Grove) -> List<Flight> {
     }
   }
 
-  // No olive starts on a cord, which it could never get clear of.
-  claim every flight in result {
-    every net in grove.nets {
-      not net.cord().touches(Segment { from: flight.path[0], to: flight.path[0] })
-    }
-  }
-
   cords = grove.nets.map(net => net.cord())
-  grove.branches.map(branch => fly(release_point(branch.tip(), cords), cords))
-}
-
-// If a cord passes through the tip, the olive starts a hair above it. It goes sideways too, since
-// the cord may be upright.
-fn release_point(tip: Point, cords: [Segment]) -> Point {
-  var at = tip
-  while cords.any(cord => cord.touches(Segment { from: at, to: at })) {
-    at = at.plus(Point { x: 1, y: -3 })
-  }
-
-  at
+  grove.branches.map(branch => fly(branch.tip(), cords))
 }
 
 pub fn fly(tip: Point, cords: [Segment]) -> Flight {
@@ -97,9 +75,15 @@ pub fn fly(tip: Point, cords: [Segment]) -> Flight {
       or any bounce in result.bounces { bounce.step == step }
   }
 
-  // A flight goes on until the olive is gone, unless it reaches one of the two limits first.
+  // An olive that starts on a cord could never get clear of it, so it plays one note and is kept.
+  spec starts_on_a_cord = any cord in cords { cord.touches(Segment { from: tip, to: tip }) }
+  claim if starts_on_a_cord and not is_gone(tip) { result.bounces.size == 1 }
+
+  // Any other flight goes on until the olive is gone, unless it reaches one of the two limits
+  // first.
   claim every at in result.path[..result.path.size - 1] { not is_gone(at) }
   claim is_gone(result.path[result.path.size - 1])
+    or starts_on_a_cord
     or result.bounces.size == most_bounces
     or result.path.size > most_steps
   claim result.bounces.size <= most_bounces and result.path.size <= most_steps + 1
@@ -107,15 +91,17 @@ pub fn fly(tip: Point, cords: [Segment]) -> Flight {
   var olive = Olive { at: tip }
   var path: List<Point> = [tip]
   var bounces = List<Bounce>()
+  bounces_allowed = if first_touched(olive.stride(), cords) is none { most_bounces } else { 1 }
   for step in 0..most_steps {
     invariant path.size == step + 1 and path[step] == olive.at
     invariant every later in 1..path.size { is_clear(path[later - 1], path[later], cords) }
     invariant every bounce in bounces { bounce.step < step }
     invariant has_velocity_at(bounces, step, olive.velocity.x, olive.velocity.y)
+    invariant if bounces_allowed == 1 { bounces.size == min(step, 1) }
 
     if is_gone(olive.at) { break }
     if first_touched(olive.stride(), cords) is some(net) {
-      if bounces.size == most_bounces { break }
+      if bounces.size == bounces_allowed { break }
       force = olive.rebound(cords[net])
       bounces.push(Bounce { step, net, force, olive })
     } else {

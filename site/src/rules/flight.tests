@@ -79,7 +79,9 @@ test "an olive that never leaves a net is kept by it in the end" {
 
 test "every flight ends by itself" (placements: [Placement; 8]) {
   for flight in flights_in(tangled_grove(placements)) {
-    expect is_gone(flight.path[flight.path.size - 1]) or flight.bounces.size == most_bounces
+    expect is_gone(flight.path[flight.path.size - 1])
+      or flight.bounces.size == most_bounces
+      or flight.bounces.map(bounce => bounce.step) == [0]
   }
 }
 

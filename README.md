@@ -7,12 +7,6 @@ A musical toy in a web page. Branches drop olives over a terraced grove, the oli
     stet test --scripts # also records the built page's sound, with Python 3 and Chromium
     stet prove
 
-## Questions for the owner
-
-- **Should the page keep more than one grove?** It saves one, and asks before another replaces the player's own. After that, only Undo or a link brings it back, and Undo ends with a reload or with an edit in another tab. The alternative is a shelf of saved groves.
-- **Should Snap to ticks refuse to lose a note?** It lists the notes that it would lose, and the player decides. The alternative leaves more notes hollow.
-- **Does "earlier" mean earlier in the olive's flight, or further left on the timeline?** The page takes the first. A long flight runs over the end of the loop, and a move applies to every olive from its branch, so notes to the left can change. The alternative refuses most moves on a branch that drops more than once in a loop.
-
 ## How to play
 
 - **Press Play.** On each flight path, a dash marks a tick and a numbered circle marks a beat. A beat has four ticks.
@@ -43,8 +37,22 @@ All of this uses one test of whether two lines touch. It's proved to miss no cro
 
 The sound is only tested. test/sound.py plays the built page in Chromium on a stand-in clock, and measures the samples that would reach the speakers: each tone's pitch and start, and that a crowd of olives doesn't clip. No test has a real sound device.
 
-## Where the brief was silent
+## Composing on the timeline
 
+- **Moving.** While "Keep later notes" is on, as it is at first, the later notes keep their order, pitches and exact times, and no bounce is added. If no way is found, the page says so and offers the plain move, which slides one net. With the switch off, every move is plain. The switch doesn't change which ticks are allowed.
+- **Writing** adds one net, struck on an empty tick. Its pitch starts as that of the note before it in the flight, or else the sixth lowest. Of several olives in the air, the oldest for which a way is found plays it.
+- **Retuning** goes by steps, and stops at the scale's ends.
+- **Erasing** takes down the note's net.
+- Writing, retuning and erasing keep every other note, whatever the switch says. Otherwise they're refused, because no olive is in the air, there are 32 nets, the net plays another bounce too, or no way was found.
+- The page may slide and tilt the note's net and its branch's later ones, but none that an earlier bounce or another branch plays. Erasing may also tilt the net just before, whose bounce keeps its time and place. Small changes are preferred, and nets that don't cross.
+- The same request on the same grove gives the same proposal. Nothing is saved before Accept, which saves what was previewed, as one step to undo.
+- A proposal outlasts a change of tempo. Any other edit withdraws it.
+
+## Other rules
+
+- **The page keeps one grove, and links keep others.** It asks before another replaces the player's own. A browser that's killed may lose the latest saves.
+- **Snap to ticks warns of the notes that it would lose,** and the player decides.
+- **"Earlier" means earlier in the olive's flight.** A long flight runs over the end of the loop, and an edit applies to every olive from its branch, so notes further left can change.
 - **A fit never changes another branch,** since in a loop all of its arcs have come earlier. So a net that two branches play can only be moved by hand.
 - **Edits by hand are free.** They may change any bounce, and Undo takes them back.
 - **A preview pairs a net's bounces in order.** So if a net loses the first of two, the list says that one shifts and the other is lost. The timeline shows the notes as they would be.

@@ -1,0 +1,112 @@
+// A plan for a branch's tune, and the check that a grove plays it and disturbs nothing else.
+import ./flight { Flight }
+import ./geometry { Point }
+import ./grove { Grove, Net }
+import ./refusals { is_shared, plays }
+import ./rehanging { rehang }
+import ./score { Score }
+
+// A bounce that has to happen, on this step and this net. Its place and force are only wishes.
+pub data Cue { step: Int, net: Size, at: Point, force: Int }
+
+pub data Plan {
+  // The grove with just the note's own net edited.
+  grove: Grove,
+  // Whether each of its nets may be slid and tilted.
+  is_loose: List<Bool>,
+  branch: Size,
+  // There's one for each bounce of the new flight.
+  cues: List<Cue>,
+  // This many bounces stay exactly as they are.
+  settled: Size,
+  // The olive's path stays as it is up to this step.
+  parting: Int,
+}
+
+// A plan to play the tune as it is, in which the nets are loose from this bounce on.
+pub fn plan_from(score: Score, branch: Size, settled: Size, parting: Int) -> Plan {
+  Plan {
+    grove: score.grove,
+    is_loose: List.filled_by(score.grove.nets.size, net => may_rehang(score, branch, settled, net)),
+    branch,
+    cues: score.flights[branch].bounces.map(it => Cue {
+      step: it.step,
+      net: it.net,
+      at: it.olive.at, force: it.force,
+    }),
+    settled,
+    parting,
+  }
+}
+
+fn may_rehang(score: Score, branch: Size, settled: Size, net: Size) -> Bool {
+  for other, flight in score.flights {
+    if other != branch and flight.bounces.any(bounce => bounce.net == net) { return false }
+  }
+
+  score.flights[branch].bounces.find_where(bounce => bounce.net == net) is some(first)
+    and first >= settled
+}
+
+// A score that plays the plan, or none if no way is found.
+pub fn carry_out(score: Score, plan: Plan, breadth: Size) -> Score? {
+  plain = checked(score, plan, plan.grove.nets)
+  if plain is not none and crossings(plan.grove.nets) <= crossings(score.grove.nets) {
+    return plain
+  }
+
+  nets = rehang(score, plan, breadth) else return plain
+  if plain is not none and crossings(plan.grove.nets) <= crossings(nets) { return plain }
+  checked(score, plan, nets) else plain
+}
+
+fn checked(score: Score, plan: Plan, nets: [Net]) -> Score? {
+  if not moves_only_loose_nets(plan, nets) { return none }
+  tried = Score(Grove { ..score.grove, nets })
+  (was, now) = (score.flights[plan.branch], tried.flights[plan.branch])
+  is_faithful = tried.grove.is_valid()
+    and follows_cues(now, plan.cues)
+    and starts_alike(was, now, plan.settled, plan.parting)
+    and others_fly_alike(score, tried, plan.branch)
+  if is_faithful { tried } else { none }
+}
+
+fn moves_only_loose_nets(plan: Plan, nets: [Net]) -> Bool {
+  if nets.size != plan.grove.nets.size { return false }
+  for i, was in plan.grove.nets {
+    if nets[i].pitch != was.pitch or (nets[i] != was and not plan.is_loose[i]) { return false }
+  }
+
+  true
+}
+
+fn follows_cues(flight: Flight, cues: [Cue]) -> Bool {
+  if flight.bounces.size != cues.size { return false }
+  for i, bounce in flight.bounces {
+    if bounce.step != cues[i].step or bounce.net != cues[i].net { return false }
+  }
+
+  true
+}
+
+fn starts_alike(was: Flight, now: Flight, settled: Size, parting: Int) -> Bool {
+  now.bounces[..settled] == was.bounces[..settled]
+    and parting < now.path.size
+    and now.path[..parting + 1] == was.path[..parting + 1]
+}
+
+fn others_fly_alike(before: Score, after: Score, branch: Size) -> Bool {
+  for other, was in before.flights {
+    if other != branch and after.flights[other] != was { return false }
+  }
+
+  true
+}
+
+// How many pairs of nets cross.
+pub fn crossings(nets: [Net]) -> Int {
+  cords = nets.map(net => net.cord())
+  var pairs = 0
+  for i, cord in cords { pairs += cords[..i].count(other => other.touches(cord)) }
+  pairs
+}

@@ -2,33 +2,17 @@ import test_tabs { BrowserTab, css, role }
 import ./rules/grove { Branch, Grove, TipX }
 import ./rules/samples { grove_with, net_at }
 import ./sound/speaker { Speaker }
-import ./visits { Ear, note_names, open_grove, saved_grove, stairs }
+import ./visits {
+  Ear, drag_to, hold_at, message, note_names, open_grove, saved_grove, stairs, track, x_of,
+}
 
 with test_tabs, Speaker = Ear {}
 
 const untouched: List<Text> = ["A4 near beat 2½", "C4 near beat 3½"]
 
-fn track() -> Text { css(".kalamata .track") }
-
-fn x_of(tab: BrowserTab, tick: Int) -> F64 {
-  tab.bounding_box(track()).width * (F64(tick) + 0.5) / 32.0
-}
-
-fn hold_at(tab: BrowserTab, note: Str, tick: Int) {
-  tab.hover(note)
-  tab.pointer_down()
-  tab.point_at(track(), x_of(tab, tick), 20.0)
-}
-
-fn drag_to(tab: BrowserTab, note: Str, tick: Int) {
-  hold_at(tab, note, tick)
-  tab.pointer_up()
-}
-
-fn message(tab: BrowserTab) -> Text { tab.texts(css(".message > *")).join(" ") }
-
 test "a dragged note moves its net only once the move is accepted" {
   tab = open_grove(stairs())
+  tab.click("Keep later notes")
   drag_to(tab, "C4 near beat 3½", 12)
   expect message(tab) == "Move C4 to beat 4? There are no later bounces."
   expect saved_grove(tab) == stairs()
@@ -48,6 +32,7 @@ test "a dragged note moves its net only once the move is accepted" {
 
 test "the preview shows what happens to later bounces" {
   tab = open_grove(stairs())
+  tab.click("Keep later notes")
 
   // From tick 6, the olive leaves at 236.8 pixels down, and takes 63 more steps to fall to 310.
   drag_to(tab, "A4 near beat 2½", 6)
@@ -63,6 +48,7 @@ test "the preview shows what happens to later bounces" {
 test "the preview lists a bounce that the move would add" {
   // From tick 6 the olive comes down on the second net, and from tick 8 it's already below it.
   tab = open_grove(grove_with([net_at(300, 345, tilt: 45), stairs().nets[1]]))
+  tab.click("Keep later notes")
   tab.press_in("A4 on beat 3", "left")
   tab.press("left")
   expect message(tab) == "Move A4 to beat 2½? Later bounces: C4: new"

@@ -8,6 +8,7 @@ with test_tabs, Speaker = Ear {}
 test "however nets are fitted, each note that's lost or added is listed before anything is saved" (
   placements: [Placement; 3],
   is_snap: Bool,
+  is_plain: Bool,
 ) {
   grove = tangled_grove(placements)
   tab = open_grove(grove)
@@ -15,6 +16,7 @@ test "however nets are fitted, each note that's lost or added is listed before a
   before = tab.texts(notes)
   if before.is_empty() { return }
 
+  if is_plain { tab.press_in("Keep later notes", "space") }
   if is_snap {
     tab.focus(css("#branch-0"))
     if tab.is_enabled("Snap to ticks") { tab.press_in("Snap to ticks", "enter") }

@@ -20,6 +20,7 @@ test "drops, openings and previewed notes are in their places on the timeline" {
   delayed.branches[0].interval = :four_beats
   delayed.branches[0].drop_tick = 3
   tab = open_grove(delayed)
+  tab.click("Keep later notes")
   tab.press_in("A4 near beat 7¼", "left")
   expect ticks_of(tab, ".drop") == [3.0, 19.0]
   expect ticks_of(tab, ".opening") == [20.0, 21.0, 22.0, 23.0, 24.0, 25.0, 26.0, 27.0, 28.0]
@@ -34,6 +35,17 @@ test "the previewed arc is the one that the olives take once it's accepted" {
   expect not outline(tab, ".arc").ends_with(previewed)
   tab.click("Accept")
   expect outline(tab, ".arc").ends_with(previewed)
+}
+
+test "the previewed arc has the tick marks that it will have once it's accepted" {
+  tab = open_grove(stairs())
+  tab.press_in("A4 near beat 2½", "right")
+  dashes = outline(tab, ".preview .ticks")
+  third_beat = tab.attribute(css(".preview .beat", text: "3"), "transform")
+  expect not outline(tab, ".flight .ticks").ends_with(dashes)
+  tab.click("Accept")
+  expect outline(tab, ".flight .ticks").ends_with(dashes)
+  expect tab.attribute(css(".beat", text: "3"), "transform") == third_beat
 }
 
 test "nets are drawn at their own lengths and tilts, and paths from their own branches" {

@@ -49,3 +49,33 @@ pub fn drag(tab: BrowserTab, from: (Int, Int), to: (Int, Int)) {
   pull(tab, from, to)
   tab.pointer_up()
 }
+
+pub fn track(lane: Str = "kalamata") -> Text { css(".{lane} .track") }
+
+pub fn x_of(tab: BrowserTab, tick: Int) -> F64 {
+  tab.bounding_box(track()).width * (F64(tick) + 0.5) / 32.0
+}
+
+pub fn hold_at(tab: BrowserTab, note: Str, tick: Int) {
+  tab.hover(note)
+  tab.pointer_down()
+  tab.point_at(track(), x_of(tab, tick), 20.0)
+}
+
+pub fn drag_to(tab: BrowserTab, note: Str, tick: Int) {
+  hold_at(tab, note, tick)
+  tab.pointer_up()
+}
+
+pub fn message(tab: BrowserTab) -> Text { tab.texts(css(".message > *")).join(" ") }
+
+// A lane's notes in brief, as in "E4 1, G4 2½".
+pub fn melody(tab: BrowserTab, lane: Str = "picual") -> Text {
+  note_names(tab, lane: lane).join(", ").replace(" on beat", "")
+}
+
+// The notes of First light's other two lanes are as they were.
+pub fn expect_same_backing(tab: BrowserTab) {
+  expect melody(tab, lane: "kalamata") == "C3 5, G3 7, C3 1, G3 3"
+  expect melody(tab, lane: "arbequina") == "E5 4½, D5 6, G5 8"
+}

@@ -32,7 +32,8 @@ pub fn plan_from(score: Score, branch: Size, settled: Size, parting: Int) -> Pla
     cues: score.flights[branch].bounces.map(it => Cue {
       step: it.step,
       net: it.net,
-      at: it.olive.at, force: it.force,
+      at: it.olive.at,
+      force: it.force,
     }),
     settled,
     parting,

@@ -1,5 +1,6 @@
 // Moving a note on the timeline. Nothing in the grove changes until the move is accepted.
 import widgets/toasts
+import ../rules/composing { moved }
 import ../rules/edits { snapped, stray_count }
 import ../rules/fit { Refusal, fit, open_ticks }
 import ../rules/meter { steps_per_tick, ticks_per_loop }
@@ -15,7 +16,10 @@ data Request { note: Note, tick: Int? = none, is_snap: Bool = false, revision: I
 
 data Drag { pointer: Int, from_x: F64, from_age: Int, has_moved: Bool = false }
 
-pub type Outcome = fits(Score) | refused(Refusal)
+// A score that merely fits may have changed the later notes.
+pub type Outcome = keeps_tune(Score) | fits(Score) | refused(Refusal)
+
+pub var keeps_later_notes = true
 
 var latest: Request? = none
 var drag: Drag? = none
@@ -32,7 +36,12 @@ pub live tick = @request?.tick
 pub live is_snap = @request?.is_snap else false
 pub live openings = @held.map(note => open_ticks(editor.score, note.branch, note.bounce)) else []
 pub live outcome = try_fit()
-pub live proposed: Score? = if @outcome is some(:fits(score)) { score } else { none }
+
+pub live proposed: Score? = if @outcome is some(:keeps_tune(score) | :fits(score)) {
+  score
+} else {
+  none
+}
 
 // The player can listen to a move before deciding on it.
 pub var is_auditioning = false
@@ -41,12 +50,19 @@ pub live sounding = if @is_auditioning and @proposed is some(score) { score } el
 fn try_fit() -> Outcome? {
   note = try @held
   if @is_snap { return :fits(snapped(editor.score, note.branch)) }
-  score = fit(editor.score, note.branch, note.bounce, try @tick) catch refusal {
+  wanted = try @tick
+  if @keeps_later_notes and moved(editor.score, note.branch, note.bounce, wanted) is some(kept) {
+    return :keeps_tune(kept)
+  }
+
+  score = fit(editor.score, note.branch, note.bounce, wanted) catch refusal {
     return :refused(refusal)
   }
 
   :fits(score)
 }
+
+pub fn keep_later_notes(is_on: Bool) { @keeps_later_notes = is_on }
 
 // The note as the timeline shows it, which is at the requested tick if it's the one being moved.
 pub fn as_shown(note: Note) -> Note {
@@ -58,8 +74,9 @@ pub fn as_shown(note: Note) -> Note {
 }
 
 pub fn would_replace(note: Note) -> Bool {
-  moved = @held else return false
-  @proposed is not none and note.branch == moved.branch and note.bounce >= moved.bounce
+  edited = @held else return false
+  if @proposed is none or note.branch != edited.branch { return false }
+  note.bounce == edited.bounce or (note.bounce > edited.bounce and @outcome is some(:fits(_)))
 }
 
 fn ask(note: Note, wanted: Int) {

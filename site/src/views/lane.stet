@@ -90,7 +90,7 @@ view Prospects(held: Note) {
   fitted = fitting.proposed else return
 
   for note in fitted.notes_of(held.branch) key (note.drop, note.bounce) {
-    if note.bounce < held.bounce or (note.drop, note.bounce) == (held.drop, held.bounce) {
+    if not fitting.would_replace(note) or (note.drop, note.bounce) == (held.drop, held.bounce) {
       continue
     }
     <Shadow note={note} class="coming"/>

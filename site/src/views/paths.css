@@ -3,4 +3,4 @@
 .ticks { stroke-width: 1.6; opacity: 0.9; }
 
 .beat circle { fill: var(--paper); stroke: var(--tint); stroke-width: 1.3; }
-.flight .beat text { font-size: 10px; stroke: none; }
+g.beat text { font-size: 10px; stroke: none; }

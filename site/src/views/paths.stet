@@ -4,19 +4,21 @@ import ../rules/score { Mark, Score }
 import ./drawing { px, xy }
 
 pub view FlightPath(score: Score, branch: Size) {
-  live marks = score.marks(branch)
-
   <g class="flight {score.grove.branches[branch].variety.name}">
     <path class="arc" d={line_through(score.flights[branch].path)}/>
-    <path class="ticks" d={@marks.filter(mark => mark.beat is none).map(crossbar).join("")}/>
-    for i, mark in @marks key i {
-      beat = mark.beat else continue
-      <g class="beat" transform="translate({px(mark.at.x)} {px(mark.at.y)})">
-        <circle r="7.5"/>
-        <text>"{beat}"</text>
-      </g>
-    }
+    <Marks marks={score.marks(branch)}/>
   </g>
+}
+
+pub view Marks(marks: [Mark]) {
+  <path class="ticks" d={marks.filter(mark => mark.beat is none).map(crossbar).join("")}/>
+  for i, mark in marks key i {
+    beat = mark.beat else continue
+    <g class="beat" transform="translate({px(mark.at.x)} {px(mark.at.y)})">
+      <circle r="7.5"/>
+      <text>"{beat}"</text>
+    </g>
+  }
 }
 
 pub fn line_through(points: [Point]) -> Text { "M" + points.map(xy).join("L") }

@@ -1,18 +1,19 @@
 // A proposed move, drawn over the grove.
 import ../rules/fit { Refusal }
 import ../rules/grove { Net }
+import ../rules/meter { steps_per_tick }
 import ../rules/score { Note, Score }
 import ../state/editor
 import ../state/fitting
 import ./drawing { px, xy }
-import ./paths { line_through }
+import ./paths { Marks, line_through }
 import ./pieces { Hammock }
 
 pub view Preview() {
   note = fitting.held else return
 
   match fitting.outcome {
-    some(:fits(score)) => <Fitted note={note} score={score}/>
+    some(:keeps_tune(score) | :fits(score)) => <Fitted note={note} score={score}/>
     some(:refused(refusal)) => <Refused note={note} refusal={refusal}/>
     none => {}
   }
@@ -24,6 +25,7 @@ view Fitted(note: Note, score: Score) {
 
   <g class="preview">
     <path class="new-arc" d={line_through(flight.path[parting..])}/>
+    <Marks marks={score.marks(note.branch)[parting / steps_per_tick..]}/>
     for index, net in score.grove.nets key index {
       if net != editor.grove.nets[index] { <SlidNet index={index} net={net}/> }
     }

@@ -8,6 +8,8 @@
   border-block: 1px solid var(--line);
 }
 
+.keep { flex: none; margin-right: 0.5rem; white-space: nowrap; }
+
 .message { display: flex; flex: 1; flex-wrap: wrap; align-items: center; gap: 0.15rem 0.5rem; max-height: 100%; overflow-y: auto; }
 p { margin: 0; color: var(--muted-foreground); }
 strong { color: var(--cream); }
@@ -15,5 +17,6 @@ strong { color: var(--cream); }
 
 @media (max-width: 52rem) {
   .proposal { flex-wrap: wrap; justify-content: end; height: auto; padding-block: 0.7rem; }
+  .keep { margin-right: auto; }
   .message { flex-basis: 100%; max-height: none; }
 }

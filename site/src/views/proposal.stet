@@ -9,6 +9,7 @@ import ./wording { beat_name, fate_words }
 
 pub view ProposalBar() {
   <div class="proposal">
+    <KeepSwitch/>
     <div class="message" role="status"><Message/></div>
     if fitting.proposed is not none {
       <button class="ghost" aria-pressed={fitting.is_auditioning} on.click={toggle_audition()}>
@@ -31,6 +32,21 @@ pub view ProposalBar() {
   </div>
 }
 
+// Space is a switch's own key, so here it doesn't play the loop.
+view KeepSwitch() {
+  <label class="keep">
+    <input
+      type="checkbox"
+      role="switch"
+      checked={fitting.keeps_later_notes}
+      on.change={fitting.keep_later_notes(checked)}
+      on.keydown.space={event.stop_propagation()}
+      on.keydown.enter={fitting.keep_later_notes(not fitting.keeps_later_notes)}
+    />
+    "Keep later notes"
+  </label>
+}
+
 fn toggle_audition() {
   fitting.audition(not fitting.is_auditioning)
   if fitting.is_auditioning and not player.is_playing { player.toggle() }
@@ -41,8 +57,15 @@ view Message() {
     name = editor.grove.hour.note_name(note.pitch)
     place = beat_name(fitting.as_shown(note).step())
     match fitting.outcome {
+      some(:keeps_tune(_)) => {
+        <strong>"Move {name} to {place}?"</strong>
+        <p>"Every other note is kept."</p>
+      }
       some(:fits(score)) => {
         <strong>"{if fitting.is_snap { "Snap" } else { "Move" }} {name} to {place}?"</strong>
+        if fitting.keeps_later_notes and not fitting.is_snap {
+          <strong class="refusal">"The page can't keep the later notes."</strong>
+        }
         <LaterBounces note={note} fitted={score}/>
       }
       some(:refused(refusal)) => {

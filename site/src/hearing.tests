@@ -103,6 +103,15 @@ test "asking to hear one move doesn't carry over to the next" {
   expect gaps() == [58.0]
 }
 
+test "a proposal is still heard after a change of tempo, at the new tempo" {
+  tab = start_playing()
+  tab.press_in("C4 near beat 3½", "left")
+  tab.click("Hear it first")
+  tab.type("Tempo", "60")
+  wait(4s)
+  expect gaps() == [88.0]
+}
+
 test "two branches sound one net at the same pitch, each in its own tone" {
   var duet = stairs()
   duet.branches.push(Branch { ..duet.branches[0], variety: :picual, drop_tick: 2 })

@@ -61,3 +61,18 @@ test "a proposal doesn't depend on the way that the note came to its tick" {
   for key in ["left", "right", "right", "right", "left", "enter"] { tab.press(key) }
   expect saved_grove(tab) == direct
 }
+
+test "a proposal outlasts a pull of the tempo, which Accept keeps and Undo takes back separately" {
+  tab = open_tab("/")
+  tab.press_in("G4 on beat 2½", "right")
+  tab.point_at("Tempo", 4.0, 8.0)
+  tab.pointer_down()
+  expect tab.is_visible("60 bpm") and tab.is_enabled("Accept")
+  tab.pointer_up()
+  tab.click("Undo")
+  tab.click("Redo")
+  tab.click("Accept")
+  expect saved_grove(tab).tempo == 60 and tab.is_visible("G4 on beat 2¾")
+  tab.click("Undo")
+  expect saved_grove(tab).tempo == 60 and saved_grove(tab).nets == presets[0].1.nets
+}

@@ -82,6 +82,9 @@ pub data Grove { branches: List<Branch>, nets: List<Net>, hour: Hour = :morning,
 
 pub Grove is Json
 
+// The grove at a fixed tempo, for whatever doesn't depend on that.
+pub fn Grove.untimed(self) -> Grove { Grove { branches: @branches, nets: @nets, hour: @hour } }
+
 // Whether the page could have made this grove, which is asked of any that comes from outside.
 pub fn Grove.is_valid(self) -> Bool {
   1 <= @branches.size <= most_branches

@@ -18,6 +18,9 @@ var draft: Grove? = none
 // what it was holding may have moved or gone.
 pub var revision = 0
 
+// The same, without the changes of tempo, which move nothing.
+pub var untimed_revision = 0
+
 pub live saved = @slot.value
 pub live is_first_visit = @slot.found is none
 pub live grove = @draft else @saved
@@ -82,7 +85,7 @@ fn save(edited: Grove) {
   }
 
   @slot.set(edited)
-  start_revision()
+  start_revision(is_tempo_only: edited.untimed() == known.untimed())
 }
 
 // Another tab has changed the grove, and Undo here would erase its work.
@@ -92,7 +95,8 @@ fn forget_history() {
   start_revision()
 }
 
-fn start_revision() {
+fn start_revision(is_tempo_only: Bool = false) {
   @draft = none
   @revision += 1
+  if not is_tempo_only { @untimed_revision += 1 }
 }

@@ -3,6 +3,7 @@ import widgets/toasts
 import ../rules/composing { moved }
 import ../rules/edits { snapped, stray_count }
 import ../rules/fit { Refusal, fit, open_ticks }
+import ../rules/grove { Grove }
 import ../rules/meter { steps_per_tick, ticks_per_loop }
 import ../rules/score { Note, Score }
 import ./editor
@@ -24,8 +25,13 @@ pub var keeps_later_notes = true
 var latest: Request? = none
 var drag: Drag? = none
 
+// A change of tempo leaves a proposal standing, and doesn't even run its search again.
+live untimed = editor.grove.untimed()
+live current = Score(@untimed)
+
 // Any other edit withdraws the request, since its note may no longer be there.
-live request = if @latest?.revision == editor.revision and editor.grove == editor.saved {
+live request = if @latest?.revision == editor.untimed_revision
+    and @untimed == editor.saved.untimed() {
   @latest
 } else {
   none
@@ -34,7 +40,7 @@ live request = if @latest?.revision == editor.revision and editor.grove == edito
 pub live held = @request?.note
 pub live tick = @request?.tick
 pub live is_snap = @request?.is_snap else false
-pub live openings = @held.map(note => open_ticks(editor.score, note.branch, note.bounce)) else []
+pub live openings = @held.map(note => open_ticks(@current, note.branch, note.bounce)) else []
 pub live outcome = try_fit()
 
 pub live proposed: Score? = if @outcome is some(:keeps_tune(score) | :fits(score)) {
@@ -45,19 +51,17 @@ pub live proposed: Score? = if @outcome is some(:keeps_tune(score) | :fits(score
 
 // The player can listen to a move before deciding on it.
 pub var is_auditioning = false
-pub live sounding = if @is_auditioning and @proposed is some(score) { score } else { editor.score }
+pub live sounding = if @is_auditioning and @proposed is some(score) { score } else { @current }
 
 fn try_fit() -> Outcome? {
   note = try @held
-  if @is_snap { return :fits(snapped(editor.score, note.branch)) }
+  if @is_snap { return :fits(snapped(@current, note.branch)) }
   wanted = try @tick
-  if @keeps_later_notes and moved(editor.score, note.branch, note.bounce, wanted) is some(kept) {
+  if @keeps_later_notes and moved(@current, note.branch, note.bounce, wanted) is some(kept) {
     return :keeps_tune(kept)
   }
 
-  score = fit(editor.score, note.branch, note.bounce, wanted) catch refusal {
-    return :refused(refusal)
-  }
+  score = fit(@current, note.branch, note.bounce, wanted) catch refusal { return :refused(refusal) }
 
   :fits(score)
 }
@@ -83,7 +87,7 @@ fn ask(note: Note, wanted: Int) {
   @latest = Request {
     note,
     tick: if wanted * steps_per_tick == note.age { none } else { wanted },
-    revision: editor.revision,
+    revision: editor.untimed_revision,
   }
 }
 
@@ -100,21 +104,21 @@ fn nudge(note: Note, wanted: Int) {
 
 pub fn propose_snap(branch: Size) {
   cancel()
-  tidy = snapped(editor.score, branch).flights[branch].bounces
-  for i, bounce in editor.score.flights[branch].bounces {
+  tidy = snapped(@current, branch).flights[branch].bounces
+  for i, bounce in @current.flights[branch].bounces {
     if tidy[i] == bounce { continue }
-    note = editor.score.note(branch, i, editor.grove.branches[branch].first_drop())
+    note = @current.note(branch, i, editor.grove.branches[branch].first_drop())
     @latest = Request {
       note,
       tick: tidy[i].step / steps_per_tick,
       is_snap: true,
-      revision: editor.revision,
+      revision: editor.untimed_revision,
     }
 
     return
   }
 
-  report_strays(editor.score, branch)
+  report_strays(@current, branch)
 }
 
 fn report_strays(score: Score, branch: Size) {
@@ -130,7 +134,7 @@ fn report_strays(score: Score, branch: Size) {
 fn hold(note: Note) {
   if @held == note { return }
   cancel()
-  @latest = Request { note, revision: editor.revision }
+  @latest = Request { note, revision: editor.untimed_revision }
 }
 
 pub fn grab(note: Note, event: PointerEvent) {
@@ -167,7 +171,7 @@ pub fn audition(is_on: Bool) { @is_auditioning = is_on }
 pub fn accept() {
   score = @proposed else return
   if @is_snap and @held is some(note) { report_strays(score, note.branch) }
-  editor.commit(score.grove)
+  editor.commit(Grove { ..score.grove, tempo: editor.grove.tempo })
   cancel()
 }
 

@@ -100,3 +100,99 @@ test "in any grove, a move keeps the rest of the tune" (
   bounce = Int(pick) % bounces.size
   _ = checked_move(score, 0, bounce, bounces[bounce].step / 16 + if is_later { 1 } else { -1 })
 }
+
+fn checked_retuning(score: Score, branch: Size, bounce: Size, pitch: Pitch) -> Score {
+  after = retuned(score, branch, bounce, pitch)
+  var tune = heard(score, branch)
+  expect_the_rest_kept(score, after, branch, bounce, tune[bounce].0)
+  tune[bounce].1 = pitch
+  expect heard(after, branch) == tune and after.grove.nets.size == score.grove.nets.size
+  after
+}
+
+fn checked_erasing(score: Score, branch: Size, bounce: Size) -> Score {
+  after = erased(score, branch, bounce)
+  var tune = heard(score, branch)
+  _ = tune.remove(bounce)
+  expect heard(after, branch) == tune and after.grove.nets.size == score.grove.nets.size - 1
+  if bounce == 0 {
+    expect_the_rest_kept(score, after, branch, 0, 0)
+    return after
+  }
+
+  // The net before turns about its middle, or about the point that's struck.
+  (was, now) =
+    (score.flights[branch].bounces[bounce - 1], after.flights[branch].bounces[bounce - 1])
+  expect_the_rest_kept(score, after, branch, bounce - 1, was.step)
+  (from, to) = (score.grove.nets[was.net].middle, after.grove.nets[now.net].middle)
+  expect (from.minus(was.olive.at).length() - to.minus(now.olive.at).length()).abs() < 6_00
+  after
+}
+
+test "every note of the three tunes can be retuned by a step" {
+  score = Score(presets[each(0..presets.size)].1)
+  for note in score.notes() {
+    for shift in [-1, 1] {
+      _ = checked_retuning(
+        score,
+        note.branch,
+        note.bounce,
+        Pitch.of(note.pitch + shift) else continue,
+      )
+    }
+  }
+}
+
+test "a net that's retuned stays where it is if it can" {
+  ramp = Score(grove_with([net_at(300, 250, tilt: 45)]))
+  expect retuned(ramp, 0, 0, 10).grove.nets == [net_at(300, 250, pitch: 10, tilt: 45)]
+}
+
+test "a net that's struck near its end is slid under the olive when it's shortened" {
+  edge = Score(grove_with([net_at(334, 284, tilt: 45)]))
+  expect checked_retuning(edge, 0, 0, 15).grove.nets[0].middle != edge.grove.nets[0].middle
+}
+
+test "a net that would cross another when it's lengthened is moved clear" {
+  tight = Score(grove_with([net_at(300, 250, tilt: 45), net_at(250, 200, pitch: 15, tilt: -45)]))
+  expect crossings([net_at(300, 250, pitch: 0, tilt: 45), tight.grove.nets[1]]) == 1
+  expect crossings(checked_retuning(tight, 0, 0, 0).grove.nets) == 0
+}
+
+test "most notes of the three tunes can be erased" {
+  var refused = List<(Int, Int, Int)>()
+  for tune, (_, grove) in presets {
+    score = Score(grove)
+    for branch, flight in score.flights {
+      for bounce in 0..flight.bounces.size {
+        _ = checked_erasing(score, branch, bounce) catch :no_way {
+          refused.push((tune, branch, bounce))
+          continue
+        }
+      }
+    }
+  }
+
+  // All but the last are first notes, without whose nets the olive would land too soon.
+  expect refused == [(0, 0, 0), (0, 1, 0), (0, 2, 0), (1, 0, 0), (1, 1, 0), (2, 0, 0), (2, 0, 1)]
+}
+
+test "a net that plays another bounce can't be retuned or erased" {
+  var duet = grove_with([net_at(300, 250, tilt: 45)])
+  duet.branches.push(Branch { x: 310, y: 100, variety: :picual })
+  score = Score(each(duet, grove_with([net_at(300, 250)])))
+  expect retuned(score, 0, 0, 10) fails Obstacle.busy_net
+  expect erased(score, 0, 0) fails Obstacle.busy_net
+}
+
+test "in any grove, retuning and erasing keep the rest of the tune" (
+  placements: [Placement; 6],
+  pick: u8,
+  pitch: Pitch,
+) {
+  score = Score(tangled_grove(placements))
+  count = score.flights[0].bounces.size
+  if count == 0 { return }
+  _ = checked_retuning(score, 0, Int(pick) % count, pitch) catch _ { score }
+  _ = checked_erasing(score, 0, Int(pick) % count) catch _ { score }
+}

@@ -3,6 +3,7 @@ import ./flight { Flight }
 import ./geometry { Point }
 import ./grove { Grove, Net }
 import ./refusals { is_shared, plays }
+import ./olive { Olive }
 import ./rehanging { rehang }
 import ./score { Score }
 
@@ -19,6 +20,8 @@ pub data Plan {
   cues: List<Cue>,
   // This many bounces stay exactly as they are.
   settled: Size,
+  // Whether the next bounce's net may only be tilted.
+  is_pivoted: Bool = false,
   // The olive's path stays as it is up to this step.
   parting: Int,
 }
@@ -64,10 +67,9 @@ pub fn carry_out(score: Score, plan: Plan, breadth: Size) -> Score? {
 fn checked(score: Score, plan: Plan, nets: [Net]) -> Score? {
   if not moves_only_loose_nets(plan, nets) { return none }
   tried = Score(Grove { ..score.grove, nets })
-  (was, now) = (score.flights[plan.branch], tried.flights[plan.branch])
   is_faithful = tried.grove.is_valid()
-    and follows_cues(now, plan.cues)
-    and starts_alike(was, now, plan.settled, plan.parting)
+    and follows_cues(tried.flights[plan.branch], plan.cues)
+    and starts_alike(score, tried, plan.branch, plan.settled, plan.parting)
     and others_fly_alike(score, tried, plan.branch)
   if is_faithful { tried } else { none }
 }
@@ -90,15 +92,30 @@ fn follows_cues(flight: Flight, cues: [Cue]) -> Bool {
   true
 }
 
-fn starts_alike(was: Flight, now: Flight, settled: Size, parting: Int) -> Bool {
-  now.bounces[..settled] == was.bounces[..settled]
-    and parting < now.path.size
-    and now.path[..parting + 1] == was.path[..parting + 1]
+// A bounce with its net, and not the net's position, which changes if another is taken down.
+pub data Impact { step: Int, net: Net, force: Int, olive: Olive }
+
+pub fn impacts(score: Score, branch: Size) -> List<Impact> {
+  score.flights[branch].bounces.map(it => Impact {
+    step: it.step,
+    net: score.grove.nets[it.net],
+    force: it.force,
+    olive: it.olive,
+  })
+}
+
+fn starts_alike(before: Score, after: Score, branch: Size, settled: Size, parting: Int) -> Bool {
+  (was, now) = (before.flights[branch].path, after.flights[branch].path)
+  impacts(after, branch)[..settled] == impacts(before, branch)[..settled]
+    and parting < now.size
+    and now[..parting + 1] == was[..parting + 1]
 }
 
 fn others_fly_alike(before: Score, after: Score, branch: Size) -> Bool {
   for other, was in before.flights {
-    if other != branch and after.flights[other] != was { return false }
+    if other == branch { continue }
+    if after.flights[other].path != was.path { return false }
+    if impacts(after, other) != impacts(before, other) { return false }
   }
 
   true

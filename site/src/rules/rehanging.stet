@@ -142,7 +142,13 @@ fn take_turn(way: Way, turn: Turn, plan: Plan, bounce: Size) -> Way? {
 
   onward = try open_arc(turn.leaving, plan.cues, bounce + 1, way.cords)
   (net, cost, crossings) = if way.cords[index] is none {
-    try cheapest_place(way, index, places_for(way.nets[index], turn.tilt, stride), onward)
+    places = if plan.is_pivoted and bounce == plan.settled {
+      pivots_for(way.nets[index], turn.tilt, stride)
+    } else {
+      places_for(way.nets[index], turn.tilt, stride)
+    }
+
+    try cheapest_place(way, index, places, onward)
   } else {
     (way.nets[index], 0, 0)
   }
@@ -172,6 +178,13 @@ fn places_for(net: Net, tilt: Tilt, stride: Segment) -> List<Net> {
   }
 
   places
+}
+
+// The net turned about its middle, and about the point that's struck.
+fn pivots_for(net: Net, tilt: Tilt, stride: Segment) -> List<Net> {
+  tilted = Net { ..net, tilt }
+  offset = net.middle.minus(stride.middle()).along(net.cord().span())
+  [tilted, Net { ..tilted, middle: stride.middle().plus(tilted.cord().span().with_length(offset)) }]
 }
 
 // The place, its cost and how many nets it crosses.

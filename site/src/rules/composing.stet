@@ -1,14 +1,27 @@
 // The edits on the timeline that keep every other note.
 import ./fit { fit }
-import ./meter { steps_per_tick }
-import ./plan { carry_out, plan_from }
+import ./flight { most_bounces }
+import ./geometry { Point, Segment, pixel }
+import ./grove { Net, Tilt, most_nets, width }
+import ./meter { LoopTick, steps_per_tick }
+import ./olive { Olive }
+import ./plan { Cue, carry_out, plan_from }
 import ./score { Score }
 import ./tuning { Pitch }
 
 // How many ways the search keeps after each bounce.
 const breadth = 16
 
+// The sixth lowest, for a new note that has none before it.
+const opening_pitch: Pitch = 5
+
+// An olive that leaves a net like this stays up for a while, with room for more nets on its arc.
+const lob = Point { x: 150, y: -200 }
+const turning_room: Int = 250 * pixel
+
 pub table Obstacle | words: Str {
+  no_olive         | "No olive is in the air then."
+  full_grove       | "The grove is full, with 32 nets."
   busy_net         | "Its net plays another bounce too."
   no_way           | "No way was found that keeps every other note."
 }
@@ -23,6 +36,81 @@ pub fn moved(score: Score, branch: Size, bounce: Size, tick: Int) -> Score? {
   plan.grove = slid.grove
   plan.cues[bounce].step = step
   carry_out(score, plan, breadth)
+}
+
+// Adds a net, which is the last in the grove. With no pitch, it takes that of the note before it.
+pub fn written(score: Score, branch: Size, tick: LoopTick, pitch: Pitch?) -> Score fails Obstacle {
+  require branch < score.flights.size
+
+  if score.grove.nets.size >= most_nets { fail Obstacle.full_grove }
+  ages = airborne(score, branch, tick)
+  if ages.is_empty() { fail Obstacle.no_olive }
+  for age in reverse ages {
+    tuned = pitch else pitch_before(score, branch, age)
+    if written_at(score, branch, age, tuned) is some(grown) { return grown }
+  }
+
+  fail Obstacle.no_way
+}
+
+// The ages of the olives that have left the branch by this tick and haven't landed, youngest first.
+fn airborne(score: Score, branch: Size, tick: LoopTick) -> List<Int> {
+  landing = score.flights[branch].path.size - 1
+  score.olive_ages(branch, tick * steps_per_tick).filter(age => 0 < age < landing)
+}
+
+// The pitch that's tried first for a new note.
+pub fn starting_pitch(score: Score, branch: Size, tick: LoopTick) -> Pitch {
+  pitch_before(score, branch, airborne(score, branch, tick).last() else return opening_pitch)
+}
+
+fn pitch_before(score: Score, branch: Size, age: Int) -> Pitch {
+  earlier = bounces_before(score, branch, age)
+  if earlier == 0 { return opening_pitch }
+  score.grove.nets[score.flights[branch].bounces[earlier - 1].net].pitch
+}
+
+fn bounces_before(score: Score, branch: Size, age: Int) -> Size {
+  bounces = score.flights[branch].bounces
+  bounces.find_where(bounce => bounce.step >= age) else bounces.size
+}
+
+fn written_at(score: Score, branch: Size, age: Int, pitch: Pitch) -> Score? {
+  flight = score.flights[branch]
+  if flight.bounces.size == most_bounces { return none }
+
+  var olive = Olive { at: flight.path[age], velocity: flight.path[age + 1].minus(flight.path[age]) }
+  net = lobbing_net(olive, pitch)
+  force = olive.rebound(net.cord())
+  bounce = bounces_before(score, branch, age)
+  var plan = plan_from(score, branch, bounce, age)
+  plan.cues.insert(bounce, Cue { step: age, net: score.grove.nets.size, at: olive.at, force })
+  plan.grove.nets.push(net)
+  plan.is_loose.push(true)
+  carry_out(score, plan, breadth)
+}
+
+// The net that throws the olive up and onward, or back if it's near an edge. The search starts
+// here.
+fn lobbing_net(olive: Olive, pitch: Pitch) -> Net {
+  claim result.pitch == pitch
+
+  is_rightward = if olive.velocity.x == 0 {
+    olive.at.x < width * pixel / 2
+  } else {
+    olive.at.x < if olive.velocity.x > 0 { width * pixel - turning_room } else { turning_room }
+  }
+
+  wanted = Point { ..lob, x: if is_rightward { lob.x } else { -lob.x } }
+  level = Net { middle: olive.stride().middle(), pitch, tilt: 0 }
+  tilts: List<Tilt> = List.filled_by(180, i => i - 90)
+  tilt = tilts.min_by(tried => {
+    var leaving = copy olive
+    _ = leaving.rebound(Net { ..level, tilt: tried }.cord())
+    leaving.velocity.minus(wanted).length()
+  }) else panic("there are tilts to try")
+
+  Net { ..level, tilt }
 }
 
 pub fn retuned(score: Score, branch: Size, bounce: Size, pitch: Pitch) -> Score fails Obstacle {

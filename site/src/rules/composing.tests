@@ -1,4 +1,4 @@
-import ./grove { Branch }
+import ./grove { Branch, Grove }
 import ./plan { crossings }
 import ./samples { Placement, grove_with, net_at, tangled_grove }
 import ./tunes { presets }
@@ -195,4 +195,82 @@ test "in any grove, retuning and erasing keep the rest of the tune" (
   if count == 0 { return }
   _ = checked_retuning(score, 0, Int(pick) % count, pitch) catch _ { score }
   _ = checked_erasing(score, 0, Int(pick) % count) catch _ { score }
+}
+
+// Also returns the age of the olive that plays the new note.
+fn checked_writing(score: Score, branch: Size, tick: LoopTick, pitch: Pitch?) -> (Score, Int) {
+  after = written(score, branch, tick, pitch)
+  added = after.notes().filter(note => note.net == score.grove.nets.size)
+  note = added.first_where(it => it.step() == tick * 16) else panic("no note is on the tick")
+  var tune = heard(score, branch)
+  expect_the_rest_kept(score, after, branch, note.bounce, note.age)
+  inherited = tune[..note.bounce].last().map(it => it.1) else 5
+  tune.insert(note.bounce, (note.age, pitch.map(it => Int(it)) else inherited))
+  expect heard(after, branch) == tune and after.grove.nets.size == score.grove.nets.size + 1
+  (after, note.age)
+}
+
+test "in the three tunes, a note can be written on all but one of the ticks that have an olive" {
+  var missed = 0, done = 0, crossed = 0
+  for (_, grove) in presets {
+    score = Score(grove)
+    for branch in 0..score.flights.size {
+      for tick in 0..32 {
+        if score.notes_of(branch).any(note => note.step() == tick * 16) { continue }
+        (after, _) = checked_writing(score, branch, tick, none) catch obstacle {
+          if obstacle != :no_olive { missed += 1 }
+          continue
+        }
+
+        done += 1
+        crossed += crossings(after.grove.nets)
+      }
+    }
+  }
+
+  expect (done, missed, crossed) == (225, 1, 4)
+}
+
+test "no note is written as the olive drops, or once it has landed" {
+  empty = Score(grove_with([]))
+  expect written(empty, 0, each(0, 11, 31), none) fails Obstacle.no_olive
+  expect checked_writing(empty, 0, 9, none).1 == 144
+}
+
+test "of two olives in the air, the older plays the note if it can" {
+  var busy = grove_with([])
+  busy.branches[0].interval = :one_beat
+  expect checked_writing(Score(busy), 0, 3, none).1 == 7 * 16
+
+  // Between these walls, the older olive couldn't leave a net without playing another.
+  busy.nets = [net_at(298, 290, pitch: 0, tilt: 90), net_at(302, 290, pitch: 0, tilt: 90)]
+  expect checked_writing(Score(busy), 0, 3, none).1 == 3 * 16
+}
+
+test "a tune can be written from nothing, with a note on every beat" {
+  var score = Score(grove_with([]))
+  for tick in 4..32 by 4 { score = checked_writing(score, 0, tick, none).0 }
+  expect score.notes().size == 7 and crossings(score.grove.nets) == 0
+}
+
+test "the 32nd net can be written, and the 33rd can't" {
+  nearly_full = Score(grove_with(List.filled_by(31, i => net_at(900, 100 + 10 * i))))
+  full = checked_writing(nearly_full, 0, 6, none).0
+  expect written(full, 0, 8, none) fails Obstacle.full_grove
+  expect Obstacle.full_grove.words.contains("{most_nets} nets")
+}
+
+test "there's no way to give an olive a 17th bounce" {
+  var hopping = grove_with([net_at(1000, 577)])
+  hopping.branches[0].x = 1000
+  expect Score(hopping).flights[0].bounces.size == 16
+  expect written(Score(hopping), 0, 3, none) fails Obstacle.no_way
+}
+
+test "in any grove, writing keeps the rest of the tune" (
+  placements: [Placement; 6],
+  tick: LoopTick,
+  pitch: Pitch?,
+) {
+  _ = checked_writing(Score(tangled_grove(placements)), 0, tick, pitch) catch _ { return }
 }

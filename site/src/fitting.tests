@@ -164,7 +164,7 @@ test "Escape ends a drag, even though the pointer goes on" {
 
 test "an interrupted touch leaves no proposal" {
   tab = open_grove(stairs())
-  tab.finger_down(track(), x_of(tab, 10), 27.0)
+  tab.finger_down("C4 near beat 3½", 10.0, 10.0)
   tab.finger_move(track(), x_of(tab, 12), 27.0)
   expect tab.is_visible("Accept")
   tab.cancel_touch()

@@ -1,8 +1,8 @@
 // Reads back the drawings that a player steers by.
-import test_tabs { BrowserTab, css }
+import test_tabs { BrowserTab, css, open_tab }
 import ./rules/grove { Branch }
 import ./rules/samples { grove_with, net_at }
-import ./visits { open_grove, stairs }
+import ./visits { open_grove, pull, stairs }
 
 with test_tabs
 
@@ -69,4 +69,35 @@ test "a net with a higher note is drawn shorter" {
   expect outline(tab, "#net-0 .cord") == "M-95 0Q0 0 95 0"
   expect outline(tab, "#net-1 .cord") == "M-70 0Q0 0 70 0"
   expect outline(tab, "#net-2 .cord") == "M-20 0Q0 0 20 0"
+}
+
+test "a lane shows each step of its melody" {
+  tab = open_tab("/")
+  heights = tab.bounding_boxes(css(".picual .note")).map(box => box.y)
+  expect heights.map(y => heights[0] - y) == [0.0, 11.0, 33.0, 22.0, 11.0, -11.0]
+}
+
+test "no note hides another in a crowded lane, on a desktop or a phone" {
+  var crowd = grove_with([net_at(300, 250)])
+  crowd.branches[0].interval = :one_beat
+  tab = open_grove(crowd)
+  tab.resize(each(1280, 390), 800)
+  lane = tab.bounding_box(css(".track"))
+  boxes = tab.bounding_boxes(css(".note"))
+  expect boxes.size == 128
+  for i, box in boxes {
+    expect lane.y <= box.y and box.y + box.height <= lane.y + lane.height
+    expect boxes[..i].all(other => not other.overlaps(box))
+  }
+}
+
+test "a lane doesn't grow until the drag that crowds it has ended" {
+  var sparse = grove_with([])
+  sparse.branches[0].interval = :one_beat
+  tab = open_grove(sparse)
+  picture = tab.bounding_box(css("#grove"))
+  pull(tab, (150, 250), (400, 250))
+  expect tab.count(css(".note")) == 128 and tab.bounding_box(css("#grove")) == picture
+  tab.pointer_up()
+  expect tab.bounding_box(css("#grove")).height < picture.height
 }

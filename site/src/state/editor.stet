@@ -25,6 +25,7 @@ pub live saved = @slot.value
 pub live is_first_visit = @slot.found is none
 pub live grove = @draft else @saved
 pub live score = Score(@grove)
+pub live saved_score = Score(@saved)
 pub live can_undo = @history.can_undo()
 pub live can_redo = @history.can_redo()
 

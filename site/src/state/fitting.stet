@@ -83,6 +83,15 @@ pub fn would_replace(note: Note) -> Bool {
   note.bounce == edited.bounce or (note.bounce > edited.bounce and @outcome is some(:fits(_)))
 }
 
+// The proposal's notes in this lane that aren't in it yet, apart from the one that's held.
+pub fn arrivals(branch: Size) -> List<Note> {
+  score = @proposed else return []
+  edited = @held else return []
+  score.notes_of(branch).filter(
+    note => would_replace(note) and (note.drop, note.bounce) != (edited.drop, edited.bounce)
+  )
+}
+
 fn ask(note: Note, wanted: Int) {
   @latest = Request {
     note,

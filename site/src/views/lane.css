@@ -1,4 +1,4 @@
-.lane { display: grid; grid-template-columns: var(--label-width) 1fr; height: clamp(2.4rem, 6dvh, 3.6rem); }
+.lane { display: grid; grid-template-columns: var(--label-width) 1fr; }
 
 .name {
   position: sticky;
@@ -34,11 +34,11 @@
 .note {
   display: grid;
   place-content: center;
-  width: max(3%, 1.5rem);
-  height: 1.35rem;
+  width: 3%;
+  height: 1.25rem;
   min-height: 0;
   padding: 0;
-  translate: -50% -50%;
+  translate: -50%;
   border: 1.5px solid var(--tint);
   border-radius: 1rem;
   background: var(--tint);

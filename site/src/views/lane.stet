@@ -1,7 +1,7 @@
 // One branch's notes on the timeline.
 import ../rules/meter { steps_per_loop, steps_per_tick }
 import ../rules/score { Note, drops_of }
-import ../rules/tuning { Pitch, highest_pitch }
+import ../rules/staff { Spot, height_for, tops_within }
 import ../state/editor
 import ../state/fitting
 import ../state/player
@@ -14,10 +14,38 @@ pub fn percent_along(step: F64) -> F64 {
   (step + F64(steps_per_tick / 2)).floor_mod(F64(steps_per_loop)) * 100.0 / F64(steps_per_loop)
 }
 
-fn percent_down(pitch: Pitch) -> Int { 74 - 48 * pitch / highest_pitch }
+// The room above and below a lane's notes, in the units of staff.stet.
+const margin = 3
+
+fn rems(sixteenths: Int) -> F64 { F64(sixteenths) / 16.0 }
+
+fn spot_of(note: Note, is_fading: Bool = false) -> Spot {
+  Spot { step: note.step(), pitch: note.pitch, is_fading }
+}
+
+fn is_leaving(note: Note) -> Bool {
+  fitting.as_shown(note) == note and fitting.would_replace(note)
+}
+
+// Where a moved note came from, and the notes that the proposal would bring.
+fn shadows_in(branch: Size) -> List<Spot> {
+  var shadows = fitting.arrivals(branch).map(note => spot_of(note))
+  if fitting.held is some(held) and held.branch == branch and fitting.as_shown(held) != held {
+    shadows.push(spot_of(held, is_fading: true))
+  }
+
+  shadows
+}
 
 pub view Lane(index: Size) {
+  // This goes by the saved notes, so that neither the lanes nor the grove shift under a drag.
+  live height = height_for(editor.saved_score.notes_of(index).map(note => spot_of(note)))
+
   branch = editor.grove.branches.get(index) else return
+  notes = editor.score.notes_of(index)
+  shadows = shadows_in(index)
+  spots = notes.map(note => spot_of(fitting.as_shown(note), is_fading: is_leaving(note)))
+  tops = tops_within(spots + shadows, @height).map(top => rems(top + margin))
 
   <div class="lane {branch.variety.name}" role="group" aria-label="{branch.variety.label}'s notes">
     <button class="plain name" on.click={inspect(:branch(index))}>
@@ -26,6 +54,7 @@ pub view Lane(index: Size) {
     </button>
     <div
       class="track"
+      style.height="{rems(@height + 2 * margin)}rem"
       on.pointermove={fitting.follow(event)}
       on.pointerup={fitting.release(event)}
       on.pointercancel={fitting.interrupt(event)}
@@ -37,15 +66,16 @@ pub view Lane(index: Size) {
           data-tip="An olive drops"
         ></span>
       }
-      for note in editor.score.notes_of(index) key (note.drop, note.bounce) {
-        <NoteChip note={note}/>
+      for i, note in notes key (note.drop, note.bounce) {
+        <NoteChip note={note} top={tops[i]}/>
       }
-      if fitting.held is some(held) and held.branch == index { <Prospects held={held}/> }
+      if fitting.held is some(held) and held.branch == index { <Openings held={held}/> }
+      for i, spot in shadows key i { <Shadow spot={spot} top={tops[notes.size + i]}/> }
     </div>
   </div>
 }
 
-view NoteChip(note: Note) {
+view NoteChip(note: Note, top: F64) {
   live name = editor.grove.hour.note_name(note.pitch)
   live shown = fitting.as_shown(note)
   live is_moving = @shown != note
@@ -58,9 +88,9 @@ view NoteChip(note: Note) {
     class.sounding={@is_sounding and not fitting.would_replace(note)}
     class.moving={@is_moving}
     class.refused={@is_moving and fitting.proposed is none}
-    class.leaving={not @is_moving and fitting.would_replace(note)}
+    class.leaving={is_leaving(note)}
     style.left="{percent_along(F64(@shown.step()))}%"
-    style.top="{percent_down(note.pitch)}%"
+    style.top="{top}rem"
     aria-label="{@name} {when(@shown.step())}"
     on.pointerdown={
       fitting.grab(note, event)
@@ -77,33 +107,24 @@ view NoteChip(note: Note) {
   </button>
 }
 
-// Where the held note could go, and the notes that the proposed move would play.
-view Prospects(held: Note) {
+// Where the held note could go.
+view Openings(held: Note) {
   for tick in fitting.openings {
     <span
       class="opening"
       style.left="{percent_along(F64(held.drop + tick * steps_per_tick))}%"
     ></span>
   }
-  if fitting.tick is not none { <Shadow note={held} class="leaving"/> }
-
-  fitted = fitting.proposed else return
-
-  for note in fitted.notes_of(held.branch) key (note.drop, note.bounce) {
-    if not fitting.would_replace(note) or (note.drop, note.bounce) == (held.drop, held.bounce) {
-      continue
-    }
-    <Shadow note={note} class="coming"/>
-  }
 }
 
-view Shadow(note: Note, ...span) {
+view Shadow(spot: Spot, top: F64) {
   <span
     class="note"
-    style.left="{percent_along(F64(note.step()))}%"
-    style.top="{percent_down(note.pitch)}%"
-    ...
+    class.leaving={spot.is_fading}
+    class.coming={not spot.is_fading}
+    style.left="{percent_along(F64(spot.step))}%"
+    style.top="{top}rem"
   >
-    {editor.grove.hour.note_name(note.pitch)}
+    {editor.grove.hour.note_name(spot.pitch)}
   </span>
 }

@@ -45,7 +45,7 @@ h1 em { color: #c9d36a; }
 .segmented { display: flex; width: 100%; }
 .segmented button { flex: 1; }
 
-.timeline { grid-area: timeline; min-width: 0; background: var(--well); }
+.timeline { grid-area: timeline; container-type: inline-size; min-width: 0; background: var(--well); }
 
 /* Notices stay clear of the timeline. */
 .toasts { --toasts-inset: 1rem 1rem auto auto; }

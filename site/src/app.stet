@@ -21,7 +21,7 @@ view Page() {
     <Controls/>
     <Stage/>
     <Inspector/>
-    <section class="timeline" aria-label="Timeline">
+    <section class="timeline" aria-label="Timeline" on.keydown={keys.edit_note(event, none)}>
       <ProposalBar/>
       <Timeline/>
     </section>

@@ -194,6 +194,7 @@ test "a drag whose note has gone doesn't take hold of the next one" {
   tab = open_grove(stairs())
   hold_at(tab, "C4 near beat 3½", 12)
   tab.press("delete")
+  tab.press("enter")
   tab.point_at(css("h1"), 10.0, 10.0)
   tab.pointer_up()
   tab.press_in("A4 near beat 2½", "left")

@@ -1,24 +1,33 @@
-// Moving a note on the timeline. Nothing in the grove changes until the move is accepted.
+// Editing notes on the timeline. Nothing in the grove changes until a proposal is accepted.
 import widgets/toasts
-import ../rules/composing { moved }
+import ../rules/composing { Obstacle, erased, moved, retuned }
 import ../rules/edits { snapped, stray_count }
 import ../rules/fit { Refusal, fit, open_ticks }
 import ../rules/grove { Grove }
 import ../rules/meter { steps_per_tick, ticks_per_loop }
 import ../rules/score { Note, Score }
+import ../rules/tuning { Pitch }
 import ./editor
 
 // A press that moves fewer pixels than this is a click.
 const least_drag = 4.0
 
-// `tick` counts from the olive's drop, and is none while the note is still in its own place. In a
-// snap, this is the first note to move, and the later ones are snapped after it.
-data Request { note: Note, tick: Int? = none, is_snap: Bool = false, revision: Int }
+// A move's tick counts from the olive's drop. A snap names the first note to move, and the later
+// ones are snapped after it.
+pub type Wish = hold(Note) | move(Note, Int) | snap(Note, Int) | retune(Note, Pitch) | erase(Note)
+
+fn Wish.note(self) -> Note {
+  match self {
+    :hold(note) | :move(note, _) | :snap(note, _) | :retune(note, _) | :erase(note) => note
+  }
+}
+
+data Request { wish: Wish, revision: Int }
 
 data Drag { pointer: Int, from_x: F64, from_age: Int, has_moved: Bool = false }
 
 // A score that merely fits may have changed the later notes.
-pub type Outcome = keeps_tune(Score) | fits(Score) | refused(Refusal)
+pub type Outcome = keeps_tune(Score) | fits(Score) | refused(Refusal) | blocked(Obstacle)
 
 pub var keeps_later_notes = true
 
@@ -30,18 +39,14 @@ live untimed = editor.grove.untimed()
 live current = Score(@untimed)
 
 // Any other edit withdraws the request, since its note may no longer be there.
-live request = if @latest?.revision == editor.untimed_revision
-    and @untimed == editor.saved.untimed() {
-  @latest
-} else {
-  none
-}
+live is_standing =
+  @latest?.revision == editor.untimed_revision and @untimed == editor.saved.untimed()
 
-pub live held = @request?.note
-pub live tick = @request?.tick
-pub live is_snap = @request?.is_snap else false
+pub live wish = if @is_standing { @latest?.wish } else { none }
+pub live held = @wish.map(it => it.note())
+pub live is_snap = @wish is some(:snap(_, _))
 pub live openings = @held.map(note => open_ticks(@current, note.branch, note.bounce)) else []
-pub live outcome = try_fit()
+pub live outcome = outcome_of(@wish) catch obstacle { some(Outcome.blocked(obstacle)) }
 
 pub live proposed: Score? = if @outcome is some(:keeps_tune(score) | :fits(score)) {
   score
@@ -53,27 +58,45 @@ pub live proposed: Score? = if @outcome is some(:keeps_tune(score) | :fits(score
 pub var is_auditioning = false
 pub live sounding = if @is_auditioning and @proposed is some(score) { score } else { @current }
 
-fn try_fit() -> Outcome? {
-  note = try @held
-  if @is_snap { return :fits(snapped(@current, note.branch)) }
-  wanted = try @tick
-  if @keeps_later_notes and moved(@current, note.branch, note.bounce, wanted) is some(kept) {
+fn outcome_of(wish: Wish?) -> Outcome? fails Obstacle {
+  match try wish {
+    :hold(_) => none
+    :move(note, tick) => outcome_of_move(note, tick)
+    :snap(note, _) => :fits(snapped(@current, note.branch))
+    :retune(note, pitch) => :keeps_tune(retuned(@current, note.branch, note.bounce, pitch))
+    :erase(note) => :keeps_tune(erased(@current, note.branch, note.bounce))
+  }
+}
+
+fn outcome_of_move(note: Note, tick: Int) -> Outcome {
+  if @keeps_later_notes and moved(@current, note.branch, note.bounce, tick) is some(kept) {
     return :keeps_tune(kept)
   }
 
-  score = fit(@current, note.branch, note.bounce, wanted) catch refusal { return :refused(refusal) }
-
+  score = fit(@current, note.branch, note.bounce, tick) catch refusal { return :refused(refusal) }
   :fits(score)
+}
+
+// The position that one of the grove's nets has in the proposal, unless it's taken down.
+pub fn proposed_index(net: Size) -> Size? {
+  some(:erase(note)) = @wish else return net
+  if @proposed is none or net < note.net { return net }
+  if net == note.net { none } else { net - 1 }
+}
+
+pub fn sounding_index(net: Size) -> Size? {
+  if @is_auditioning { proposed_index(net) } else { net }
 }
 
 pub fn keep_later_notes(is_on: Bool) { @keeps_later_notes = is_on }
 
-// The note as the timeline shows it, which is at the requested tick if it's the one being moved.
+// The note as the timeline shows it, which is as it's wished if it's the one being edited.
 pub fn as_shown(note: Note) -> Note {
-  if @held == note and @tick is some(tick) {
-    Note { ..note, age: tick * steps_per_tick }
-  } else {
-    note
+  if @held != note { return note }
+  match @wish {
+    some(:move(_, tick) | :snap(_, tick)) => Note { ..note, age: tick * steps_per_tick }
+    some(:retune(_, pitch)) => Note { ..note, pitch }
+    else => note
   }
 }
 
@@ -87,17 +110,31 @@ pub fn would_replace(note: Note) -> Bool {
 pub fn arrivals(branch: Size) -> List<Note> {
   score = @proposed else return []
   edited = @held else return []
+  if @wish is some(:erase(_)) { return [] }
   score.notes_of(branch).filter(
     note => would_replace(note) and (note.drop, note.bounce) != (edited.drop, edited.bounce)
   )
 }
 
-fn ask(note: Note, wanted: Int) {
-  @latest = Request {
-    note,
-    tick: if wanted * steps_per_tick == note.age { none } else { wanted },
-    revision: editor.untimed_revision,
-  }
+fn ask(wish: Wish) {
+  @latest = Request { wish, revision: editor.untimed_revision }
+}
+
+fn ask_to_move(note: Note, tick: Int) {
+  ask(if tick * steps_per_tick == note.age { :hold(note) } else { :move(note, tick) })
+}
+
+// Goes up or down the scale from the pitch that's shown.
+pub fn retune(steps: Int) {
+  note = @held else return
+  pitch = Pitch.of(as_shown(note).pitch + steps) else return
+  @drag = none
+  ask(if pitch == note.pitch { :hold(note) } else { :retune(note, pitch) })
+}
+
+pub fn erase() {
+  @drag = none
+  ask(:erase(@held else return))
 }
 
 pub fn nudge_later(note: Note) {
@@ -108,7 +145,7 @@ pub fn nudge_earlier(note: Note) { nudge(note, as_shown(note).age.ceil_div(steps
 
 fn nudge(note: Note, wanted: Int) {
   hold(note)
-  ask(note, wanted)
+  ask_to_move(note, wanted)
 }
 
 pub fn propose_snap(branch: Size) {
@@ -117,13 +154,7 @@ pub fn propose_snap(branch: Size) {
   for i, bounce in @current.flights[branch].bounces {
     if tidy[i] == bounce { continue }
     note = @current.note(branch, i, editor.grove.branches[branch].first_drop())
-    @latest = Request {
-      note,
-      tick: tidy[i].step / steps_per_tick,
-      is_snap: true,
-      revision: editor.untimed_revision,
-    }
-
+    ask(:snap(note, tidy[i].step / steps_per_tick))
     return
   }
 
@@ -140,10 +171,10 @@ fn report_strays(score: Score, branch: Size) {
 }
 
 // Taking hold of another note forgets all about the last one, even a drag that never ended.
-fn hold(note: Note) {
+pub fn hold(note: Note) {
   if @held == note { return }
   cancel()
-  @latest = Request { note, revision: editor.untimed_revision }
+  ask(:hold(note))
 }
 
 pub fn grab(note: Note, event: PointerEvent) {
@@ -164,7 +195,10 @@ pub fn follow(event: PointerEvent) {
   wanted = exact.round().to_int_clamped(-1000, 1000)
 
   // An arc can run over the end of the loop, so an opening may be at the lane's other end.
-  ask(note, @openings.first_where(open => (open - wanted) % ticks_per_loop == 0) else wanted)
+  ask_to_move(
+    note,
+    @openings.first_where(open => (open - wanted) % ticks_per_loop == 0) else wanted,
+  )
 }
 
 pub fn release(event: PointerEvent) {
@@ -180,6 +214,9 @@ pub fn audition(is_on: Bool) { @is_auditioning = is_on }
 pub fn accept() {
   score = @proposed else return
   if @is_snap and @held is some(note) { report_strays(score, note.branch) }
+
+  // Nets are known by their positions, which shift when one is taken down.
+  if @wish is some(:erase(_)) { editor.select(none) }
   editor.commit(Grove { ..score.grove, tempo: editor.grove.tempo })
   cancel()
 }

@@ -1,5 +1,6 @@
 // The page's keyboard shortcuts.
 import widgets/shortcuts { Command, Listener }
+import ../rules/score { Note }
 import ./editor
 import ./fitting
 import ./hand
@@ -10,9 +11,9 @@ pub type Shortcut = play | accept | cancel | remove | undo | redo
 
 pub const commands: List<Command<Shortcut>> = [
   Command { id: :play, label: "Play or pause", keys: "space" },
-  Command { id: :accept, label: "Accept a move", keys: "enter" },
-  Command { id: :cancel, label: "Cancel a move or a drag", keys: "escape" },
-  Command { id: :remove, label: "Remove the selected net or branch", keys: "delete" },
+  Command { id: :accept, label: "Accept a proposal", keys: "enter" },
+  Command { id: :cancel, label: "Cancel a proposal or a drag", keys: "escape" },
+  Command { id: :remove, label: "Erase a note, or remove a net or branch", keys: "delete" },
   Command { id: :undo, label: "Undo", keys: "mod+z" },
   Command { id: :redo, label: "Redo", keys: "mod+shift+z" },
 ]
@@ -32,6 +33,20 @@ pub fn press(event: KeyEvent) {
     :remove => pieces.remove_selected()
     :undo => editor.undo()
     :redo => editor.redo()
+  }
+}
+
+// On the timeline, these keys edit the note that has the focus, or else the one in the proposal.
+// There Delete never takes down a net at once.
+pub fn edit_note(event: KeyEvent, focused: Note?) {
+  if event.key is not "ArrowUp" | "ArrowDown" | "Delete" | "Backspace" { return }
+  event.prevent_default()
+  event.stop_propagation()
+  if focused is some(note) { fitting.hold(note) }
+  match event.key {
+    "ArrowUp" => fitting.retune(1)
+    "ArrowDown" => fitting.retune(-1)
+    else => fitting.erase()
   }
 }
 

@@ -4,6 +4,7 @@ import ../rules/score { Note, drops_of }
 import ../rules/staff { Spot, height_for, tops_within }
 import ../state/editor
 import ../state/fitting
+import ../state/keys
 import ../state/player
 import ./inspector { inspect }
 import ./motion { ringing_progress }
@@ -76,8 +77,8 @@ pub view Lane(index: Size) {
 }
 
 view NoteChip(note: Note, top: F64) {
-  live name = editor.grove.hour.note_name(note.pitch)
   live shown = fitting.as_shown(note)
+  live name = editor.grove.hour.note_name(@shown.pitch)
   live is_moving = @shown != note
   live is_sounding = player.is_playing and ringing_progress(note) < 0.4
 
@@ -99,6 +100,7 @@ view NoteChip(note: Note, top: F64) {
     }
     on.pointermove={}
     on.focus={editor.select(:net(note.net))}
+    on.keydown={keys.edit_note(event, note)}
     on.keydown.left.prevent={fitting.nudge_earlier(note)}
     on.keydown.right.prevent={fitting.nudge_later(note)}
     on.keydown.enter={fitting.accept()}

@@ -1,5 +1,5 @@
 .preview { --tint: light-dark(#1b2a55, #ffffff); pointer-events: none; }
-.refused { --tint: var(--alarm); }
+.refused, .taken-down { --tint: var(--alarm); }
 
 .new-arc, .rails { fill: none; stroke: var(--tint); stroke-linecap: round; }
 .new-arc { stroke-width: 2.2; stroke-dasharray: 6 6; }

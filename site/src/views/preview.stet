@@ -1,7 +1,9 @@
-// A proposed move, drawn over the grove.
+// A proposal, drawn over the grove.
 import ../rules/fit { Refusal }
+import ../rules/geometry { Point }
 import ../rules/grove { Net }
 import ../rules/meter { steps_per_tick }
+import ../rules/plan { impacts }
 import ../rules/score { Note, Score }
 import ../state/editor
 import ../state/fitting
@@ -13,23 +15,31 @@ pub view Preview() {
   note = fitting.held else return
 
   match fitting.outcome {
-    some(:keeps_tune(score) | :fits(score)) => <Fitted note={note} score={score}/>
+    some(:keeps_tune(score) | :fits(score)) => <Fitted branch={note.branch} score={score}/>
     some(:refused(refusal)) => <Refused note={note} refusal={refusal}/>
-    none => {}
+    some(:blocked(_)) | none => {}
   }
 }
 
-view Fitted(note: Note, score: Score) {
-  flight = score.flights[note.branch]
-  parting = min(note.age, flight.bounces[note.bounce].step)
+view Fitted(branch: Size, score: Score) {
+  flight = score.flights[branch]
+  (was, now) = (impacts(editor.score, branch), impacts(score, branch))
+  settled = now.find_where(impact => not was.has(impact)) else now.size
+  parting = (was[settled..] + now[settled..]).map(impact => impact.step).min() else return
 
   <g class="preview">
     <path class="new-arc" d={line_through(flight.path[parting..])}/>
-    <Marks marks={score.marks(note.branch)[parting / steps_per_tick..]}/>
-    for index, net in score.grove.nets key index {
-      if net != editor.grove.nets[index] { <SlidNet index={index} net={net}/> }
+    <Marks marks={score.marks(branch)[parting / steps_per_tick..]}/>
+    for index, net in editor.grove.nets key index {
+      match fitting.proposed_index(index).map(it => score.grove.nets[it]) {
+        some(rehung) => if rehung != net { <SlidNet index={index} net={rehung}/> }
+        none => <g class="taken-down">
+          <Hammock net={net} label={editor.grove.hour.note_name(net.pitch)}/>
+          <Cross at={net.middle}/>
+        </g>
+      }
     }
-    for i, bounce in flight.bounces[note.bounce..] key i {
+    for i, bounce in flight.bounces[settled..] key i {
       <circle class="new-bounce" cx={px(bounce.olive.at.x)} cy={px(bounce.olive.at.y)} r="6"/>
     }
   </g>
@@ -38,12 +48,14 @@ view Fitted(note: Note, score: Score) {
 view Refused(note: Note, refusal: Refusal) {
   <g class="preview refused">
     if refusal.net is some(net) { <SlidNet index={note.net} net={net}/> }
-    if refusal.clash is some(at) {
-      <g class="clash" transform="translate({px(at.x)} {px(at.y)})">
-        <circle r="11"/>
-        <path d="M-4-4l8 8m0-8l-8 8"/>
-      </g>
-    }
+    if refusal.clash is some(at) { <Cross at={at}/> }
+  </g>
+}
+
+view Cross(at: Point) {
+  <g class="clash" transform="translate({px(at.x)} {px(at.y)})">
+    <circle r="11"/>
+    <path d="M-4-4l8 8m0-8l-8 8"/>
   </g>
 }
 

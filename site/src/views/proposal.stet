@@ -1,15 +1,17 @@
-// The bar above the timeline, which says what a move would do and asks whether to make it.
+// The bar above the timeline, which says what an edit would do and asks whether to make it.
 import icons { Icon }
 import ../rules/changes { changes_between }
 import ../rules/score { Note, Score }
+import ../rules/tuning { Pitch }
 import ../state/editor
-import ../state/fitting
+import ../state/fitting { Outcome, Wish }
 import ../state/player
-import ./wording { beat_name, fate_words }
+import ./wording { beat_name, fate_words, when }
 
 pub view ProposalBar() {
   <div class="proposal">
     <KeepSwitch/>
+    if fitting.wish is some(wish) and wish is not :move(_, _) | :snap(_, _) { <NoteTools/> }
     <div class="message" role="status"><Message/></div>
     if fitting.proposed is not none {
       <button class="ghost" aria-pressed={fitting.is_auditioning} on.click={toggle_audition()}>
@@ -17,7 +19,11 @@ pub view ProposalBar() {
       </button>
     }
     if fitting.outcome is not none {
-      <button data-tip="Leave the net where it is" data-tip-keys="Esc" on.click={fitting.cancel()}>
+      <button
+        data-tip="Leave the nets where they are"
+        data-tip-keys="Esc"
+        on.click={fitting.cancel()}
+      >
         "Cancel"
       </button>
       <button
@@ -47,35 +53,99 @@ view KeepSwitch() {
   </label>
 }
 
+// These do for a mouse or a finger what Up, Down and Delete do.
+view NoteTools() {
+  <div class="note-tools" role="group" aria-label="Note">
+    <button
+      class="icon"
+      aria-label="Higher"
+      data-tip="A step higher"
+      data-tip-keys="Up"
+      on.click={fitting.retune(1)}
+    >
+      <Icon name={icons.arrow_up}/>
+    </button>
+    <button
+      class="icon"
+      aria-label="Lower"
+      data-tip="A step lower"
+      data-tip-keys="Down"
+      on.click={fitting.retune(-1)}
+    >
+      <Icon name={icons.arrow_down}/>
+    </button>
+    <button
+      class="icon"
+      aria-label="Erase"
+      data-tip="Erase this note"
+      data-tip-keys="Delete"
+      on.click={fitting.erase()}
+    >
+      <Icon name={icons.eraser}/>
+    </button>
+  </div>
+}
+
 fn toggle_audition() {
   fitting.audition(not fitting.is_auditioning)
   if fitting.is_auditioning and not player.is_playing { player.toggle() }
 }
 
-view Message() {
-  if fitting.held is some(note) {
-    name = editor.grove.hour.note_name(note.pitch)
-    place = beat_name(fitting.as_shown(note).step())
-    match fitting.outcome {
-      some(:keeps_tune(_)) => {
-        <strong>"Move {name} to {place}?"</strong>
-        <p>"Every other note is kept."</p>
-      }
-      some(:fits(score)) => {
-        <strong>"{if fitting.is_snap { "Snap" } else { "Move" }} {name} to {place}?"</strong>
-        if fitting.keeps_later_notes and not fitting.is_snap {
-          <strong class="refusal">"The page can't keep the later notes."</strong>
-        }
-        <LaterBounces note={note} fitted={score}/>
-      }
-      some(:refused(refusal)) => {
-        <strong class="refusal">"{name} can't move to {place}."</strong>
-        <p>{refusal.reason.words}</p>
-      }
-      none => <p>
-        "Drag {name} along its lane, or use the arrow keys. Any tick that it can reach is shaded."
-      </p>
+// How a wish is put as a question, and how it's turned down.
+fn headlines(wish: Wish) -> (Text, Text) {
+  match wish {
+    :hold(note) | :move(note, _) | :snap(note, _) => {
+      (name, place) = (name_of(note.pitch), beat_name(fitting.as_shown(note).step()))
+      verb = if fitting.is_snap { "Snap" } else { "Move" }
+      ("{verb} {name} to {place}?", "{name} can't move to {place}.")
     }
+    :retune(note, pitch) => {
+      (from, to) = (name_of(note.pitch), name_of(pitch))
+      ("Retune {from} to {to}?", "{from} can't be retuned to {to}.")
+    }
+    :erase(note) => {
+      name = name_of(note.pitch)
+      ("Erase {name} {when(note.step())}?", "{name} can't be erased.")
+    }
+  }
+}
+
+fn name_of(pitch: Pitch) -> Text { editor.grove.hour.note_name(pitch) }
+
+view Verdict(wish: Wish, outcome: Outcome) {
+  (question, denial) = headlines(wish)
+
+  match outcome {
+    :keeps_tune(_) => {
+      <strong>{question}</strong>
+      <p>"Every other note is kept."</p>
+    }
+    :fits(score) => {
+      <strong>{question}</strong>
+      if fitting.keeps_later_notes and not fitting.is_snap {
+        <strong class="refusal">"The page can't keep the later notes."</strong>
+      }
+      if fitting.held is some(note) { <LaterBounces note={note} fitted={score}/> }
+    }
+    :refused(refusal) => {
+      <strong class="refusal">{denial}</strong>
+      <p>{refusal.reason.words}</p>
+    }
+    :blocked(obstacle) => {
+      <strong class="refusal">{denial}</strong>
+      <p>{obstacle.words}</p>
+    }
+  }
+}
+
+view Message() {
+  if fitting.wish is some(wish) and fitting.outcome is some(outcome) {
+    <Verdict wish={wish} outcome={outcome}/>
+  } else if fitting.held is some(note) {
+    <p>
+      "Drag {name_of(note.pitch)} to any shaded tick, or use the arrow keys. "
+      "You can also retune or erase it."
+    </p>
   } else if editor.score.notes().is_empty() {
     <p>"No olive hits a net yet. Drag across a flight path to stretch one under it."</p>
   } else {

@@ -69,7 +69,9 @@ view NetPiece(index: Size) {
     on.keydown={pieces.nudge(:net(index), event)}
     on.keydown.enter={inspect(:net(index))}
   >
-    <RingingNet score={fitting.sounding} index={index}/>
+    if fitting.sounding_index(index) is some(sounding) {
+      <RingingNet score={fitting.sounding} index={sounding}/>
+    }
   </g>
 }
 

@@ -1,18 +1,9 @@
 // These tests move the focus only as a person with a keyboard can.
-import test_tabs { BrowserTab, css, open_tab }
+import test_tabs { css, open_tab }
 import ./sound/speaker { Speaker }
-import ./visits { Ear }
+import ./visits { Ear, tab_to }
 
 with test_tabs, Speaker = Ear {}
-
-fn tab_to(tab: BrowserTab, target: Str) {
-  for _ in 0..60 {
-    if tab.is_focused(target) { return }
-    tab.press("tab")
-  }
-
-  panic("Tab never reached {target}")
-}
 
 test "the keys lead from every net and branch to its own panel" {
   tab = open_tab("/")

@@ -79,3 +79,12 @@ pub fn expect_same_backing(tab: BrowserTab) {
   expect melody(tab, lane: "kalamata") == "C3 5, G3 7, C3 1, G3 3"
   expect melody(tab, lane: "arbequina") == "E5 4½, D5 6, G5 8"
 }
+
+pub fn tab_to(tab: BrowserTab, target: Str) {
+  for _ in 0..60 {
+    if tab.is_focused(target) { return }
+    tab.press("tab")
+  }
+
+  panic("Tab never reached {target}")
+}

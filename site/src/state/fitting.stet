@@ -1,10 +1,10 @@
 // Editing notes on the timeline. Nothing in the grove changes until a proposal is accepted.
 import widgets/toasts
-import ../rules/composing { Obstacle, erased, moved, retuned }
+import ../rules/composing { Obstacle, erased, moved, retuned, starting_pitch, written }
 import ../rules/edits { snapped, stray_count }
 import ../rules/fit { Refusal, fit, open_ticks }
-import ../rules/grove { Grove }
-import ../rules/meter { steps_per_tick, ticks_per_loop }
+import ../rules/grove { Grove, Net }
+import ../rules/meter { LoopTick, steps_per_tick, ticks_per_loop }
 import ../rules/score { Note, Score }
 import ../rules/tuning { Pitch }
 import ./editor
@@ -13,12 +13,26 @@ import ./editor
 const least_drag = 4.0
 
 // A move's tick counts from the olive's drop. A snap names the first note to move, and the later
-// ones are snapped after it.
-pub type Wish = hold(Note) | move(Note, Int) | snap(Note, Int) | retune(Note, Pitch) | erase(Note)
+// ones are snapped after it. A new note has no pitch until the player changes it.
+pub type Wish =
+  | hold(Note)
+  | move(Note, Int)
+  | snap(Note, Int)
+  | retune(Note, Pitch)
+  | erase(Note)
+  | write(branch: Size, tick: LoopTick, pitch: Pitch?)
 
-fn Wish.note(self) -> Note {
+fn Wish.note(self) -> Note? {
   match self {
     :hold(note) | :move(note, _) | :snap(note, _) | :retune(note, _) | :erase(note) => note
+    :write(_, _, _) => none
+  }
+}
+
+pub fn Wish.branch(self) -> Size {
+  match self {
+    :hold(note) | :move(note, _) | :snap(note, _) | :retune(note, _) | :erase(note) => note.branch
+    :write(branch, _, _) => branch
   }
 }
 
@@ -43,7 +57,7 @@ live is_standing =
   @latest?.revision == editor.untimed_revision and @untimed == editor.saved.untimed()
 
 pub live wish = if @is_standing { @latest?.wish } else { none }
-pub live held = @wish.map(it => it.note())
+pub live held = @wish?.note()
 pub live is_snap = @wish is some(:snap(_, _))
 pub live openings = @held.map(note => open_ticks(@current, note.branch, note.bounce)) else []
 pub live outcome = outcome_of(@wish) catch obstacle { some(Outcome.blocked(obstacle)) }
@@ -54,7 +68,9 @@ pub live proposed: Score? = if @outcome is some(:keeps_tune(score) | :fits(score
   none
 }
 
-// The player can listen to a move before deciding on it.
+pub live new_net: Net? = @proposed?.grove.nets.get(@current.grove.nets.size)
+
+// The player can listen to a proposal before deciding on it.
 pub var is_auditioning = false
 pub live sounding = if @is_auditioning and @proposed is some(score) { score } else { @current }
 
@@ -65,6 +81,7 @@ fn outcome_of(wish: Wish?) -> Outcome? fails Obstacle {
     :snap(note, _) => :fits(snapped(@current, note.branch))
     :retune(note, pitch) => :keeps_tune(retuned(@current, note.branch, note.bounce, pitch))
     :erase(note) => :keeps_tune(erased(@current, note.branch, note.bounce))
+    :write(branch, tick, pitch) => :keeps_tune(written(@current, branch, tick, pitch))
   }
 }
 
@@ -109,7 +126,8 @@ pub fn would_replace(note: Note) -> Bool {
 // The proposal's notes in this lane that aren't in it yet, apart from the one that's held.
 pub fn arrivals(branch: Size) -> List<Note> {
   score = @proposed else return []
-  edited = @held else return []
+  edited =
+    @held else return score.notes_of(branch).filter(note => note.net == @current.grove.nets.size)
   if @wish is some(:erase(_)) { return [] }
   score.notes_of(branch).filter(
     note => would_replace(note) and (note.drop, note.bounce) != (edited.drop, edited.bounce)
@@ -124,17 +142,33 @@ fn ask_to_move(note: Note, tick: Int) {
   ask(if tick * steps_per_tick == note.age { :hold(note) } else { :move(note, tick) })
 }
 
+pub fn write(branch: Size, tick: LoopTick) {
+  cancel()
+  ask(:write(branch, tick, none))
+}
+
+// The pitch of the note that's being written, even if it's refused.
+pub fn new_pitch() -> Pitch? {
+  some(:write(branch, tick, chosen)) = @wish else return none
+  @new_net?.pitch else chosen else starting_pitch(@current, branch, tick)
+}
+
 // Goes up or down the scale from the pitch that's shown.
 pub fn retune(steps: Int) {
+  if @wish is some(:write(branch, tick, _)) and new_pitch() is some(shown) {
+    return ask(:write(branch, tick, Pitch.of(shown + steps) else return))
+  }
+
   note = @held else return
   pitch = Pitch.of(as_shown(note).pitch + steps) else return
   @drag = none
   ask(if pitch == note.pitch { :hold(note) } else { :retune(note, pitch) })
 }
 
+// A note that's only proposed is simply withdrawn.
 pub fn erase() {
   @drag = none
-  ask(:erase(@held else return))
+  ask(:erase(@held else return cancel()))
 }
 
 pub fn nudge_later(note: Note) {

@@ -28,8 +28,9 @@
     linear-gradient(90deg, transparent 50%, #ffffff0f 0 calc(50% + 1px), transparent 0) 0 0 / 3.125% 100%;
 }
 .track > * { position: absolute; }
+.track > span { pointer-events: none; }
 
-.drop { top: 0; translate: -50%; border: 5px solid transparent; border-top: 7px solid var(--tint); }
+.drop { position: absolute; top: 0; translate: -50%; border: 5px solid transparent; border-top: 7px solid var(--tint); }
 
 .note {
   display: grid;
@@ -52,7 +53,8 @@
 
 button.note { z-index: 1; cursor: ew-resize; touch-action: none; }
 .leaving { opacity: 0.3; }
-.coming { z-index: 1; border: 1.5px dashed var(--cream); background: var(--well); color: var(--cream); pointer-events: none; }
+.coming { z-index: 1; border: 1.5px dashed var(--cream); background: var(--well); color: var(--cream); }
+.coming.refused { --cream: var(--alarm); }
 button.moving { z-index: 2; --tint: var(--cream); }
 button.refused { --tint: var(--alarm); }
 

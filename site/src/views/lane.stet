@@ -8,6 +8,7 @@ import ../state/keys
 import ../state/player
 import ./inspector { inspect }
 import ./motion { ringing_progress }
+import ./pen { Pen }
 import ./wording { when }
 
 // Each tick is in the middle of its own column, so that a note on the first isn't cut off.
@@ -28,15 +29,25 @@ fn is_leaving(note: Note) -> Bool {
   fitting.as_shown(note) == note and fitting.would_replace(note)
 }
 
-// Where a moved note came from, and the notes that the proposal would bring.
+// The notes that the proposal would bring, where a moved note came from, and a new one that's
+// refused.
 fn shadows_in(branch: Size) -> List<Spot> {
   var shadows = fitting.arrivals(branch).map(note => spot_of(note))
   if fitting.held is some(held) and held.branch == branch and fitting.as_shown(held) != held {
     shadows.push(spot_of(held, is_fading: true))
   }
 
+  if fitting.wish is some(:write(lane, tick, _)) and lane == branch and fitting.proposed is none {
+    shadows.push(Spot {
+      step: tick * steps_per_tick,
+      pitch: fitting.new_pitch() else return shadows,
+    })
+  }
+
   shadows
 }
+
+pub fn note_id(note: Note) -> HtmlName { "note-{note.branch}-{note.drop}-{note.bounce}" }
 
 pub view Lane(index: Size) {
   // This goes by the saved notes, so that neither the lanes nor the grove shift under a drag.
@@ -60,13 +71,15 @@ pub view Lane(index: Size) {
       on.pointerup={fitting.release(event)}
       on.pointercancel={fitting.interrupt(event)}
     >
-      for drop in drops_of(branch) {
-        <span
-          class="drop"
-          style.left="{percent_along(F64(drop))}%"
-          data-tip="An olive drops"
-        ></span>
-      }
+      <Pen branch={index} label="Write a note for {branch.variety.label}">
+        for drop in drops_of(branch) {
+          <span
+            class="drop"
+            style.left="{percent_along(F64(drop))}%"
+            data-tip="An olive drops"
+          ></span>
+        }
+      </Pen>
       for i, note in notes key (note.drop, note.bounce) {
         <NoteChip note={note} top={tops[i]}/>
       }
@@ -84,6 +97,7 @@ view NoteChip(note: Note, top: F64) {
 
   // With the empty handler, the note keeps hold of the pointer, whose moves bubble to the track.
   <button
+    id={note_id(note)}
     class="plain note"
     class.loose={not @shown.is_on_tick()}
     class.sounding={@is_sounding and not fitting.would_replace(note)}
@@ -124,6 +138,7 @@ view Shadow(spot: Spot, top: F64) {
     class="note"
     class.leaving={spot.is_fading}
     class.coming={not spot.is_fading}
+    class.refused={fitting.proposed is none}
     style.left="{percent_along(F64(spot.step))}%"
     style.top="{top}rem"
   >

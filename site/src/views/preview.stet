@@ -12,11 +12,13 @@ import ./paths { Marks, line_through }
 import ./pieces { Hammock }
 
 pub view Preview() {
-  note = fitting.held else return
+  wish = fitting.wish else return
 
   match fitting.outcome {
-    some(:keeps_tune(score) | :fits(score)) => <Fitted branch={note.branch} score={score}/>
-    some(:refused(refusal)) => <Refused note={note} refusal={refusal}/>
+    some(:keeps_tune(score) | :fits(score)) => <Fitted branch={wish.branch()} score={score}/>
+    some(:refused(refusal)) => if fitting.held is some(note) {
+      <Refused note={note} refusal={refusal}/>
+    }
     some(:blocked(_)) | none => {}
   }
 }
@@ -38,6 +40,9 @@ view Fitted(branch: Size, score: Score) {
           <Cross at={net.middle}/>
         </g>
       }
+    }
+    if fitting.new_net is some(net) {
+      <Hammock net={net} label={editor.grove.hour.note_name(net.pitch)}/>
     }
     for i, bounce in flight.bounces[settled..] key i {
       <circle class="new-bounce" cx={px(bounce.olive.at.x)} cy={px(bounce.olive.at.y)} r="6"/>

@@ -1,6 +1,7 @@
 // The bar above the timeline, which says what an edit would do and asks whether to make it.
 import icons { Icon }
 import ../rules/changes { changes_between }
+import ../rules/meter { steps_per_tick }
 import ../rules/score { Note, Score }
 import ../rules/tuning { Pitch }
 import ../state/editor
@@ -107,6 +108,11 @@ fn headlines(wish: Wish) -> (Text, Text) {
       name = name_of(note.pitch)
       ("Erase {name} {when(note.step())}?", "{name} can't be erased.")
     }
+    :write(_, tick, _) => {
+      name = name_of(fitting.new_pitch() else panic("a note is being written"))
+      place = when(tick * steps_per_tick)
+      ("Write {name} {place}?", "{name} can't be written {place}.")
+    }
   }
 }
 
@@ -147,11 +153,11 @@ view Message() {
       "You can also retune or erase it."
     </p>
   } else if editor.score.notes().is_empty() {
-    <p>"No olive hits a net yet. Drag across a flight path to stretch one under it."</p>
+    <p>"No olive hits a net yet. Click a tick to write a note, or drag across a flight path."</p>
   } else {
     <p>
       <strong>"Drag a note"</strong>
-      " to another tick, and its net slides along the arc to meet the olive there."
+      " to move it, or click an empty tick to write one. The page rehangs the nets."
     </p>
   }
 }

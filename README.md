@@ -11,9 +11,9 @@ A musical toy in a web page. Branches drop olives over a terraced grove, the oli
 
 - **Press Play.** On each flight path, a dash marks a tick and a numbered circle marks a beat. A beat has four ticks.
 - **Drag across the sky** to stretch a net. Drag a net or a branch's tip to move it, and pull a knot to retune a net.
-- **Drag a note on the timeline.** The ticks that it can reach are shaded. The page draws the slid net and the new path, and lists the later bounces that would shift, be lost or be added. You can hear the move first, and then accept or cancel it.
+- **Compose on the timeline.** Drag a note to a shaded tick, or click an empty tick to write one. Click a note to retune or erase it with the buttons beside the switch. The page draws each net that would change, and the new path. If a move doesn't keep the later notes, it lists those that would shift, be lost or be added. You can hear a proposal first, and then accept or cancel it.
 - **Click a lane's name** to change when its branch drops, or to snap its hollow notes, which fall between ticks. A snap is previewed as a move is. **Hang a net** puts one on the branch's last arc, or else in open sky.
-- **With the keyboard,** Tab to a note, a net or a branch, and move it with the arrows. Enter goes from a net or a branch to its panel.
+- **With the keyboard,** Tab to a note, a net or a branch, and move it with the arrows. On a note, Up and Down retune, and Delete erases. To write, Tab to a lane, choose a tick with Left and Right, and press Enter. Enter again accepts. Enter also goes from a net or a branch to its panel.
 - The time of day sets the scale. **Groves** has three tunes, and can make up more. Your grove is saved in the browser, and can be shared as a link. Help lists the keys.
 
 ## The rules

@@ -63,3 +63,10 @@ test "the help lists the keys" {
   tab.press("escape")
   expect not tab.is_visible("Play or pause")
 }
+
+test "the help explains each edit on the timeline" {
+  tab = open_grove(stairs())
+  tab.click("Help")
+  expect tab.texts(css("dialog li strong")) == ["Move", "Write", "Retune", "Erase"]
+  expect tab.is_focused(css("dialog h2"))
+}

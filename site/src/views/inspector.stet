@@ -37,8 +37,8 @@ view Introduction() {
       " to stretch a net. Shorter nets sound higher. Pull a knot to retune one."
     </li>
     <li>
-      <strong>"Drag a note on the timeline."</strong>
-      " See how the later bounces would change, and then accept or cancel."
+      <strong>"Compose on the timeline."</strong>
+      " Move, write, retune or erase a note. See how the nets would be rehung, and then accept or cancel."
     </li>
   </ol>
   <button disabled={editor.grove.branches.size == most_branches} on.click={pieces.add_branch()}>

@@ -35,7 +35,7 @@ fn checked_move(score: Score, branch: Size, bounce: Size, tick: Int) -> Score? {
   after
 }
 
-test "in the three tunes, at least 60 of the 68 short moves keep their later notes" {
+test "in the three tunes, all 68 short moves keep their later notes" {
   var allowed = 0, kept = 0, crossed = 0
   for (_, grove) in presets {
     score = Score(grove)
@@ -53,8 +53,8 @@ test "in the three tunes, at least 60 of the 68 short moves keep their later not
     }
   }
 
-  // README.md gives the number that's kept.
-  expect (allowed, kept, crossed) == (68, 67, 1)
+  // The owner asks for at least 60.
+  expect (allowed, kept, crossed) == (68, 68, 1)
 }
 
 test "a move that already keeps the tune slides just one net" {
@@ -273,4 +273,18 @@ test "in any grove, writing keeps the rest of the tune" (
   pitch: Pitch?,
 ) {
   _ = checked_writing(Score(tangled_grove(placements)), 0, tick, pitch) catch _ { return }
+}
+
+test "a rehung net keeps clear of the other nets' bags" {
+  cords = erased(Score(presets[0].1), 0, 2).grove.nets.map(net => net.cord())
+  for i, cord in cords {
+    for end in [cord.from, cord.to] {
+      post = Segment {
+        from: end.minus(Point { x: 0, y: 12_00 }),
+        to: end.plus(Point { x: 0, y: 12_00 }),
+      }
+
+      for j, other in cords { expect i == j or not other.touches(post) }
+    }
+  }
 }

@@ -15,6 +15,7 @@ import ./tuning { length_of }
 // A cost is the length of a slide that would be as bad.
 const cost_of_a_change: Int = 20 * pixel
 const cost_per_degree: Int = 2 * pixel
+const cost_of_crowding: Int = 150 * pixel
 const cost_of_a_crossing: Int = 1000 * pixel
 
 // A note's loudness follows the force of its bounce, so that should stay much the same.
@@ -22,6 +23,9 @@ const cost_per_force: Int = pixel / 4
 
 // A strike on the very end of a net looks like a miss.
 const knot_room: Int = 8 * pixel
+
+// A cord that's nearer than this to another is drawn through its bag.
+const elbow_room: Int = 16 * pixel
 
 // One way to play the first few notes.
 data Way {
@@ -201,10 +205,25 @@ fn cheapest_place(way: Way, index: Size, places: [Net], onward: Arc) -> (Net, In
     if not cord.touches(stride) or way.approach.touches(cord) or onward.touches(cord) { continue }
     if way.arcs.any(arc => arc.touches(cord)) or not net.is_in_grove() { continue }
     crossings = way.cords.count(hung => hung is some(other) and other.touches(cord))
-    cost = least_cost + crossings * cost_of_a_crossing
+    fence = fence_round(cord)
+    neighbors =
+      way.cords.count(hung => hung is some(other) and fence.any(side => other.touches(side)))
+    cost = least_cost + crossings * cost_of_a_crossing + neighbors * cost_of_crowding
     if best is some(it) and it.1 <= cost { continue }
     best = (net, cost, crossings)
   }
 
   best
+}
+
+fn fence_round(cord: Segment) -> [Segment; 4] {
+  out = Point { x: cord.span().y, y: -cord.span().x }.with_length(elbow_room)
+  above = Segment { from: cord.from.plus(out), to: cord.to.plus(out) }
+  below = Segment { from: cord.from.minus(out), to: cord.to.minus(out) }
+  [
+    above,
+    below,
+    Segment { from: above.from, to: below.from },
+    Segment { from: above.to, to: below.to },
+  ]
 }

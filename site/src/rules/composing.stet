@@ -12,6 +12,9 @@ import ./tuning { Pitch }
 // How many ways the search keeps after each bounce.
 const breadth = 16
 
+// The olives that could play a new note share this many, so that a crowd can't hold up the page.
+const shared_breadth = 48
+
 // The sixth lowest, for a new note that has none before it.
 const opening_pitch: Pitch = 5
 
@@ -45,9 +48,10 @@ pub fn written(score: Score, branch: Size, tick: LoopTick, pitch: Pitch?) -> Sco
   if score.grove.nets.size >= most_nets { fail Obstacle.full_grove }
   ages = airborne(score, branch, tick)
   if ages.is_empty() { fail Obstacle.no_olive }
+  share = (shared_breadth / ages.size).clamp(1, breadth)
   for age in reverse ages {
     tuned = pitch else pitch_before(score, branch, age)
-    if written_at(score, branch, age, tuned) is some(grown) { return grown }
+    if written_at(score, branch, age, tuned, share) is some(grown) { return grown }
   }
 
   fail Obstacle.no_way
@@ -75,7 +79,7 @@ fn bounces_before(score: Score, branch: Size, age: Int) -> Size {
   bounces.find_where(bounce => bounce.step >= age) else bounces.size
 }
 
-fn written_at(score: Score, branch: Size, age: Int, pitch: Pitch) -> Score? {
+fn written_at(score: Score, branch: Size, age: Int, pitch: Pitch, share: Size) -> Score? {
   flight = score.flights[branch]
   if flight.bounces.size == most_bounces { return none }
 
@@ -87,7 +91,7 @@ fn written_at(score: Score, branch: Size, age: Int, pitch: Pitch) -> Score? {
   plan.cues.insert(bounce, Cue { step: age, net: score.grove.nets.size, at: olive.at, force })
   plan.grove.nets.push(net)
   plan.is_loose.push(true)
-  carry_out(score, plan, breadth)
+  carry_out(score, plan, share)
 }
 
 // The net that throws the olive up and onward, or back if it's near an edge. The search starts

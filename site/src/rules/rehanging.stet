@@ -1,7 +1,7 @@
 // The search for places and tilts at which a branch's nets play a planned tune.
 //
 // An olive turns round where it is, so the steps of its bounces and the tilts of their nets settle
-// its whole path. The search goes bounce by bounce. It tries every tilt on each of the cheapest
+// its whole path. The search goes bounce by bounce. It tries many tilts on each of the cheapest
 // ways so far, and slides the net along its own line until it's clear of the arcs. Nothing here is
 // proved, since plan.stet checks what's found.
 import ./arcs { Arc, arcs_of, last_arc }
@@ -20,6 +20,11 @@ const cost_of_a_crossing: Int = 1000 * pixel
 
 // A note's loudness follows the force of its bounce, so that should stay much the same.
 const cost_per_force: Int = pixel / 4
+
+// Further than this from a net's old tilt, only every few degrees are tried, unless the olive has
+// to be aimed at a net that can't move.
+const fine_degrees = 20
+const coarse_degrees = 5
 
 // A strike on the very end of a net looks like a miss.
 const knot_room: Int = 8 * pixel
@@ -109,14 +114,19 @@ fn turns_of(ways: [Way], plan: Plan, bounce: Size) -> List<Turn> {
   net = plan.grove.nets[cue.net]
   var turns = List<Turn>()
   for tilt in -90..=90 {
+    degrees = degrees_between(tilt, net.tilt)
+    is_skipped = degrees > fine_degrees and degrees % coarse_degrees != 0
     cord = Net { ..net, tilt }.cord()
     for position, way in ways {
-      if way.cords[cue.net] is not none and tilt != way.nets[cue.net].tilt { continue }
+      if way.cords[cue.net] is not none {
+        if tilt != way.nets[cue.net].tilt { continue }
+      } else if is_skipped and not is_hung(way, plan.cues.get(bounce + 1)) {
+        continue
+      }
+
       var leaving = way.approach.end()
       force = leaving.rebound(cord)
-      cost = way.cost
-        + degrees_between(tilt, net.tilt) * cost_per_degree
-        + (force - cue.force).abs() * cost_per_force
+      cost = way.cost + degrees * cost_per_degree + (force - cue.force).abs() * cost_per_force
 
       // This net has to go where the olive is, and the next wherever this tilt sends it.
       var outlook = cost + leaving.at.minus(cue.at).length()
@@ -132,6 +142,8 @@ fn turns_of(ways: [Way], plan: Plan, bounce: Size) -> List<Turn> {
 
   turns
 }
+
+fn is_hung(way: Way, cue: Cue?) -> Bool { cue is some(it) and way.cords[it.net] is not none }
 
 fn degrees_between(one: Tilt, other: Tilt) -> Int {
   min((one - other).abs(), 180 - (one - other).abs())

@@ -5,89 +5,18 @@ A page test can only see what's sent to the synthesizer, since its own lines run
 """
 import array
 import cmath
-import http.server
-import json
 import math
-import os
-import pathlib
-import queue
-import shutil
-import signal
-import subprocess
-import tempfile
-import threading
 import unittest
 
-SITE = pathlib.Path(os.environ["SITE"])
-RECORDER = pathlib.Path(__file__).with_name("recorder.js")
+import studio
+
 RATE = 24000
-
-
-class Studio(http.server.SimpleHTTPRequestHandler):
-    """Serves the site with the recorder added, and takes in its recording."""
-
-    def __init__(self, *args):
-        super().__init__(*args, directory=SITE)
-
-    def do_GET(self):
-        if self.path == "/":
-            page = (SITE / "index.html").read_text("utf-8")
-            self.reply("text/html", page.replace("</head>", '<script src="/recorder.js"></script></head>'))
-        elif self.path == "/recorder.js":
-            scene = json.dumps(self.server.scene)
-            self.reply("text/javascript", f"const scene = {scene}\n{RECORDER.read_text('utf-8')}")
-        else:
-            super().do_GET()
-
-    def do_POST(self):
-        body = self.rfile.read(int(self.headers["content-length"]))
-        self.reply("text/plain", "")
-        self.server.posts.put((self.path, body))
-
-    def reply(self, kind, text):
-        self.send_response(200)
-        self.send_header("content-type", f"{kind}; charset=utf-8")
-        self.end_headers()
-        self.wfile.write(text.encode())
-
-    def log_message(self, *args):
-        pass
-
-
-def start_chromium(profile, address):
-    names = [os.environ.get("CHROME_PATH", "chromium"), "chromium-browser", "google-chrome"]
-    program = next(filter(shutil.which, names), names[0])
-    flags = ["--headless", "--disable-gpu", "--disable-background-networking", f"--user-data-dir={profile}"]
-    if os.environ.get("STET_NO_BROWSER_SANDBOX") == "1":
-        flags.append("--no-sandbox")
-    return subprocess.Popen(
-        [program, *flags, address],
-        env={**os.environ, "TMPDIR": profile},
-        stdout=subprocess.DEVNULL,
-        stderr=subprocess.DEVNULL,
-        start_new_session=True,
-    )
 
 
 def record(grove, seconds, wakes_after=0):
     """Presses Play on this grove, and returns the left and right channels."""
-    server = http.server.ThreadingHTTPServer(("127.0.0.1", 0), Studio)
-    server.scene = {"grove": grove, "seconds": seconds, "wakes_after": wakes_after, "rate": RATE}
-    server.posts = queue.Queue()
-    threading.Thread(target=server.serve_forever, args=[0.05], daemon=True).start()
-    with server, tempfile.TemporaryDirectory(ignore_cleanup_errors=True) as profile:
-        browser = start_chromium(profile, f"http://127.0.0.1:{server.server_port}/")
-        try:
-            address, body = server.posts.get(timeout=90)
-        except queue.Empty:
-            address, body = "/error", b"Chromium sent no recording"
-        finally:
-            os.killpg(browser.pid, signal.SIGKILL)
-            browser.wait()
-            server.shutdown()
-
-    assert address == "/sound", body.decode()
-    samples = array.array("f", body)
+    scene = {"grove": grove, "seconds": seconds, "wakes_after": wakes_after, "rate": RATE}
+    samples = array.array("f", studio.run("recorder.js", scene))
     return samples[: seconds * RATE], samples[seconds * RATE :]
 
 

@@ -2,8 +2,8 @@
 import ./flight { Flight }
 import ./geometry { Point }
 import ./grove { Grove, Net }
-import ./refusals { is_shared, plays }
 import ./olive { Olive }
+import ./promises { is_later_net, keeps_flight, keeps_start, keeps_the_rest }
 import ./rehanging { rehang }
 import ./score { Score }
 
@@ -44,6 +44,9 @@ pub fn plan_from(score: Score, branch: Size, settled: Size, parting: Int) -> Pla
 }
 
 fn may_rehang(score: Score, branch: Size, settled: Size, net: Size) -> Bool {
+  require settled <= score.flights[branch].bounces.size
+  claim result == is_later_net(score, branch, settled, net)
+
   for other, flight in score.flights {
     if other != branch and flight.bounces.any(bounce => bounce.net == net) { return false }
   }
@@ -52,8 +55,23 @@ fn may_rehang(score: Score, branch: Size, settled: Size, net: Size) -> Bool {
     and first >= settled
 }
 
+pub spec fn fulfills(after: Score, plan: Plan, before: Score) -> Bool {
+  bounces = after.flights[plan.branch].bounces
+  keeps_the_rest(before, after, plan.branch, plan.settled, plan.parting)
+    and bounces.size == plan.cues.size
+    and (every i, cue in plan.cues { bounces[i].step == cue.step and bounces[i].net == cue.net })
+    and after.grove.nets.size == plan.grove.nets.size
+    and every i, was in plan.grove.nets {
+      after.grove.nets[i].pitch == was.pitch
+        and (after.grove.nets[i] == was or plan.is_loose.get(i) == true)
+    }
+}
+
 // A score that plays the plan, or none if no way is found.
 pub fn carry_out(score: Score, plan: Plan, breadth: Size) -> Score? {
+  claim if result is some(after) { after.grove.is_valid() and fulfills(after, plan, score) }
+
+  // The smallest change is to leave the other nets alone, so that's taken unless it crosses one.
   plain = checked(score, plan, plan.grove.nets)
   if plain is not none and crossings(plan.grove.nets) <= crossings(score.grove.nets) {
     return plain
@@ -64,7 +82,10 @@ pub fn carry_out(score: Score, plan: Plan, breadth: Size) -> Score? {
   checked(score, plan, nets) else plain
 }
 
+// Flies every olive again, so a slip in the search can miss a way, but can't spoil a tune.
 fn checked(score: Score, plan: Plan, nets: [Net]) -> Score? {
+  claim if result is some(after) { after.grove.is_valid() and fulfills(after, plan, score) }
+
   if not moves_only_loose_nets(plan, nets) { return none }
   tried = Score(Grove { ..score.grove, nets })
   is_faithful = tried.grove.is_valid()
@@ -75,6 +96,12 @@ fn checked(score: Score, plan: Plan, nets: [Net]) -> Score? {
 }
 
 fn moves_only_loose_nets(plan: Plan, nets: [Net]) -> Bool {
+  claim if result {
+    nets.size == plan.grove.nets.size and every i, was in plan.grove.nets {
+      nets[i].pitch == was.pitch and (nets[i] == was or plan.is_loose.get(i) == true)
+    }
+  }
+
   if nets.size != plan.grove.nets.size { return false }
   for i, was in plan.grove.nets {
     if nets[i].pitch != was.pitch or (nets[i] != was and not plan.is_loose[i]) { return false }
@@ -84,6 +111,12 @@ fn moves_only_loose_nets(plan: Plan, nets: [Net]) -> Bool {
 }
 
 fn follows_cues(flight: Flight, cues: [Cue]) -> Bool {
+  claim if result {
+    flight.bounces.size == cues.size and every i, cue in cues {
+      flight.bounces[i].step == cue.step and flight.bounces[i].net == cue.net
+    }
+  }
+
   if flight.bounces.size != cues.size { return false }
   for i, bounce in flight.bounces {
     if bounce.step != cues[i].step or bounce.net != cues[i].net { return false }
@@ -105,6 +138,8 @@ pub fn impacts(score: Score, branch: Size) -> List<Impact> {
 }
 
 fn starts_alike(before: Score, after: Score, branch: Size, settled: Size, parting: Int) -> Bool {
+  claim if result { keeps_start(before, after, branch, settled, parting) }
+
   (was, now) = (before.flights[branch].path, after.flights[branch].path)
   impacts(after, branch)[..settled] == impacts(before, branch)[..settled]
     and parting < now.size
@@ -112,6 +147,11 @@ fn starts_alike(before: Score, after: Score, branch: Size, settled: Size, partin
 }
 
 fn others_fly_alike(before: Score, after: Score, branch: Size) -> Bool {
+  require before.flights.size == after.flights.size
+  claim if result {
+    every other in 0..before.flights.size { other == branch or keeps_flight(before, after, other) }
+  }
+
   for other, was in before.flights {
     if other == branch { continue }
     if after.flights[other].path != was.path { return false }

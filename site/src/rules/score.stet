@@ -11,6 +11,9 @@ import ./tuning { Pitch }
 pub type Score { pub readonly grove: Grove, pub readonly flights: List<Flight> }
   claim @flights == flights_in(@grove)
   claim @flights.size == @grove.branches.size
+  claim every flight in @flights {
+    every bounce in flight.bounces { bounce.net < @grove.nets.size }
+  }
 
 pub fn Score.new(grove: Grove) -> Score {
   claim result.grove == grove
@@ -147,7 +150,7 @@ proof fn drops_repeat_each_loop(branch: Branch, drop: Int, other: Int) {
   claim drops_at(branch, other)
 }
 
-spec fn drops_at(branch: Branch, step: Int) -> Bool {
+pub spec fn drops_at(branch: Branch, step: Int) -> Bool {
   (step - branch.drop_tick * steps_per_tick).floor_mod(branch.interval.ticks * steps_per_tick) == 0
 }
 

@@ -1,0 +1,130 @@
+// What the edits in composing.stet promise to leave alone. Only claims use this file.
+import ./flight { is_clear }
+import ./refusals { is_shared, plays }
+import ./score { Score, drops_at }
+import ./tuning { Pitch }
+
+// The other branches fly as they did. So does this one, through its first `settled` bounces and up
+// to the step `parting`. Nothing but nets is edited.
+pub spec fn keeps_the_rest(
+  before: Score,
+  after: Score,
+  branch: Int,
+  settled: Int,
+  parting: Int,
+) -> Bool {
+  after.grove.branches == before.grove.branches
+    and after.grove.hour == before.grove.hour
+    and after.grove.tempo == before.grove.tempo
+    and keeps_start(before, after, branch, settled, parting)
+    and every other in 0..before.flights.size {
+      other == branch or keeps_flight(before, after, other)
+    }
+}
+
+pub spec fn keeps_start(
+  before: Score,
+  after: Score,
+  branch: Int,
+  settled: Int,
+  parting: Int,
+) -> Bool {
+  (was, now) = (before.flights[branch], after.flights[branch])
+  parting < min(was.path.size, now.path.size)
+    and settled <= min(was.bounces.size, now.bounces.size)
+    and (every step in 0..=parting { now.path[step] == was.path[step] })
+    and every i in 0..settled { keeps_bounce(before, after, branch, i) }
+}
+
+pub spec fn keeps_flight(before: Score, after: Score, branch: Int) -> Bool {
+  (was, now) = (before.flights[branch], after.flights[branch])
+  now.path == was.path
+    and now.bounces.size == was.bounces.size
+    and every i in 0..was.bounces.size { keeps_bounce(before, after, branch, i) }
+}
+
+// It has the same time, place and force, and its net has the same place, tilt and pitch.
+pub spec fn keeps_bounce(before: Score, after: Score, branch: Int, i: Int) -> Bool {
+  (was, now) = (before.flights[branch].bounces[i], after.flights[branch].bounces[i])
+  now.step == was.step
+    and now.olive == was.olive
+    and now.force == was.force
+    and after.grove.nets[now.net] == before.grove.nets[was.net]
+}
+
+pub spec fn sounds(score: Score, branch: Int, bounce: Int, step: Int, pitch: Int) -> Bool {
+  struck = score.flights[branch].bounces[bounce]
+  struck.step == step and score.grove.nets[struck.net].pitch == pitch
+}
+
+// The old flight's bounce `from` has the time and pitch of the new flight's bounce `to`.
+pub spec fn keeps_note(before: Score, after: Score, branch: Int, from: Int, to: Int) -> Bool {
+  was = before.flights[branch].bounces[from]
+  sounds(after, branch, to, was.step, before.grove.nets[was.net].pitch)
+}
+
+// Only this branch plays the net, and not in its first `settled` bounces.
+pub spec fn is_later_net(score: Score, branch: Int, settled: Int, net: Int) -> Bool {
+  bounces = score.flights[branch].bounces
+  plays(bounces, net) and not plays(bounces[..settled], net) and not is_shared(score, branch, net)
+}
+
+pub spec fn rehangs_only_later_nets(
+  before: Score,
+  after: Score,
+  branch: Int,
+  settled: Int,
+) -> Bool {
+  every i, net in before.grove.nets {
+    after.grove.nets[i] == net or is_later_net(before, branch, settled, i)
+  }
+}
+
+// One new net is struck at this age, and each old note is kept. With no pitch, the new note has
+// that of the note before it, or else the sixth lowest.
+pub spec fn adds_a_note(before: Score, after: Score, branch: Int, age: Int, pitch: Pitch?) -> Bool {
+  was = before.flights[branch].bounces
+  added = was.find_where(bounce => bounce.step >= age) else was.size
+  inherited: Pitch = if added == 0 { 5 } else { before.grove.nets[was[added - 1].net].pitch }
+  sounds(after, branch, added, age, pitch else inherited)
+    and after.flights[branch].bounces.size == was.size + 1
+    and after.flights[branch].bounces[added].net == before.grove.nets.size
+    and (every i in 0..added { keeps_note(before, after, branch, i, i) })
+    and (every i in added..was.size { keeps_note(before, after, branch, i, i + 1) })
+    and keeps_the_rest(before, after, branch, added, age)
+    and after.grove.nets.size == before.grove.nets.size + 1
+    and rehangs_only_later_nets(before, after, branch, added)
+}
+
+// At this step of the loop, an olive left the branch `age` steps ago, and its flight hasn't ended.
+pub spec fn is_aloft(score: Score, branch: Int, step: Int, age: Int) -> Bool {
+  0 < age < score.flights[branch].path.size - 1
+    and drops_at(score.grove.branches[branch], step - age)
+}
+
+pub spec fn plays_another(score: Score, branch: Int, bounce: Int) -> Bool {
+  net = score.flights[branch].bounces[bounce].net
+  any other, flight in score.flights {
+    any i, it in flight.bounces { it.net == net and (other != branch or i != bounce) }
+  }
+}
+
+// The harm that an edit must never do: hang a net across the way that any olive has come.
+pub proof fn no_earlier_arc_is_blocked(
+  before: Score,
+  after: Score,
+  branch: Size,
+  settled: Size,
+  parting: Int,
+) {
+  require branch < before.flights.size
+  require keeps_the_rest(before, after, branch, settled, parting)
+  claim every other, was in before.flights {
+    every step in 1..was.path.size {
+      every net in after.grove.nets {
+        (other == branch and step > parting)
+          or is_clear(was.path[step - 1], was.path[step], [net.cord()])
+      }
+    }
+  }
+}

@@ -30,7 +30,7 @@ pub fn press(event: KeyEvent) {
     :play => if not event.repeat { player.toggle() }
     :accept => fitting.accept()
     :cancel => cancel()
-    :remove => pieces.remove_selected()
+    :remove => remove()
     :undo => editor.undo()
     :redo => editor.redo()
   }
@@ -47,6 +47,15 @@ pub fn edit_note(event: KeyEvent, focused: Note?) {
     "ArrowUp" => fitting.retune(1)
     "ArrowDown" => fitting.retune(-1)
     else => fitting.erase()
+  }
+}
+
+// A note that's held selects its net too, but Delete is still meant for the note.
+fn remove() {
+  if fitting.held is some(note) and editor.selected == :net(note.net) {
+    fitting.erase()
+  } else {
+    pieces.remove_selected()
   }
 }
 

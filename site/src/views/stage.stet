@@ -66,7 +66,11 @@ view NetPiece(index: Size) {
     role="group"
     aria-label="{editor.grove.hour.note_name(net.pitch)} net"
     on.focus={editor.select(:net(index))}
-    on.keydown={pieces.nudge(:net(index), event)}
+    on.keydown={
+      // Letting go of any note leaves Delete to take down the net itself.
+      if event.key is "Delete" | "Backspace" { fitting.cancel() }
+      pieces.nudge(:net(index), event)
+    }
     on.keydown.enter={inspect(:net(index))}
   >
     if fitting.sounding_index(index) is some(sounding) {

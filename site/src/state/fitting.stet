@@ -72,7 +72,7 @@ pub live new_net: Net? = @proposed?.grove.nets.get(@current.grove.nets.size)
 
 // The player can listen to a proposal before deciding on it.
 pub var is_auditioning = false
-pub live sounding = if @is_auditioning and @proposed is some(score) { score } else { @current }
+pub live sounding = if @is_auditioning and @proposed is some(score) { score } else { editor.score }
 
 fn outcome_of(wish: Wish?) -> Outcome? fails Obstacle {
   match try wish {

@@ -1,7 +1,7 @@
 import test_tabs { css }
 import ./rules/samples { Placement, tangled_grove }
 import ./sound/speaker { Speaker }
-import ./visits { Ear, open_grove, saved_grove }
+import ./visits { Ear, note_names, open_grove, saved_grove }
 
 with test_tabs, Speaker = Ear {}
 
@@ -39,4 +39,39 @@ test "however nets are fitted, each note that's lost or added is listed before a
   }
 
   expect moved == slid
+}
+
+type Key = left | right | up | down | delete
+
+test "whichever keys are pressed on a note or a tick, Accept saves just what's shown" (
+  placements: [Placement; 3],
+  writing_tick: u8?,
+  keys: [Key; 3],
+) {
+  set_time_limit(120s)
+  grove = tangled_grove(placements)
+  tab = open_grove(grove)
+  others = note_names(tab, lane: "picual")
+  if writing_tick is some(tick) {
+    tab.focus("Write a note for Kalamata")
+    for _ in 0..3 + tick % 6 { tab.press("right") }
+    tab.press("enter")
+  } else if not note_names(tab).is_empty() {
+    tab.focus(css(".kalamata button.note:last-of-type"))
+  }
+
+  for key in keys { tab.press(key.name) }
+  expect saved_grove(tab) == grove
+  if not tab.is_visible("Every other note is kept.") { return }
+
+  shown = tab.texts(css(".kalamata .note:not(.leaving)"))
+  drawn = tab.count(css(".preview > .hammock"))
+  arc = (tab.attribute(css(".new-arc"), "d") else "no arc").replace("M", "L")
+  tab.press_in("Accept", "enter")
+  expect tab.texts(css(".kalamata .note")).sorted() == shown.sorted()
+  expect note_names(tab, lane: "picual") == others
+  expect saved_grove(tab).nets.count(net => not grove.nets.has(net)) == drawn
+  expect (tab.attribute(css(".kalamata .arc"), "d") else "").replace("M", "L").ends_with(arc)
+  tab.press("ctrl+z")
+  expect saved_grove(tab) == grove
 }

@@ -4,8 +4,12 @@ A musical toy in a web page. Branches drop olives over a terraced grove, the oli
 
     stet run --watch    # serves it, and prints the address
     stet test
-    stet test --scripts # also records the built page's sound, with Python 3 and Chromium
+    stet test --scripts # also records and times the built page, with Python 3 and Chromium
     stet prove
+
+## Questions for the owner
+
+- **May a kept note change in loudness?** It keeps its time and pitch. But loudness follows how hard the olive strikes, and left and right follow where the net hangs, so a rehung note can sound a little different. The search prefers strikes as hard as the old ones. The alternative is one loudness for every note.
 
 ## How to play
 
@@ -23,17 +27,22 @@ A musical toy in a web page. Branches drop olives over a terraced grove, the oli
 | Olives from one branch follow the same path until something is edited. | A branch has one path, which is worked out from the grove alone, and starts at its tip. The olives in the air are exactly those that the branch's schedule has dropped along that path. | That the page draws each one there. |
 | Olives bounce off the nets. | An olive never passes through a net. Each bounce is on a net that the olive was about to touch, and between bounces it falls freely. | How fast and which way it leaves a net, that it strikes the first net that it reaches and then hops clear, and where a net's cord and the ground lie. |
 | The bounces are heard as a loop. | Each bounce of each olive has a note. Each note is a real bounce, with its net's pitch, and is due only when an olive is at that bounce. | That each note sounds once in a loop, and on time. |
-| A fitted net lands its bounce on the requested tick, and leaves earlier bounces alone. | If a fit is allowed, the bounce is exactly on that tick and on the same net. The olive's earlier bounces, the other branches' flights and the nets that they play are unchanged. Nothing is edited but that net's place. | That a drag asks for the tick under the pointer, and that Accept saves what was previewed. |
+| When the page says that every other note is kept, it is. | After such a move, write, retune or erase, the edited note has the time and pitch that were asked for, or is gone. Every other bounce of its branch keeps its order, time and pitch, and none is added. The other branches keep their paths, bounces and nets. | That a way is ever found, that it's a small change whose nets seldom cross, that the oldest olive is tried first, and that the page asks for the right edit and saves what it previewed. |
+| Those edits leave alone all that comes earlier. | The olive's path is unchanged up to the edit, or for an erase up to the bounce before, and no net touches that path or another branch's. No net changes that's silent, or that another branch or an earlier bounce plays, apart from the one just before an erased note. Every net stays in the grove. | That the net before an erased note is only tilted, about its middle or the point that's struck. |
+| Writing, retuning and erasing are refused for the true reason. | "No olive", "full" and "plays another bounce" are each given only when they're true, and "no way was found" only when none of those is. | The words for each. |
+| A fitted net lands its bounce on the requested tick, and leaves earlier bounces alone. | If a plain move is allowed, the bounce is exactly on that tick and on the same net. The olive's earlier bounces, the other branches' flights and the nets that they play are unchanged. Nothing is edited but that net's place. | That a drag asks for the tick under the pointer, and that Accept saves what was previewed. |
 | Moves that would block an earlier arc are refused. | If a fit is allowed, the olive's path is unchanged up to the old bounce or the new one, whichever is first, and the net touches none of that path. | That the page won't accept a refused move. |
 | A fair move is allowed, and its tick is shaded. | A refusal's reason is true, with the net in the place where it was tried. The ticks to shade are exactly those that a fit allows. | That the net is tried in the right place, and so that no fair move is refused. Also the words for each reason, and the drawing of the shading. |
-| A move shows how the later bounces would change. | Each old bounce is listed, and one that's kept or shifted is in the new flight at the time given. The list has as many new bounces as the flight does. A net is said to lose one only if it has fewer, and to gain one only if it has more. | How the bounces are paired if a net has several, and what the page draws and says. |
+| A plain move shows how the later bounces would change. | Each old bounce is listed, and one that's kept or shifted is in the new flight at the time given. The list has as many new bounces as the flight does. A net is said to lose one only if it has fewer, and to gain one only if it has more. | How the bounces are paired if a net has several, and what the page draws and says. |
 | Snapping leaves alone all that comes earlier. | The other branches, and the bounces before the first hollow note, keep their times, arcs and nets. Only nets' places are edited. That first note ends on a tick beside it, if either is open. | That the nearer tick is chosen, that the later hollow notes are snapped too, and that nothing is saved before Accept. |
 | Hang a net always hangs one. | It adds one net inside the grove and edits nothing else, unless there are 32 already. | That the net goes where it keeps the notes that were there. |
 | Shorter nets sound higher. | In every scale, a shorter length has a higher note. | That a net is drawn at that length, and that the note that's heard is the one that's named. |
 
 Landing on the tick and blocking no arc are checked on every call: `fit` flies every olive again with the net in its new place, and refuses the move if a rule would break. What's proved is that nothing gets past that check, and that it raises no false alarm.
 
-All of this uses one test of whether two lines touch. It's proved to miss no crossing, and only tested to find none where there isn't one. No proof covers a call that panics, or the page's handlers and views. The beat marks, the keyboard, saving, Undo and links are only tested.
+Keeping the other notes is checked on every call too. A search that isn't proved suggests where the nets go, and every olive is flown again. What's proved is that nothing gets past that check.
+
+All of this uses one test of whether two lines touch. It's proved to miss no crossing, and only tested to find none where there isn't one. No proof covers a call that panics, or the page's handlers and views. The beat marks, the lanes' layout, the keyboard, saving, Undo and links are only tested.
 
 The sound is only tested. test/sound.py plays the built page in Chromium on a stand-in clock, and measures the samples that would reach the speakers: each tone's pitch and start, and that a crowd of olives doesn't clip. No test has a real sound device.
 
@@ -47,6 +56,16 @@ The sound is only tested. test/sound.py plays the built page in Chromium on a st
 - The page may slide and tilt the note's net and its branch's later ones, but none that an earlier bounce or another branch plays. Erasing may also tilt the net just before, whose bounce keeps its time and place. Small changes are preferred, and nets that don't cross.
 - The same request on the same grove gives the same proposal. Nothing is saved before Accept, which saves what was previewed, as one step to undo.
 - A proposal outlasts a change of tempo. Any other edit withdraws it.
+- There's one proposal at a time, so retuning a note drops a move of it that hasn't been accepted.
+- A tick is empty unless a note is exactly on it. An olive isn't in the air yet on the tick of its drop.
+- The switch isn't saved, and is on again after a reload. Space turns it while it has the focus.
+- A lane is scaled to its own range of pitches, and grows until no note hides another. It keeps its height during a drag or a proposal, so a crowd of new notes can overlap until it's saved.
+
+### The search's limit
+
+The search goes bounce by bounce, and keeps only the 16 cheapest ways so far, so it can miss one that starts badly. It tries each net at every degree within 20° of its tilt and at every fifth beyond, in up to seven places. If more than three olives could play a new note, they share 48 ways. It seldom gets past a later net that's struck twice, or that it may not move, since the olive has to meet that at the exact step.
+
+In the three tunes, it keeps the later notes for 67 of the 68 allowed moves of one or two ticks, and writes a note on 225 of the 226 empty ticks that have an olive. test/speed.py times the built page. A step of a move takes about 10 ms in the three tunes, and up to 100 ms while the browser warms up. The slowest edit that we could find in a full grove took under half a second.
 
 ## Other rules
 
@@ -61,6 +80,6 @@ The sound is only tested. test/sound.py plays the built page in Chromium on a st
 
 ## The code
 
-In site/src, rules/ has the physics and the claims, with no vars or views. Start with flight.stet and fit.stet. state/ has what the page remembers, views/ draws it, and sound/ plays it. The page's tests are beside app.stet, and the synthesizer's are in test/.
+In site/src, rules/ has the physics and the claims, with no vars or views. Start with flight.stet, fit.stet and composing.stet, whose search is in rehanging.stet and whose check is in plan.stet. state/ has what the page remembers, views/ draws it, and sound/ plays it. The page's tests are beside app.stet, and those of its sound and speed are in test/.
 
 The page uses Stet's look, icons, dialogs, menus, toasts, tooltips, shortcuts and extra/undo. It leaves out extra/zoomable, which pans on a drag, since a drag here stretches a net; extra/sortable, since notes go to a time and not into an order; and extra/panes, since the timeline's height follows from its lanes.

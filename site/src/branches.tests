@@ -31,6 +31,8 @@ test "a held note shades its own openings, in its own lane" {
 test "a note of the second branch is previewed and moved, and the first branch's stays" {
   tab = open_grove(duet())
   tab.press_in("A4 near beat 2½", "left")
+  expect tab.is_visible("Every other note is kept.")
+  tab.click("Keep later notes")
   expect tab.texts(css(".message .badge")) == ["C4: 0.1 ticks later"]
   expect (tab.attribute(css(".new-arc"), "d") else "").starts_with("M300 236.8L")
   tab.click("Accept")

@@ -7,10 +7,6 @@ A musical toy in a web page. Branches drop olives over a terraced grove, the oli
     stet test --scripts # also records and times the built page, with Python 3 and Chromium
     stet prove
 
-## Questions for the owner
-
-- **May a kept note change in loudness?** It keeps its time and pitch. But loudness follows how hard the olive strikes, and left and right follow where the net hangs, so a rehung note can sound a little different. The search prefers strikes as hard as the old ones. The alternative is one loudness for every note.
-
 ## How to play
 
 - **Press Play.** On each flight path, a dash marks a tick and a numbered circle marks a beat. A beat has four ticks.
@@ -54,12 +50,21 @@ The sound is only tested. test/sound.py plays the built page in Chromium on a st
 - **Erasing** takes down the note's net.
 - Writing, retuning and erasing keep every other note, whatever the switch says. Otherwise they're refused, because no olive is in the air, there are 32 nets, the net plays another bounce too, or no way was found.
 - The page may slide and tilt the note's net and its branch's later ones, but none that an earlier bounce or another branch plays. Erasing may also tilt the net just before, whose bounce keeps its time and place. Small changes are preferred, and nets that don't cross.
+- A kept note keeps its time and pitch, but its loudness and stereo place may change, since they follow how hard the olive strikes and where the net hangs. The search prefers strikes as hard as the old ones.
 - The same request on the same grove gives the same proposal. Nothing is saved before Accept, which saves what was previewed, as one step to undo.
 - A proposal outlasts a change of tempo. Any other edit withdraws it.
 - There's one proposal at a time, so retuning a note drops a move of it that hasn't been accepted.
 - A tick is empty unless a note is exactly on it. An olive isn't in the air yet on the tick of its drop.
 - The switch isn't saved, and is on again after a reload. Space turns it while it has the focus.
 - A lane is scaled to its own range of pitches, and grows until no note hides another. It keeps its height during a drag or a proposal, so a crowd of new notes can overlap until it's saved.
+
+### Transposing a lane
+
+- Every note of the lane moves by the same number of steps and keeps its exact time, hollow ones too. None is added or lost, whatever the switch says.
+- Each net that the branch plays is recut, and keeps its middle and tilt where it can, even if it then crosses another. Silent nets and the other branches are left alone.
+- Presses add up in one proposal, which replaces any other. Coming back to no steps leaves nothing to accept. Nothing is saved before Accept, which saves what was previewed, as one step to undo.
+- A press that would take a note past the scale's end changes nothing, not even another proposal, and the page says so. A lane with no notes can't be transposed.
+- It's refused if another branch plays one of the nets, since that lane would change too, or if no way is found. Presses still add up while it's refused.
 
 ### The search's limit
 

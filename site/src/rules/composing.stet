@@ -14,7 +14,7 @@ import ./score { Score }
 import ./tuning { Pitch }
 
 // How many ways the search keeps after each bounce.
-const breadth = 16
+pub const breadth = 16
 
 // The olives that could play a new note share this many, so that a crowd can't hold up the page.
 const shared_breadth = 48
@@ -30,6 +30,7 @@ pub table Obstacle | words: Str {
   no_olive         | "No olive is in the air then."
   full_grove       | "The grove is full, with 32 nets."
   busy_net         | "Its net plays another bounce too."
+  shared_net       | "Another branch plays one of its nets too."
   no_way           | "No way was found that keeps every other note."
 }
 

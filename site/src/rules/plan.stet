@@ -83,7 +83,7 @@ pub fn carry_out(score: Score, plan: Plan, breadth: Size) -> Score? {
 }
 
 // Flies every olive again, so a slip in the search can miss a way, but can't spoil a tune.
-fn checked(score: Score, plan: Plan, nets: [Net]) -> Score? {
+pub fn checked(score: Score, plan: Plan, nets: [Net]) -> Score? {
   claim if result is some(after) { after.grove.is_valid() and fulfills(after, plan, score) }
 
   if not moves_only_loose_nets(plan, nets) { return none }

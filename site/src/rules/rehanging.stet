@@ -27,7 +27,7 @@ const fine_degrees = 20
 const coarse_degrees = 5
 
 // A strike on the very end of a net looks like a miss.
-const knot_room: Int = 8 * pixel
+pub const knot_room: Int = 8 * pixel
 
 // A cord that's nearer than this to another is drawn through its bag.
 const elbow_room: Int = 16 * pixel
@@ -80,7 +80,7 @@ fn open_arc(olive: Olive, cues: [Cue], bounce: Size, cords: [Segment?]) -> Arc? 
   if cords.any(hung => hung is some(cord) and arc.touches(cord)) { none } else { arc }
 }
 
-fn arc_to(olive: Olive, cues: [Cue], bounce: Size) -> Arc {
+pub fn arc_to(olive: Olive, cues: [Cue], bounce: Size) -> Arc {
   start = if bounce == 0 { 0 } else { cues[bounce - 1].step + 1 }
   Arc { olive, steps: cues[bounce].step - start }
 }

@@ -6,7 +6,8 @@ import ../rules/fit { Refusal, fit, open_ticks }
 import ../rules/grove { Grove, Net }
 import ../rules/meter { LoopTick, steps_per_tick, ticks_per_loop }
 import ../rules/score { Note, Score }
-import ../rules/tuning { Pitch }
+import ../rules/transposing { stays_in_scale, transposed }
+import ../rules/tuning { Pitch, highest_pitch }
 import ./editor
 
 // A press that moves fewer pixels than this is a click.
@@ -21,18 +22,19 @@ pub type Wish =
   | retune(Note, Pitch)
   | erase(Note)
   | write(branch: Size, tick: LoopTick, pitch: Pitch?)
+  | transpose(branch: Size, steps: Int)
 
 fn Wish.note(self) -> Note? {
   match self {
     :hold(note) | :move(note, _) | :snap(note, _) | :retune(note, _) | :erase(note) => note
-    :write(_, _, _) => none
+    :write(_, _, _) | :transpose(_, _) => none
   }
 }
 
 pub fn Wish.branch(self) -> Size {
   match self {
     :hold(note) | :move(note, _) | :snap(note, _) | :retune(note, _) | :erase(note) => note.branch
-    :write(branch, _, _) => branch
+    :write(branch, _, _) | :transpose(branch, _) => branch
   }
 }
 
@@ -76,12 +78,13 @@ pub live sounding = if @is_auditioning and @proposed is some(score) { score } el
 
 fn outcome_of(wish: Wish?) -> Outcome? fails Obstacle {
   match try wish {
-    :hold(_) => none
+    :hold(_) | :transpose(_, 0) => none
     :move(note, tick) => outcome_of_move(note, tick)
     :snap(note, _) => :fits(snapped(@current, note.branch))
     :retune(note, pitch) => :keeps_tune(retuned(@current, note.branch, note.bounce, pitch))
     :erase(note) => :keeps_tune(erased(@current, note.branch, note.bounce))
     :write(branch, tick, pitch) => :keeps_tune(written(@current, branch, tick, pitch))
+    :transpose(branch, steps) => :keeps_tune(transposed(@current, branch, steps))
   }
 }
 
@@ -109,6 +112,10 @@ pub fn keep_later_notes(is_on: Bool) { @keeps_later_notes = is_on }
 
 // The note as the timeline shows it, which is as it's wished if it's the one being edited.
 pub fn as_shown(note: Note) -> Note {
+  if @wish is some(:transpose(branch, steps)) and branch == note.branch {
+    return Note { ..note, pitch: note.pitch + steps }
+  }
+
   if @held != note { return note }
   match @wish {
     some(:move(_, tick) | :snap(_, tick)) => Note { ..note, age: tick * steps_per_tick }
@@ -163,6 +170,22 @@ pub fn retune(steps: Int) {
   pitch = Pitch.of(as_shown(note).pitch + steps) else return
   @drag = none
   ask(if pitch == note.pitch { :hold(note) } else { :retune(note, pitch) })
+}
+
+// Presses on one lane add up.
+pub fn transpose(branch: Size, step: Int) {
+  if @current.flights[branch].bounces.is_empty() { return }
+  so_far: Int? = if @wish is some(:transpose(lane, steps)) and lane == branch { steps } else { none }
+  total = (so_far else 0) + step
+  if not stays_in_scale(@current, branch, total) { return report_scale_end(branch, step > 0) }
+  if so_far is none { cancel() }
+  ask(:transpose(branch, total))
+}
+
+fn report_scale_end(branch: Size, is_top: Bool) {
+  (end, further): (Pitch, Str) = if is_top { (highest_pitch, "higher") } else { (0, "lower") }
+  (name, lane) = (@untimed.hour.note_name(end), @untimed.branches[branch].variety.label)
+  toasts.show("The scale ends at {name}, so {lane} can't go any {further}.")
 }
 
 // A note that's only proposed is simply withdrawn.

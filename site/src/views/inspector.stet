@@ -98,6 +98,7 @@ view NetPanel(index: Size) {
 view BranchPanel(index: Size) {
   branch = editor.grove.branches.get(index) else return
   drop_tick: LoopTick = branch.drop_tick % branch.interval.ticks
+  is_silent = editor.score.flights[index].bounces.is_empty()
 
   <Heading class="tinted {branch.variety.name}">"{branch.variety.label} branch"</Heading>
   <select
@@ -134,6 +135,8 @@ view BranchPanel(index: Size) {
     >
       <Icon name={icons.magnet}/>"Snap to ticks"
     </button>
+    <button disabled={is_silent} on.click={fitting.transpose(index, 1)}>"Transpose up"</button>
+    <button disabled={is_silent} on.click={fitting.transpose(index, -1)}>"Transpose down"</button>
   </div>
   <button disabled={editor.grove.branches.size == 1} on.click={pieces.remove_selected()}>
     <Icon name={icons.scissors}/>"Prune this branch"

@@ -12,7 +12,7 @@ import ./wording { beat_name, fate_words, when }
 pub view ProposalBar() {
   <div class="proposal">
     <KeepSwitch/>
-    if fitting.wish is some(wish) and wish is not :move(_, _) | :snap(_, _) { <NoteTools/> }
+    if fitting.wish is some(wish) and wish is not :move(_, _) | :snap(_, _) | :transpose(_, _) { <NoteTools/> }
     <div class="message" role="status"><Message/></div>
     if fitting.proposed is not none {
       <button class="ghost" aria-pressed={fitting.is_auditioning} on.click={toggle_audition()}>
@@ -113,6 +113,11 @@ fn headlines(wish: Wish) -> (Text, Text) {
       place = when(tick * steps_per_tick)
       ("Write {name} {place}?", "{name} can't be written {place}.")
     }
+    :transpose(branch, steps) => {
+      lane = editor.grove.branches[branch].variety.label
+      way = "{if steps > 0 { "up" } else { "down" }} {steps.abs().with_noun("step", "steps")}"
+      ("Transpose {lane} {way}?", "{lane} can't be transposed {way}.")
+    }
   }
 }
 
@@ -124,7 +129,9 @@ view Verdict(wish: Wish, outcome: Outcome) {
   match outcome {
     :keeps_tune(_) => {
       <strong>{question}</strong>
-      <p>"Every other note is kept."</p>
+      <p>
+        if wish is :transpose(_, _) { "Every note keeps its time." } else { "Every other note is kept." }
+      </p>
     }
     :fits(score) => {
       <strong>{question}</strong>

@@ -1,0 +1,113 @@
+import test_tabs { BrowserTab, css, open_tab }
+import ./rules/grove { Branch, Net }
+import ./rules/samples { grove_with, net_at }
+import ./rules/score { Score }
+import ./rules/tunes { presets }
+import ./sound/speaker { Speaker }
+import ./visits {
+  Ear, drag, expect_same_backing, melody, message, net_names, open_grove, saved_grove,
+}
+
+with test_tabs, Speaker = Ear {}
+
+fn transpose(tab: BrowserTab, lane: Str, way: Str, presses: Int = 1) {
+  tab.click(css(".{lane} .name"))
+  for _ in 0..presses { tab.click("Transpose {way}") }
+}
+
+test "a lane goes up a step once that's accepted, and one Undo puts its nets back" {
+  tab = open_grove(presets[0].1)
+  transpose(tab, "picual", "up")
+  tab.reload()
+  expect melody(tab) == "E4 1, G4 2½, C5 3½, A4 5, G4 6½, D4 7½"
+  transpose(tab, "picual", "up")
+  expect message(tab) == "Transpose Picual up 1 step? Every note keeps its time."
+  expect tab.texts(css(".moving")) == ["G4", "A4", "D5", "C5", "A4", "E4"]
+  expect tab.texts(css(".preview .hammock")) == tab.texts(css(".moving"))
+  expect saved_grove(tab) == presets[0].1 and not tab.is_visible("Higher")
+
+  tab.click("Accept")
+  expect melody(tab) == "G4 1, A4 2½, D5 3½, C5 5, A4 6½, E4 7½"
+  expect_same_backing(tab)
+  (was, now) = (presets[0].1.nets, saved_grove(tab).nets)
+  expect now == was[..6].map(net => Net { ..net, pitch: net.pitch + 1 }) + was[6..]
+  tab.click("Undo")
+  expect saved_grove(tab) == presets[0].1 and tab.is_disabled("Undo")
+}
+
+test "five presses make an octave, which is one step to undo" {
+  tab = open_tab("/")
+  transpose(tab, "kalamata", "up", presses: 5)
+  expect tab.is_visible("Transpose Kalamata up 5 steps?")
+  tab.click("Accept")
+  expect melody(tab, lane: "kalamata") == "C4 5, G4 7, C4 1, G4 3"
+  tab.click("Undo")
+  expect_same_backing(tab)
+}
+
+test "a lane that has the lowest note can't go down" {
+  tab = open_tab("/")
+  transpose(tab, "kalamata", "down")
+  expect tab.is_visible("The scale ends at C3, so Kalamata can't go any lower.")
+  expect not tab.is_visible("Accept")
+}
+
+test "a press past the top of the scale leaves the earlier presses standing" {
+  tab = open_tab("/")
+  transpose(tab, "arbequina", "up", presses: 3)
+  expect tab.is_visible("The scale ends at C6, so Arbequina can't go any higher.")
+  expect tab.is_visible("Transpose Arbequina up 2 steps?")
+  tab.click("Accept")
+  expect melody(tab, lane: "arbequina") == "A5 4½, G5 6, C6 8"
+}
+
+test "a press replaces another lane's proposal, unless it would pass the scale's end" {
+  tab = open_tab("/")
+  transpose(tab, "picual", "down", presses: 2)
+  transpose(tab, "kalamata", "down")
+  expect tab.is_visible("Transpose Picual down 2 steps?")
+  tab.click("Transpose up")
+  expect tab.is_visible("Transpose Kalamata up 1 step?")
+  expect tab.texts(css(".moving")) == ["D3", "A3", "D3", "A3"]
+}
+
+test "Cancel, another edit or coming back leaves nothing to accept, and the count starts again" {
+  tab = open_tab("/")
+  transpose(tab, "picual", "up")
+  tab.click(each("Cancel", "Dusk", "Transpose down"))
+  expect not tab.is_visible("Accept") and tab.count(css(".moving, .preview")) == 0
+  tab.click("Transpose down")
+  expect tab.is_visible("Transpose Picual down 1 step?")
+}
+
+test "a transposition that can't be done says why, and can't be accepted" {
+  (neighbors, reason) = each(
+    ([310, 900], "Another branch plays one of its nets too."),
+    ([245, 355], "No way was found that keeps every other note."),
+  )
+  var trio = grove_with([net_at(300, 250)])
+  for x in neighbors { trio.branches.push(Branch { x, y: 100, variety: :picual }) }
+  tab = open_grove(trio)
+  transpose(tab, "kalamata", "down", presses: 2)
+  expect message(tab) == "Kalamata can't be transposed down 2 steps. {reason}"
+  expect tab.is_disabled("Accept") and tab.count(css("button.refused")) == 16
+}
+
+test "hollow notes keep their exact times, and a silent net is left alone" {
+  tab = open_tab("/")
+  tab.click("Groves")
+  tab.click("Start from nothing")
+  tab.click(css(".kalamata .name"))
+  expect tab.is_disabled("Transpose up") and tab.is_disabled("Transpose down")
+
+  drag(tab, (245, 250), (355, 250))
+  drag(tab, (745, 200), (855, 200))
+  before = Score(saved_grove(tab))
+  expect before.grove.nets == [net_at(300, 250, pitch: 8), net_at(800, 200, pitch: 8)]
+  expect tab.count(css(".note.loose")) > 16
+  transpose(tab, "kalamata", "up")
+  tab.click("Accept")
+  after = Score(saved_grove(tab))
+  expect tab.texts(css(".note")) == List.filled(32, "A4") and net_names(tab) == "A4 G4"
+  expect after.notes().map(note => note.step()) == before.notes().map(note => note.step())
+}

@@ -67,6 +67,6 @@ test "the help lists the keys" {
 test "the help explains each edit on the timeline" {
   tab = open_grove(stairs())
   tab.click("Help")
-  expect tab.texts(css("dialog li strong")) == ["Move", "Write", "Retune", "Erase"]
+  expect tab.texts(css("dialog li strong")) == ["Move", "Write", "Retune", "Erase", "Transpose"]
   expect tab.is_focused(css("dialog h2"))
 }

@@ -1,11 +1,12 @@
-import test_tabs { BrowserTab, css, open_tab }
+import test_tabs { BrowserTab, css, open_tab, wait }
 import ./rules/grove { Branch, Net }
 import ./rules/samples { grove_with, net_at }
 import ./rules/score { Score }
 import ./rules/tunes { presets }
 import ./sound/speaker { Speaker }
 import ./visits {
-  Ear, drag, expect_same_backing, melody, message, net_names, open_grove, saved_grove,
+  Ear, drag, expect_same_backing, hold_at, melody, message, net_names, open_grove, saved_grove,
+  tab_to, track, x_of,
 }
 
 with test_tabs, Speaker = Ear {}
@@ -110,4 +111,70 @@ test "hollow notes keep their exact times, and a silent net is left alone" {
   after = Score(saved_grove(tab))
   expect tab.texts(css(".note")) == List.filled(32, "A4") and net_names(tab) == "A4 G4"
   expect after.notes().map(note => note.step()) == before.notes().map(note => note.step())
+}
+
+test "Shift with Up or Down on a note transposes its lane, and Up alone retunes the note" {
+  tab = open_tab("/")
+  tab_to(tab, "A4 on beat 5")
+  for key in ["shift+up", "shift+down"] { tab.press(key) }
+  expect not tab.is_visible("Accept")
+  for key in ["shift+down", "enter"] { tab.press(key) }
+  expect melody(tab) == "D4 1, E4 2½, A4 3½, G4 5, E4 6½, C4 7½"
+  for key in ["shift+up", "shift+up", "up", "enter"] { tab.press(key) }
+  expect melody(tab) == "D4 1, E4 2½, A4 3½, A4 5, E4 6½, C4 7½"
+}
+
+test "a transposition drops a move, whatever the switch says, and is heard at a new tempo" {
+  tab = open_tab("/")
+  tab.set_frame_rate(2)
+  tab.click("Keep later notes")
+  tab.press_in("G4 on beat 2½", "right")
+  for _ in 0..2 { tab.press("shift+up") }
+  tab.click("Hear it first")
+  tab.type("Tempo", "120")
+  wait(3.5s)
+  strikes = Speaker.play.calls.map(call => call.args.strike).filter(it => it.variety == :picual)
+  expect strikes.map(it => it.hertz.round()) == [440.0, 523.0, 659.0, 587.0, 523.0, 392.0]
+
+  tab.click("Accept")
+  expect melody(tab) == "A4 1, C5 2½, E5 3½, D5 5, C5 6½, G4 7½"
+  expect saved_grove(tab).tempo == 120
+}
+
+test "keys and buttons add up in one proposal, which goes on being heard" {
+  tab = open_tab("/")
+  tab.set_frame_rate(2)
+  transpose(tab, "arbequina", "down")
+  tab.press_in("G4 on beat 2½", "shift+up")
+  tab.click("Hear it first")
+  tab.press("shift+up")
+  transpose(tab, "picual", "up")
+  expect tab.is_visible("Transpose Picual up 3 steps?")
+  expect tab.attribute("Hear it first", "aria-pressed") == "true"
+}
+
+test "a press past the scale's end leaves a move standing" {
+  tab = open_tab("/")
+  tab.press_in("G3 on beat 3", "left")
+  tab.press("shift+down")
+  expect tab.is_visible("Move G3 to beat 2¾?")
+}
+
+test "a transposition ends a drag that's under way" {
+  tab = open_tab("/")
+  hold_at(tab, "G4 on beat 2½", 7)
+  tab.press("shift+up")
+  tab.point_at(track(), x_of(tab, 8), 20.0)
+  tab.pointer_up()
+  tab.press("enter")
+  expect melody(tab) == "G4 1, A4 2½, D5 3½, C5 5, A4 6½, E4 7½"
+}
+
+test "Delete doesn't take down a transposed note's net at once after a click on a button" {
+  tab = open_grove(presets[0].1)
+  tab.set_frame_rate(2)
+  tab.press_in("C5 on beat 3½", "shift+up")
+  tab.click(each("Hear it first", "Play"))
+  tab.press("delete")
+  expect saved_grove(tab) == presets[0].1 and not tab.is_visible("Accept")
 }

@@ -37,11 +37,16 @@ pub fn press(event: KeyEvent) {
 }
 
 // On the timeline, these keys edit the note that has the focus, or else the one in the proposal.
-// There Delete never takes down a net at once.
+// With Shift, Up and Down edit its whole lane. There Delete never takes down a net at once.
 pub fn edit_note(event: KeyEvent, focused: Note?) {
   if event.key is not "ArrowUp" | "ArrowDown" | "Delete" | "Backspace" { return }
   event.prevent_default()
   event.stop_propagation()
+  if event.shift and event.key is "ArrowUp" | "ArrowDown" {
+    lane = focused?.branch else fitting.wish?.branch() else return
+    return fitting.transpose(lane, if event.key == "ArrowUp" { 1 } else { -1 })
+  }
+
   if focused is some(note) { fitting.hold(note) }
   match event.key {
     "ArrowUp" => fitting.retune(1)
@@ -50,10 +55,12 @@ pub fn edit_note(event: KeyEvent, focused: Note?) {
   }
 }
 
-// A note that's held selects its net too, but Delete is still meant for the note.
+// A note selects its net too, but Delete is still meant for the note, or for its lane's proposal.
 fn remove() {
   if fitting.held is some(note) and editor.selected == :net(note.net) {
     fitting.erase()
+  } else if fitting.wish is some(:transpose(_, _)) and editor.selected is some(:net(_)) {
+    fitting.cancel()
   } else {
     pieces.remove_selected()
   }

@@ -30,6 +30,11 @@ pub view Help(on.close) {
         " a note with Up and Down, or click it and use the arrow buttons."
       </li>
       <li><strong>"Erase"</strong> " a note with Delete, or click it and use the eraser."</li>
+      <li>
+        <strong>"Transpose"</strong>
+        " a whole lane with Shift and Up or Down on any of its notes. Or click its name, and press "
+        "Transpose up or Transpose down. Presses add up, and five make an octave."
+      </li>
     </ul>
     <p>
       "Each of these is only a proposal until you accept it. Earlier bounces stay as they are, and so "

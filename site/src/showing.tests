@@ -2,7 +2,7 @@
 import test_tabs { BrowserTab, css, open_tab }
 import ./rules/grove { Branch }
 import ./rules/samples { grove_with, net_at }
-import ./visits { open_grove, pull, stairs }
+import ./visits { drag_to, open_grove, pull, stairs }
 
 with test_tabs
 
@@ -100,4 +100,29 @@ test "a lane doesn't grow until the drag that crowds it has ended" {
   expect tab.count(css(".note")) == 128 and tab.bounding_box(css("#grove")) == picture
   tab.pointer_up()
   expect tab.bounding_box(css("#grove")).height < picture.height
+}
+
+// The names in the picture, apart from those that are hidden.
+fn names_of(tab: BrowserTab, selector: Str) -> Text {
+  tab.texts(css("{selector} .hammock text")).join(" ")
+}
+
+test "a net that's drawn anew in a preview shows only its new name, until that's canceled" {
+  tab = open_tab("/")
+  (key, old_names, new_names) = each(
+    ("delete", "E4", "G4 C5 A4 G4 D4"),
+    ("up", "E4 G4 A4 G4 D4", "D5"),
+    ("shift+up", "", "G4 A4 D5 C5 A4 E4"),
+  )
+  tab.press_in("C5 on beat 3½", key)
+  expect names_of(tab, ".picual") == old_names and names_of(tab, ".preview") == new_names
+  expect names_of(tab, ".kalamata") == "C3 G3"
+  tab.click("Cancel")
+  expect names_of(tab, ".picual") == "E4 G4 C5 A4 G4 D4"
+}
+
+test "a net whose move is refused shows its name only where it was tried" {
+  tab = open_grove(grove_with([net_at(300, 400, tilt: 10), net_at(600, 400, pitch: 0)]))
+  drag_to(tab, css(".note", text: "C3"), 12)
+  expect names_of(tab, ".net") == "A4" and names_of(tab, ".preview.refused") == "C3"
 }

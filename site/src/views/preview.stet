@@ -23,6 +23,17 @@ pub view Preview() {
   }
 }
 
+// Whether the preview draws this net anew, with a name that the old one could stick out from under.
+pub fn supersedes(index: Size) -> Bool {
+  match fitting.outcome {
+    // While a proposal is heard, the grove has its nets already.
+    some(:keeps_tune(score) | :fits(score)) => not fitting.is_auditioning
+      and fitting.proposed_index(index).map(it => score.grove.nets[it]) != editor.grove.nets[index]
+    some(:refused(refusal)) => refusal.net is not none and fitting.held?.net == index
+    some(:blocked(_)) | none => false
+  }
+}
+
 view Fitted(branch: Size, score: Score) {
   flight = score.flights[branch]
   (was, now) = (impacts(editor.score, branch), impacts(score, branch))

@@ -20,6 +20,7 @@
 }
 
 .previewing :global(.net), .previewing :global(.flight) { opacity: 0.5; }
+.superseded :global(text) { visibility: hidden; }
 
 .morning {
   color-scheme: light;

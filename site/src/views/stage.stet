@@ -8,7 +8,7 @@ import ../state/pieces
 import ./inspector { inspect }
 import ./motion { Olives, RingingNet, RipeningBough }
 import ./paths { FlightPath }
-import ./preview { Preview }
+import ./preview { Preview, supersedes }
 import ./scenery { Scenery }
 
 table cursor_for(grip: Grip) -> Literal {
@@ -62,6 +62,7 @@ view NetPiece(index: Size) {
     id="net-{index}"
     class="piece net {editor.score.player_of(index)?.name else "silent"}"
     class.selected={editor.selected == :net(index)}
+    class.superseded={supersedes(index)}
     tabindex="0"
     role="group"
     aria-label="{editor.grove.hour.note_name(net.pitch)} net"

@@ -58,6 +58,13 @@ dialog.help h2 { outline: none; }
   main { grid-template-areas: "masthead stage" "controls stage" "inspector stage" "inspector timeline"; }
 }
 
+/* It does in a taller one too if there are four lanes, so long as they have room beside it. */
+@media (max-height: 63rem) and (min-width: 80rem) {
+  main:has(.lane ~ .lane ~ .lane ~ .lane) {
+    grid-template-areas: "masthead stage" "controls stage" "inspector stage" "inspector timeline";
+  }
+}
+
 @media (max-width: 52rem) {
   main {
     grid-template: "masthead" "controls" "stage" "timeline" "inspector" / minmax(0, 1fr);

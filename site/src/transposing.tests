@@ -178,3 +178,36 @@ test "Delete doesn't take down a transposed note's net at once after a click on 
   tab.press("delete")
   expect saved_grove(tab) == presets[0].1 and not tab.is_visible("Accept")
 }
+
+fn expect_whole_panel(tab: BrowserTab) {
+  panel = tab.bounding_box(css(".inspector"))
+  buttons = tab.bounding_boxes(css(".inspector button"))
+  expect buttons.size == 6 and panel.y + panel.height <= 800.0
+  for box in buttons {
+    expect panel.y <= box.y and box.y + box.height <= panel.y + panel.height
+    expect panel.x <= box.x and box.x + box.width <= panel.x + panel.width
+  }
+}
+
+test "with four lanes on a laptop, every button of a branch's panel shows whole" {
+  tab = open_tab("/")
+  tab.resize(each(1366, 1280), 800)
+  tab.click("Groves")
+  tab.click("Harvest dance")
+  tab.click(css(".picual .name"))
+  expect_whole_panel(tab)
+  expect not tab.overflows_horizontally(css(".scroller"))
+  tab.click("Transpose down")
+  expect_whole_panel(tab)
+  tab.click("Accept")
+  expect melody(tab) == "D4 4, D4 6, D4 8, D4 2"
+}
+
+test "the panel shows whole even if the four lanes are crowded" {
+  var crowd = copy presets[1].1
+  crowd.branches[0].interval = :one_beat
+  tab = open_grove(crowd)
+  tab.resize(1366, 800)
+  tab.click(css(".cerignola .name"))
+  expect_whole_panel(tab)
+}

@@ -2,8 +2,8 @@
   grid-area: inspector;
   display: grid;
   align-content: start;
-  gap: 0.8rem;
-  padding: 1rem;
+  gap: 0.5rem;
+  padding: 0.7rem 1rem;
   overflow-y: auto;
   border-top: 1px solid var(--line);
   outline: none;

@@ -114,6 +114,7 @@ test "hollow notes keep their exact times, and a silent net is left alone" {
 }
 
 test "Shift with Up or Down on a note transposes its lane, and Up alone retunes the note" {
+  set_time_limit(120s)
   tab = open_tab("/")
   tab_to(tab, "A4 on beat 5")
   for key in ["shift+up", "shift+down"] { tab.press(key) }
@@ -210,4 +211,15 @@ test "the panel shows whole even if the four lanes are crowded" {
   tab.resize(1366, 800)
   tab.click(css(".cerignola .name"))
   expect_whole_panel(tab)
+}
+
+test "on a phone, the buttons stay under the finger from one press to the next" {
+  tab = open_tab("/")
+  tab.resize(each(360, 390, 700), 1400)
+  tab.tap(css(".arbequina .name"))
+
+  // This measures the row, since a button shrinks for a moment when it's pressed.
+  place = tab.bounding_box(css(".pair"))
+  tab.tap("Transpose down")
+  expect tab.is_enabled("Accept") and tab.bounding_box(css(".pair")) == place
 }

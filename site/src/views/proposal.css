@@ -22,6 +22,8 @@ strong { color: var(--cream); }
 
 @media (max-width: 52rem) {
   .proposal { flex-wrap: wrap; justify-content: end; height: auto; padding-block: 0.7rem; }
+  /* A branch's panel is below, and its buttons mustn't shift between presses that add up. */
+  .steady { align-content: start; min-height: 9rem; }
   .keep { margin-right: auto; }
   .message { flex-basis: 100%; max-height: none; }
 }

@@ -10,7 +10,7 @@ import ../state/player
 import ./wording { beat_name, fate_words, when }
 
 pub view ProposalBar() {
-  <div class="proposal">
+  <div class="proposal" class.steady={editor.selected is some(:branch(_))}>
     <KeepSwitch/>
     if fitting.wish is some(wish) and wish is not :move(_, _) | :snap(_, _) | :transpose(_, _) { <NoteTools/> }
     <div class="message" role="status"><Message/></div>

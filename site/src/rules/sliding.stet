@@ -62,11 +62,15 @@ fn best_place(course: Course, nets: [Net], index: Size) -> Net? {
   var others = nets.map(it => it.cord())
   direction = others.remove(index).span()
   reach = direction.length() / 2 - knot_room
-  places_for(net, strides).filter(place => course.suits(place, index)).min_by(place => (
-    others.count(other => other.touches(place.cord())),
-    strides.any(stride => stride.middle().minus(place.middle).along(direction).abs() > reach),
-    place.middle.minus(net.middle).length(),
-  ))
+  places_for(net, strides)
+    .filter(place => course.suits(place, index))
+    .min_by(
+      place => (
+        others.count(other => other.touches(place.cord())),
+        strides.any(stride => stride.middle().minus(place.middle).along(direction).abs() > reach),
+        place.middle.minus(net.middle).length(),
+      )
+    )
 }
 
 // Each pixel along the net's own line, and along the line beside it that best cuts every stride.
@@ -76,7 +80,8 @@ fn places_for(net: Net, strides: [Segment]) -> List<Net> {
   across = Point { x: direction.y, y: -direction.x }
   var low = Int.min_value(), high = Int.max_value()
   for stride in strides {
-    (from, to) = (stride.from.minus(net.middle).along(across), stride.to.minus(net.middle).along(across))
+    (from, to) =
+      (stride.from.minus(net.middle).along(across), stride.to.minus(net.middle).along(across))
     low = max(low, min(from, to))
     high = min(high, max(from, to))
   }

@@ -175,7 +175,12 @@ pub fn retune(steps: Int) {
 // Presses on one lane add up.
 pub fn transpose(branch: Size, step: Int) {
   if @current.flights[branch].bounces.is_empty() { return }
-  so_far: Int? = if @wish is some(:transpose(lane, steps)) and lane == branch { steps } else { none }
+  so_far: Int? = if @wish is some(:transpose(lane, steps)) and lane == branch {
+    steps
+  } else {
+    none
+  }
+
   total = (so_far else 0) + step
   if not stays_in_scale(@current, branch, total) { return report_scale_end(branch, step > 0) }
   if so_far is none { cancel() }

@@ -12,7 +12,9 @@ import ./wording { beat_name, fate_words, when }
 pub view ProposalBar() {
   <div class="proposal" class.steady={editor.selected is some(:branch(_))}>
     <KeepSwitch/>
-    if fitting.wish is some(wish) and wish is not :move(_, _) | :snap(_, _) | :transpose(_, _) { <NoteTools/> }
+    if fitting.wish is some(wish) and wish is not :move(_, _) | :snap(_, _) | :transpose(_, _) {
+      <NoteTools/>
+    }
     <div class="message" role="status"><Message/></div>
     if fitting.proposed is not none {
       <button class="ghost" aria-pressed={fitting.is_auditioning} on.click={toggle_audition()}>
@@ -130,7 +132,11 @@ view Verdict(wish: Wish, outcome: Outcome) {
     :keeps_tune(_) => {
       <strong>{question}</strong>
       <p>
-        if wish is :transpose(_, _) { "Every note keeps its time." } else { "Every other note is kept." }
+        if wish is :transpose(_, _) {
+          "Every note keeps its time."
+        } else {
+          "Every other note is kept."
+        }
       </p>
     }
     :fits(score) => {

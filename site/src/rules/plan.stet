@@ -86,6 +86,16 @@ pub fn carry_out(score: Score, plan: Plan, breadth: Size) -> Score? {
 pub fn checked(score: Score, plan: Plan, nets: [Net]) -> Score? {
   claim if result is some(after) { after.grove.is_valid() and fulfills(after, plan, score) }
 
+  // It raises no false alarm.
+  claim every after: Score {
+    if plan.branch < score.flights.size
+        and after.grove == Grove { ..score.grove, nets }
+        and after.grove.is_valid()
+        and fulfills(after, plan, score) {
+      result is some(found) and found.grove == after.grove
+    }
+  }
+
   if not moves_only_loose_nets(plan, nets) { return none }
   tried = Score(Grove { ..score.grove, nets })
   is_faithful = tried.grove.is_valid()
@@ -96,11 +106,10 @@ pub fn checked(score: Score, plan: Plan, nets: [Net]) -> Score? {
 }
 
 fn moves_only_loose_nets(plan: Plan, nets: [Net]) -> Bool {
-  claim if result {
-    nets.size == plan.grove.nets.size and every i, was in plan.grove.nets {
+  claim result
+    == (nets.size == plan.grove.nets.size and every i, was in plan.grove.nets {
       nets[i].pitch == was.pitch and (nets[i] == was or plan.is_loose.get(i) == true)
-    }
-  }
+    })
 
   if nets.size != plan.grove.nets.size { return false }
   for i, was in plan.grove.nets {
@@ -111,11 +120,10 @@ fn moves_only_loose_nets(plan: Plan, nets: [Net]) -> Bool {
 }
 
 fn follows_cues(flight: Flight, cues: [Cue]) -> Bool {
-  claim if result {
-    flight.bounces.size == cues.size and every i, cue in cues {
+  claim result
+    == (flight.bounces.size == cues.size and every i, cue in cues {
       flight.bounces[i].step == cue.step and flight.bounces[i].net == cue.net
-    }
-  }
+    })
 
   if flight.bounces.size != cues.size { return false }
   for i, bounce in flight.bounces {
@@ -138,7 +146,7 @@ pub fn impacts(score: Score, branch: Size) -> List<Impact> {
 }
 
 fn starts_alike(before: Score, after: Score, branch: Size, settled: Size, parting: Int) -> Bool {
-  claim if result { keeps_start(before, after, branch, settled, parting) }
+  claim result == keeps_start(before, after, branch, settled, parting)
 
   (was, now) = (before.flights[branch].path, after.flights[branch].path)
   impacts(after, branch)[..settled] == impacts(before, branch)[..settled]
@@ -148,8 +156,8 @@ fn starts_alike(before: Score, after: Score, branch: Size, settled: Size, partin
 
 fn others_fly_alike(before: Score, after: Score, branch: Size) -> Bool {
   require before.flights.size == after.flights.size
-  claim if result {
-    every other in 0..before.flights.size { other == branch or keeps_flight(before, after, other) }
+  claim result == every other in 0..before.flights.size {
+    other == branch or keeps_flight(before, after, other)
   }
 
   for other, was in before.flights {

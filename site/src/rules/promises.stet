@@ -1,4 +1,5 @@
-// What the edits in composing.stet promise to leave alone. Only claims use this file.
+// What the edits in composing.stet and transposing.stet promise to leave alone. Only claims use
+// this file.
 import ./flight { is_clear }
 import ./refusals { is_shared, plays }
 import ./score { Score, drops_at }
@@ -107,6 +108,27 @@ pub spec fn plays_another(score: Score, branch: Int, bounce: Int) -> Bool {
   any other, flight in score.flights {
     any i, it in flight.bounces { it.net == net and (other != branch or i != bounce) }
   }
+}
+
+pub spec fn shares_a_net(score: Score, branch: Int) -> Bool {
+  any bounce in score.flights[branch].bounces { is_shared(score, branch, bounce.net) }
+}
+
+// Only the pitches of the branch's nets differ, and every olive still strikes as it did.
+pub spec fn is_recut_in_place(before: Score, after: Score, branch: Int, steps: Int) -> Bool {
+  if after.flights.size != before.flights.size { return false }
+  (was, now) = (before.flights[branch].bounces, after.flights[branch].bounces)
+  after.grove.is_valid()
+    and keeps_the_rest(before, after, branch, 0, 0)
+    and now.size == was.size
+    and (every i, it in was { now[i].step == it.step and now[i].net == it.net })
+    and after.grove.nets.size == before.grove.nets.size
+    and every i, net in before.grove.nets {
+      recut = after.grove.nets[i]
+      recut.middle == net.middle
+        and recut.tilt == net.tilt
+        and recut.pitch == net.pitch + if plays(was, i) { steps } else { 0 }
+    }
 }
 
 // The harm that an edit must never do: hang a net across the way that any olive has come.

@@ -1,6 +1,8 @@
 // Moving all of a lane's notes along the scale, by recutting every net that its branch plays.
 import ./composing { Obstacle, breadth }
-import ./plan { Plan, carry_out, checked, plan_from }
+import ./plan { Plan, carry_out, checked, fulfills, plan_from }
+import ./promises { is_recut_in_place, keeps_the_rest, shares_a_net, sounds }
+import ./refusals { plays }
 import ./score { Score }
 import ./sliding { slide_nets }
 import ./tuning { highest_pitch }
@@ -14,23 +16,69 @@ pub fn stays_in_scale(score: Score, branch: Size, steps: Int) -> Bool {
 // `steps` is negative to go down.
 pub fn transposed(score: Score, branch: Size, steps: Int) -> Score fails Obstacle {
   require branch < score.flights.size and stays_in_scale(score, branch, steps)
+  spec was = score.flights[branch].bounces
+
+  // Each note moves by the same steps and keeps its exact time, and none is added or lost.
+  claim if succeeds {
+    result.flights[branch].bounces.size == was.size and every i, it in was {
+      sounds(result, branch, i, it.step, score.grove.nets[it.net].pitch + steps)
+    }
+  }
+
+  // The other branches are left alone, and so is each net that this one doesn't play.
+  claim if succeeds {
+    keeps_the_rest(score, result, branch, 0, 0)
+      and result.grove.nets.size == score.grove.nets.size
+      and every i, net in score.grove.nets { plays(was, i) or result.grove.nets[i] == net }
+  }
+
+  // If recutting the nets where they hang is enough, that's all that's done.
+  claim every plain: Score {
+    if is_recut_in_place(score, plain, branch, steps) and not shares_a_net(score, branch) {
+      succeeds and result.grove == plain.grove
+    }
+  }
+
+  claim if succeeds { result.grove.is_valid() }
+  claim if succeeds { not shares_a_net(score, branch) }
+  claim if fails obstacle {
+    obstacle == if shares_a_net(score, branch) { :shared_net } else { :no_way }
+  }
 
   var plan = plan_from(score, branch, 0, 0)
-  for bounce in score.flights[branch].bounces {
+  for at, bounce in score.flights[branch].bounces {
+    invariant plan.grove.nets.size == score.grove.nets.size
+    invariant every i, net in score.grove.nets {
+      plan.grove.nets[i].middle == net.middle
+        and plan.grove.nets[i].tilt == net.tilt
+        and plan.grove.nets[i].pitch == net.pitch + if plays(was[..at], i) { steps } else { 0 }
+    }
+
     if not plan.is_loose[bounce.net] { fail Obstacle.shared_net }
     plan.grove.nets[bounce.net].pitch = score.grove.nets[bounce.net].pitch + steps
   }
 
   if checked(score, plan, plan.grove.nets) is some(in_place) { return in_place }
   var found = slid(score, plan) else carry_out(score, plan, breadth) else fail Obstacle.no_way
-  while with_a_net_put_back(score, plan, found) is some(nearer) { found = nearer }
+  while with_a_net_put_back(score, plan, found) is some(nearer) {
+    invariant found.grove.is_valid() and fulfills(found, plan, score)
+
+    found = nearer
+  }
+
   found
 }
 
-fn slid(score: Score, plan: Plan) -> Score? { checked(score, plan, try slide_nets(score, plan)) }
+fn slid(score: Score, plan: Plan) -> Score? {
+  claim if result is some(after) { after.grove.is_valid() and fulfills(after, plan, score) }
+
+  checked(score, plan, try slide_nets(score, plan))
+}
 
 // A search may move a net that would have done where it was, as for the sake of elbow room.
 fn with_a_net_put_back(score: Score, plan: Plan, found: Score) -> Score? {
+  claim if result is some(after) { after.grove.is_valid() and fulfills(after, plan, score) }
+
   for i, net in plan.grove.nets {
     if found.grove.nets[i] == net { continue }
     var nets = found.grove.nets

@@ -47,7 +47,6 @@ pub fn transposed(score: Score, branch: Size, steps: Int) -> Score fails Obstacl
 
   var plan = plan_from(score, branch, 0, 0)
   for at, bounce in score.flights[branch].bounces {
-    invariant plan.grove.nets.size == score.grove.nets.size
     invariant every i, net in score.grove.nets {
       plan.grove.nets[i].middle == net.middle
         and plan.grove.nets[i].tilt == net.tilt

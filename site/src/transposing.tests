@@ -1,12 +1,12 @@
 import test_tabs { BrowserTab, css, open_tab, wait }
 import ./rules/grove { Branch, Net }
-import ./rules/samples { grove_with, net_at }
+import ./rules/samples { Placement, grove_with, net_at, tangled_grove }
 import ./rules/score { Score }
 import ./rules/tunes { presets }
 import ./sound/speaker { Speaker }
 import ./visits {
-  Ear, drag, expect_same_backing, hold_at, melody, message, net_names, open_grove, saved_grove,
-  tab_to, track, x_of,
+  Ear, drag, expect_same_backing, hold_at, melody, message, net_names, note_names, open_grove,
+  saved_grove, tab_to, track, x_of,
 }
 
 with test_tabs, Speaker = Ear {}
@@ -222,4 +222,25 @@ test "on a phone, the buttons stay under the finger from one press to the next" 
   place = tab.bounding_box(css(".pair"))
   tab.tap("Transpose down")
   expect tab.is_enabled("Accept") and tab.bounding_box(css(".pair")) == place
+}
+
+test "in any grove, Accept saves just the transposition that's shown, as one step to undo" (
+  placements: [Placement; 3],
+  is_up: Bool,
+) {
+  set_time_limit(120s)
+  grove = tangled_grove(placements)
+  tab = open_grove(grove)
+  if note_names(tab).is_empty() { return }
+  transpose(tab, "kalamata", if is_up { "up" } else { "down" }, presses: 2)
+  expect saved_grove(tab) == grove
+  if not tab.is_visible("Hear it first") { return }
+
+  (notes, nets) = (note_names(tab), tab.texts(css(".preview .hammock")))
+  arc = (tab.attribute(css(".new-arc"), "d") else "no arc").replace("M", "L")
+  tab.click("Accept")
+  expect note_names(tab) == notes and tab.texts(css(".net.kalamata")) == nets
+  expect (tab.attribute(css(".kalamata .arc"), "d") else "").replace("M", "L").ends_with(arc)
+  tab.click("Undo")
+  expect saved_grove(tab) == grove
 }

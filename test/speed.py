@@ -7,6 +7,7 @@ import unittest
 import studio
 
 MOVES = ["ArrowRight"] * 2 + ["ArrowLeft"] * 4
+PROMISES = ("Every other note is kept.", "Every note keeps its time.")
 
 # Every branch drops on every beat. The first has 25 olives in the air, which play 15 of these nets.
 TIPS = {"kalamata": (200, 50), "picual": (1040, 50), "arbequina": (1030, 60), "cerignola": (40, 50)}
@@ -40,7 +41,7 @@ class Speed(unittest.TestCase):
         """Each edit's better time of two visits, since other work on the machine can hold one up."""
         first, second = (json.loads(studio.run("stopwatch.js", scene)) for _ in range(2))
         self.assertEqual([edit["said"] for edit in first], [edit["said"] for edit in second])
-        kept = {edit["said"].split()[0] for edit in first if "Every other note is kept" in edit["said"]}
+        kept = {edit["said"].split()[0] for edit in first if edit["said"].endswith(PROMISES)}
         self.assertEqual(kept, verbs)
         times = [min(one["ms"], other["ms"]) for one, other in zip(first, second)]
         print(f"{self.id()}: mean {statistics.mean(times):.0f} ms, most {max(times):.0f} ms")
@@ -59,6 +60,11 @@ class Speed(unittest.TestCase):
 
     def test_writing_the_last_net_takes_under_a_second(self):
         times = self.milliseconds({"Write"}, grove=grove_of(NETS), lanes=1, notes=0, ticks=[1, 3])
+        self.assertLess(max(times), 1000)
+
+    def test_no_transposition_holds_a_full_grove_for_a_second(self):
+        grove, keys = grove_of(NETS + [SPARE_NET]), ["Shift+ArrowDown"] * 15
+        times = self.milliseconds({"Transpose"}, grove=grove, notes=1, keys=keys, ticks=[])
         self.assertLess(max(times), 1000)
 
 

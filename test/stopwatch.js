@@ -8,7 +8,9 @@ const settle = () => new Promise(resolve => {
 })
 const nextFrame = () => new Promise(requestAnimationFrame).then(settle)
 const all = (selector, within = document) => [...within.querySelectorAll(selector)]
-const press = (target, key) => target.dispatchEvent(new KeyboardEvent("keydown", { key, bubbles: true }))
+const press = (target, keys) => target.dispatchEvent(new KeyboardEvent("keydown", {
+  key: keys.replace("Shift+", ""), shiftKey: keys.startsWith("Shift+"), bubbles: true,
+}))
 
 const timings = []
 

@@ -47,7 +47,7 @@ h1 em { color: #c9d36a; }
 
 .timeline { grid-area: timeline; container-type: inline-size; min-width: 0; background: var(--well); }
 
-dialog.help { width: min(42rem, 100vw - 2rem); }
+dialog.help { width: min(46rem, 100vw - 2rem); }
 dialog.help h2 { outline: none; }
 
 /* Notices stay clear of the timeline. */

@@ -12,8 +12,8 @@ A musical toy in a web page. Branches drop olives over a terraced grove, the oli
 - **Press Play.** On each flight path, a dash marks a tick and a numbered circle marks a beat. A beat has four ticks.
 - **Drag across the sky** to stretch a net. Drag a net or a branch's tip to move it, and pull a knot to retune a net.
 - **Compose on the timeline.** Drag a note to a shaded tick, or click an empty tick to write one. Click a note to retune or erase it with the buttons beside the switch. The page draws each net that would change, and the new path. If a move doesn't keep the later notes, it lists those that would shift, be lost or be added. You can hear a proposal first, and then accept or cancel it.
-- **Click a lane's name** to change when its branch drops, or to snap its hollow notes, which fall between ticks. A snap is previewed as a move is. **Hang a net** puts one on the branch's last arc, or else in open sky.
-- **With the keyboard,** Tab to a note, a net or a branch, and move it with the arrows. On a note, Up and Down retune, and Delete erases. To write, Tab to a lane, choose a tick with Left and Right, and press Enter. Enter again accepts. Enter also goes from a net or a branch to its panel.
+- **Click a lane's name** to change when its branch drops, or to snap its hollow notes, which fall between ticks. A snap is previewed as a move is. **Transpose up** and **Transpose down** move all of its notes a step along the scale. **Hang a net** puts one on the branch's last arc, or else in open sky.
+- **With the keyboard,** Tab to a note, a net or a branch, and move it with the arrows. On a note, Up and Down retune, Shift with either transposes its lane, and Delete erases. To write, Tab to a lane, choose a tick with Left and Right, and press Enter. Enter again accepts. Enter also goes from a net or a branch to its panel.
 - The time of day sets the scale. **Groves** has three tunes, and can make up more. Your grove is saved in the browser, and can be shared as a link. Help lists the keys.
 
 ## The rules
@@ -26,6 +26,8 @@ A musical toy in a web page. Branches drop olives over a terraced grove, the oli
 | When the page says that every other note is kept, it is. | After such a move, write, retune or erase, the edited note has the time and pitch that were asked for, or is gone. Every other bounce of its branch keeps its order, time and pitch, and none is added. The other branches keep their paths, bounces and nets. | That a way is ever found, that it's a small change whose nets seldom cross, that the oldest olive is tried first, and that the page asks for the right edit and saves what it previewed. |
 | Those edits leave alone all that comes earlier. | The olive's path is unchanged up to the edit, or for an erase up to the bounce before, and no net touches that path or another branch's. No net changes that's silent, or that another branch or an earlier bounce plays, apart from the one just before an erased note. Every net stays in the grove. | That the net before an erased note is only tilted, about its middle or the point that's struck. |
 | Writing, retuning and erasing are refused for the true reason. | "No olive", "full" and "plays another bounce" are each given only when they're true, and "no way was found" only when none of those is. | The words for each. |
+| A transposed lane keeps its rhythm. | Every bounce of its branch moves by the same number of steps and keeps its exact time, and none is added or lost. The other branches keep their paths, bounces and nets, no silent net changes, and every net stays in the grove. "Another branch plays one of its nets" is given exactly when it's true. | That presses add up and stop at the scale's ends, what the page draws and says, that nothing is saved before Accept, and that Accept saves what was previewed, as one step to undo. |
+| A transposed net keeps its middle and tilt where it can. | If recutting all of the nets where they hang keeps every bounce, disturbs no other branch and stays in the grove, that's what is proposed. | Otherwise, that a way is found, and that no net is moved which could be put back by itself. |
 | A fitted net lands its bounce on the requested tick, and leaves earlier bounces alone. | If a plain move is allowed, the bounce is exactly on that tick and on the same net. The olive's earlier bounces, the other branches' flights and the nets that they play are unchanged. Nothing is edited but that net's place. | That a drag asks for the tick under the pointer, and that Accept saves what was previewed. |
 | Moves that would block an earlier arc are refused. | If a fit is allowed, the olive's path is unchanged up to the old bounce or the new one, whichever is first, and the net touches none of that path. | That the page won't accept a refused move. |
 | A fair move is allowed, and its tick is shaded. | A refusal's reason is true, with the net in the place where it was tried. The ticks to shade are exactly those that a fit allows. | That the net is tried in the right place, and so that no fair move is refused. Also the words for each reason, and the drawing of the shading. |
@@ -36,7 +38,7 @@ A musical toy in a web page. Branches drop olives over a terraced grove, the oli
 
 Landing on the tick and blocking no arc are checked on every call: `fit` flies every olive again with the net in its new place, and refuses the move if a rule would break. What's proved is that nothing gets past that check, and that it raises no false alarm.
 
-Keeping the other notes is checked on every call too. A search that isn't proved suggests where the nets go, and every olive is flown again. What's proved is that nothing gets past that check.
+Keeping the other notes, or a transposed lane's times, is checked on every call too. A search that isn't proved suggests where the nets go, and every olive is flown again. What's proved is that nothing gets past that check.
 
 All of this uses one test of whether two lines touch. It's proved to miss no crossing, and only tested to find none where there isn't one. No proof covers a call that panics, or the page's handlers and views. The beat marks, the lanes' layout, the keyboard, saving, Undo and links are only tested.
 
@@ -61,16 +63,19 @@ The sound is only tested. test/sound.py plays the built page in Chromium on a st
 ### Transposing a lane
 
 - Every note of the lane moves by the same number of steps and keeps its exact time, hollow ones too. None is added or lost, whatever the switch says.
-- Each net that the branch plays is recut, and keeps its middle and tilt where it can, even if it then crosses another. Silent nets and the other branches are left alone.
+- Each net that the branch plays is recut, and keeps its middle and tilt where it can, even if it then crosses another. One that can't stay is slid, and nets are tilted only if sliding finds no way. Silent nets and the other branches are left alone.
 - Presses add up in one proposal, which replaces any other. Coming back to no steps leaves nothing to accept. Nothing is saved before Accept, which saves what was previewed, as one step to undo.
 - A press that would take a note past the scale's end changes nothing, not even another proposal, and the page says so. A lane with no notes can't be transposed.
 - It's refused if another branch plays one of the nets, since that lane would change too, or if no way is found. Presses still add up while it's refused.
+- Elsewhere on the timeline than on a note, Shift with Up or Down transposes the lane of the proposal or of the note that's held.
 
 ### The search's limit
 
 The search goes bounce by bounce, and keeps only the 16 cheapest ways so far, so it can miss one that starts badly. It tries each net at every degree within 20° of its tilt and at every fifth beyond, in up to seven places. If more than three olives could play a new note, they share 48 ways. It seldom gets past a later net that's struck twice, or that it may not move, since the olive has to meet that at the exact step.
 
 In the three tunes, it keeps the later notes for 67 of the 68 allowed moves of one or two ticks, and writes a note on 225 of the 226 empty ticks that have an olive. test/speed.py times the built page. A step of a move takes about 10 ms in the three tunes, and up to 100 ms while the browser warms up. The slowest edit that we could find in a full grove took under half a second.
+
+Transposing tries sliding each net by itself before it uses that search. Every lane of the three tunes can go as far as the scale does: of those 106 transpositions, 93 move no net, ten only slide some, and three tilt some. It can be refused for a tilted net that's struck several times, since a recut cord's ends are rounded afresh, which can shift a later bounce by a step. A press takes up to about a quarter of a second in test/speed.py's full grove.
 
 ## Other rules
 
@@ -81,10 +86,12 @@ In the three tunes, it keeps the later notes for 67 of the 68 allowed moves of o
 - **Edits by hand are free.** They may change any bounce, and Undo takes them back.
 - **A preview pairs a net's bounces in order.** So if a net loses the first of two, the list says that one shifts and the other is lost. The timeline shows the notes as they would be.
 - **A tab that has missed another's edit gives way.** It drops its own next edit, shows the newer grove and says so.
+- **A net that a preview draws anew shows only its new name.**
+- **With four lanes, the side panel takes the window's whole height,** if that's at most 1008 pixels and the window is at least 1280 wide. In a narrower one, the panel may scroll.
 - A net is cut to one of 16 lengths, so it's always in the scale. A grove has up to 32 nets and four branches, and an olive bounces up to 16 times. A net that passes exactly through a tip plays one note as each olive drops, and keeps it.
 
 ## The code
 
-In site/src, rules/ has the physics and the claims, with no vars or views. Start with flight.stet, fit.stet and composing.stet, whose search is in rehanging.stet and whose check is in plan.stet. state/ has what the page remembers, views/ draws it, and sound/ plays it. The page's tests are beside app.stet, and those of its sound and speed are in test/.
+In site/src, rules/ has the physics and the claims, with no vars or views. Start with flight.stet, fit.stet and composing.stet, whose search is in rehanging.stet and whose check is in plan.stet. transposing.stet uses both, and its own search in sliding.stet. state/ has what the page remembers, views/ draws it, and sound/ plays it. The page's tests are beside app.stet, and those of its sound and speed are in test/.
 
 The page uses Stet's look, icons, dialogs, menus, toasts, tooltips, shortcuts and extra/undo. It leaves out extra/zoomable, which pans on a drag, since a drag here stretches a net; extra/sortable, since notes go to a time and not into an order; and extra/panes, since the timeline's height follows from its lanes.

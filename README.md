@@ -75,7 +75,7 @@ The search goes bounce by bounce, and keeps only the 16 cheapest ways so far, so
 
 In the three tunes, it keeps the later notes for 67 of the 68 allowed moves of one or two ticks, and writes a note on 225 of the 226 empty ticks that have an olive. test/speed.py times the built page. A step of a move takes about 10 ms in the three tunes, and up to 100 ms while the browser warms up. The slowest edit that we could find in a full grove took under half a second.
 
-Transposing tries sliding each net by itself before it uses that search. Every lane of the three tunes can go as far as the scale does: of those 106 transpositions, 93 move no net, ten only slide some, and three tilt some. It can be refused for a tilted net that's struck several times, since a recut cord's ends are rounded afresh, which can shift a later bounce by a step. A press takes up to about a quarter of a second in test/speed.py's full grove.
+Transposing tries sliding each net by itself before it uses that search. Every lane of the three tunes can go as far as the scale does: of those 106 transpositions, 93 move no net, ten only slide some, and three tilt some. It's likeliest to find no way if a net is struck several times, since one place has to suit every strike. A press takes up to about a quarter of a second in test/speed.py's full grove.
 
 ## Other rules
 

@@ -18,29 +18,33 @@ A musical toy in a web page. Branches drop olives over a terraced grove, the oli
 
 ## The rules
 
+A *plain move* slides one net, and lets the later notes change. A note is *kept* if it has the same time and pitch. "Earlier" and "later" go by the olive's flight, and not by the timeline.
+
 | Rule | Proved | Only tested |
 |-|-|-|
-| Olives from one branch follow the same path until something is edited. | A branch has one path, which is worked out from the grove alone, and starts at its tip. The olives in the air are exactly those that the branch's schedule has dropped along that path. | That the page draws each one there. |
-| Olives bounce off the nets. | An olive never passes through a net. Each bounce is on a net that the olive was about to touch, and between bounces it falls freely. | How fast and which way it leaves a net, that it strikes the first net that it reaches and then hops clear, and where a net's cord and the ground lie. |
+| Olives from one branch follow the same path until something is edited. | A branch has one path, which is worked out from the grove alone, and starts at its tip. The olives in the air are exactly those that the branch has dropped along that path. | That the page draws each one there. |
+| Olives bounce off the nets. | An olive never passes through a net. Each bounce is on a net that the olive was about to touch, and between bounces it falls freely. | How fast and which way it leaves a net, and that it strikes the first net that it reaches and then hops clear. |
 | The bounces are heard as a loop. | Each bounce of each olive has a note. Each note is a real bounce, with its net's pitch, and is due only when an olive is at that bounce. | That each note sounds once in a loop, and on time. |
-| When the page says that every other note is kept, it is. | After such a move, write, retune or erase, the edited note has the time and pitch that were asked for, or is gone. Every other bounce of its branch keeps its order, time and pitch, and none is added. The other branches keep their paths, bounces and nets. | That a way is ever found, that it's a small change whose nets seldom cross, that the oldest olive is tried first, and that the page asks for the right edit and saves what it previewed. |
-| Those edits leave alone all that comes earlier. | The olive's path is unchanged up to the edit, or for an erase up to the bounce before, and no net touches that path or another branch's. No net changes that's silent, or that another branch or an earlier bounce plays, apart from the one just before an erased note. Every net stays in the grove. | That the net before an erased note is only tilted, about its middle or the point that's struck. |
+| When the page says that every other note is kept, it is. | A moved, written or retuned note has the time and pitch that were asked for, and an erased one is gone. The branch's other notes are kept, in the same order, and no more appear. The other branches keep their paths, bounces and nets. | That the change is small, that its nets seldom cross, and that the oldest olive is tried first for a new note. |
+| Those edits leave alone all that comes earlier. | The olive's path is unchanged up to the edit, or for an erase up to the bounce before. No net blocks that path or another branch's. Silent nets don't change, nor do those that an earlier bounce plays, apart from the one just before an erased note. Every net stays in the grove. | That the net before an erased note is only tilted, about its middle or the point that's struck. |
 | Writing, retuning and erasing are refused for the true reason. | "No olive", "full" and "plays another bounce" are each given only when they're true, and "no way was found" only when none of those is. | The words for each. |
-| A transposed lane keeps its rhythm. | Every bounce of its branch moves by the same number of steps and keeps its exact time, and none is added or lost. The other branches keep their paths, bounces and nets, no silent net changes, and every net stays in the grove. "Another branch plays one of its nets" is given exactly when it's true. | That presses add up and stop at the scale's ends, what the page draws and says, that nothing is saved before Accept, and that Accept saves what was previewed, as one step to undo. |
-| A transposed net keeps its middle and tilt where it can. | If recutting all of the nets where they hang keeps every bounce, disturbs no other branch and stays in the grove, that's what is proposed. | Otherwise, that a way is found, and that no net is moved which could be put back by itself. |
-| A fitted net lands its bounce on the requested tick, and leaves earlier bounces alone. | If a plain move is allowed, the bounce is exactly on that tick and on the same net. The olive's earlier bounces, the other branches' flights and the nets that they play are unchanged. Nothing is edited but that net's place. | That a drag asks for the tick under the pointer, and that Accept saves what was previewed. |
-| Moves that would block an earlier arc are refused. | If a fit is allowed, the olive's path is unchanged up to the old bounce or the new one, whichever is first, and the net touches none of that path. | That the page won't accept a refused move. |
-| A fair move is allowed, and its tick is shaded. | A refusal's reason is true, with the net in the place where it was tried. The ticks to shade are exactly those that a fit allows. | That the net is tried in the right place, and so that no fair move is refused. Also the words for each reason, and the drawing of the shading. |
-| A plain move shows how the later bounces would change. | Each old bounce is listed, and one that's kept or shifted is in the new flight at the time given. The list has as many new bounces as the flight does. A net is said to lose one only if it has fewer, and to gain one only if it has more. | How the bounces are paired if a net has several, and what the page draws and says. |
-| Snapping leaves alone all that comes earlier. | The other branches, and the bounces before the first hollow note, keep their times, arcs and nets. Only nets' places are edited. That first note ends on a tick beside it, if either is open. | That the nearer tick is chosen, that the later hollow notes are snapped too, and that nothing is saved before Accept. |
+| A transposed lane keeps its rhythm. | Every note of the lane moves equally far along the scale and keeps its exact time, and none is added or lost. The other branches and the silent nets don't change, and every net stays in the grove. "Another branch plays one of its nets" is given exactly when it's true. | That presses add up, and stop at the scale's ends. |
+| A transposed net keeps its middle and tilt where it can. | No net moves if all of them can be recut where they hang, keeping every bounce, disturbing no other branch and staying in the grove. | That if some have to move, none is moved which could be put back by itself. |
+| A fitted net lands its bounce on the requested tick, and leaves earlier bounces alone. | After a plain move, the bounce is exactly on that tick and on the same net. The olive's earlier bounces, the other branches' flights and the nets that they play are unchanged. Nothing is edited but that net's place. | That a drag asks for the tick under the pointer. |
+| Moves that would block an earlier arc are refused. | After any move, the olive's path is unchanged up to the old bounce or the new one, whichever is first, and the net blocks none of that path. | That the page won't accept a refused move. |
+| A move is refused for a true reason, and the ticks that it can reach are shaded. | The reason is true of the one place where the net was tried. The ticks to shade are exactly those that a plain move allows. | That the net is tried in the right place, where the olive strikes the same part of it as before. |
+| A plain move shows how the later bounces would change. | Each later bounce is listed, and so is each new one. One that's said to be kept or shifted is in the new flight at the time given. A net is said to lose a bounce only if it has fewer, and to gain one only if it has more. | How the bounces are paired if a net has several. |
+| Snapping leaves alone all that comes earlier. | The other branches, and the bounces before the first hollow note, keep their times, arcs and nets. Only nets' places are edited. That first note ends on a tick beside it, if a plain move allows either. | That the nearer tick is chosen, and that the later hollow notes are snapped too. |
 | Hang a net always hangs one. | It adds one net inside the grove and edits nothing else, unless there are 32 already. | That the net goes where it keeps the notes that were there. |
 | Shorter nets sound higher. | In every scale, a shorter length has a higher note. | That a net is drawn at that length, and that the note that's heard is the one that's named. |
 
-Landing on the tick and blocking no arc are checked on every call: `fit` flies every olive again with the net in its new place, and refuses the move if a rule would break. What's proved is that nothing gets past that check, and that it raises no false alarm.
+These limits apply to the whole table:
 
-Keeping the other notes, or a transposed lane's times, is checked on every call too. A search that isn't proved suggests where the nets go, and every olive is flown again. What's proved is that nothing gets past that check.
-
-All of this uses one test of whether two lines touch. It's proved to miss no crossing, and only tested to find none where there isn't one. No proof covers a call that panics, or the page's handlers and views. The beat marks, the lanes' layout, the keyboard, saving, Undo and links are only tested.
+- **The proofs are about the edits that the page works out, and not about its controls or its picture.** It's only tested that the page asks for the right edit, draws and describes it truly, saves nothing before Accept, and then saves what was previewed, as one step to undo. The beat marks, the lanes' layout, the keyboard, saving, Undo and links are only tested too.
+- **Moving, writing, retuning, erasing and transposing are checked on every call.** Code that isn't proved suggests where the nets go. Every olive is then flown again, and the suggestion is dropped if a rule would break. What's proved is that no bad suggestion gets past that check, and that no good one fails it.
+- **"No way was found" doesn't mean that there is none.** That the search finds a way to keep the notes is only tested, and it does miss some.
+- **Where a net's ends and the ground lie is only tested.** The test of whether an olive touches a net is proved to miss no touch, and only tested to find none where there isn't one.
+- No proof covers a call that panics.
 
 The sound is only tested. test/sound.py plays the built page in Chromium on a stand-in clock, and measures the samples that would reach the speakers: each tone's pitch and start, and that a crowd of olives doesn't clip. No test has a real sound device.
 

@@ -1,11 +1,11 @@
 // The page promises that Undo brings back a grove that another has replaced.
 import codec
 import json
-import test_tabs { BrowserTab, css, open_tab }
+import test_tabs { BrowserTab, css, open_tab, wait }
 import ./rules/grove { Grove }
 import ./rules/tunes { presets }
 import ./sound/speaker { Speaker }
-import ./visits { Ear, melody, net_names, saved_grove }
+import ./visits { Ear, melody, net_names, open_grove, saved_grove, stairs }
 
 with test_tabs, Speaker = Ear {}
 
@@ -77,4 +77,58 @@ test "Undo reaches each grove that was replaced, after more edits than it rememb
   tab.key_up("shift")
   for _ in 0..1000 { tab.press("ctrl+z") }
   expect press_to_the_end(tab, "Undo") == [Grove { ..harvest_dance, tempo: 100 }, mine]
+}
+
+type Move = nudge | open_tune | open_link | undo | redo | their_edit | missed_edit
+
+// Only the other tab sets a tempo this fast, so its work can be told from this tab's.
+const their_least_tempo = 130
+
+fn make_move(tab: BrowserTab, move: Move, turn: Int) {
+  theirs = json.encode(Grove { ..saved_grove(tab), tempo: their_least_tempo + turn })
+  match move {
+    :nudge => tab.press_in(css("#net-0"), "shift+right")
+    :open_tune => choose(tab, presets[turn % 3].0)
+    :open_link => tab.visit(link_to(Grove { ..stairs(), tempo: 60 + turn }))
+    :undo => tab.press("ctrl+z")
+    :redo => tab.press("ctrl+shift+z")
+    :their_edit => tab.store(:local, "grove", theirs)
+    :missed_edit => tab.store(:local, "grove", theirs, is_heard: false)
+  }
+}
+
+test "whatever happens after the promise, Undo keeps it, and owns up to setting work aside" (
+  moves: [Move; 10],
+) {
+  set_time_limit(120s)
+  tab = open_grove(stairs())
+  var owed = List<Grove>()
+  for turn, move in [Move.open_tune] + moves[..] {
+    before = saved_grove(tab)
+    is_behind = tab.value("Tempo") != "{before.tempo}"
+    make_move(tab, move, turn)
+    if tab.is_visible("Open it") {
+      tab.click("Open it")
+      if not is_behind { owed.push(before) }
+    }
+
+    after = saved_grove(tab)
+    if is_behind and move is not :their_edit | :missed_edit { expect after == before }
+    if move == :undo { owed.retain(grove => grove != after) }
+
+    loses_theirs =
+      move == :undo and before.tempo >= their_least_tempo and after.tempo != before.tempo
+    expect tab.is_visible(set_aside) == loses_theirs
+    if loses_theirs {
+      tab.click("Redo")
+      expect saved_grove(tab) == before
+      tab.click("Undo")
+    }
+
+    // The notices go by themselves.
+    wait(20s)
+  }
+
+  passed = press_to_the_end(tab, "Undo")
+  expect owed.all(grove => passed.has(grove))
 }

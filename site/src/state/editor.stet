@@ -1,15 +1,15 @@
 // The grove that's being worked on, which is saved at each edit, and its history.
 import storage
-import extra/undo { History }
 import widgets/toasts
 import ../rules/grove { Grove, Net, read_grove }
+import ../rules/history { History }
 import ../rules/score { Score }
 import ../rules/tunes { presets }
 
 live slot =
   storage.slot("grove", presets[0].1, from_text: read_grove, on.outside_change: forget_history())
 
-var history = History<Grove>.new()
+var history = History()
 
 // An edit that's under way, such as a drag. It's seen and heard, but isn't saved yet.
 var draft: Grove? = none
@@ -48,27 +48,20 @@ pub fn preview(edited: Grove) { @draft = edited }
 pub fn keep_draft() { commit(@grove) }
 pub fn discard_draft() { @draft = none }
 
-pub fn commit(edited: Grove) {
+pub fn commit(edited: Grove, promises_undo: Bool = false) {
   @draft = none
   if edited == @saved { return }
-  @history.record(@saved)
+  @history.record(@saved, promises_undo)
   save(edited)
 }
 
-pub fn open(other: Grove) {
+pub fn open(other: Grove, promises_undo: Bool) {
   @chosen = none
-  commit(other)
+  commit(other, promises_undo: promises_undo)
 }
 
-pub fn undo() {
-  var restored = copy @saved
-  if @history.undo(edit restored) { restore(restored) }
-}
-
-pub fn redo() {
-  var restored = copy @saved
-  if @history.redo(edit restored) { restore(restored) }
-}
+pub fn undo() { restore(@history.undo(@saved)?.grove else return) }
+pub fn redo() { restore(@history.redo(@saved) else return) }
 
 // Pieces are known by their positions, which may mean other pieces in another version.
 fn restore(version: Grove) {
@@ -91,7 +84,7 @@ fn save(edited: Grove) {
 
 // Another tab has changed the grove, and Undo here would erase its work.
 fn forget_history() {
-  @history.clear()
+  @history.give_way()
   @chosen = none
   start_revision()
 }

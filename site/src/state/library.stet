@@ -22,7 +22,8 @@ live has_own_grove =
 pub action open_from_menu(grove: Grove) {
   skip if running
 
-  if @has_own_grove {
+  must_ask = copy @has_own_grove
+  if must_ask {
     is_wanted = await dialog.confirm(
       "Open another grove?",
       detail: "{replacement_warning} To keep yours for good, copy a link first.",
@@ -33,7 +34,7 @@ pub action open_from_menu(grove: Grove) {
   }
 
   @last_from_menu = grove
-  editor.open(grove)
+  editor.open(grove, must_ask)
 }
 
 pub fn start_bare() {
@@ -80,12 +81,12 @@ task settle_offer {
     toasts.show("That link has no grove in it. It may have been cut short.", kind: :error)
     close_offer()
   } else if editor.is_first_visit or @offered == editor.saved {
-    take_offer()
+    take_offer(was_asked: false)
   }
 }
 
-pub fn take_offer() {
-  editor.open(@offered else return)
+pub fn take_offer(was_asked: Bool = true) {
+  editor.open(@offered else return, was_asked)
   close_offer()
 }
 

@@ -36,11 +36,12 @@ A *plain move* slides one net, and lets the later notes change. A note is *kept*
 | A plain move shows how the later bounces would change. | Each later bounce is listed, and so is each new one. One that's said to be kept or shifted is in the new flight at the time given. A net is said to lose a bounce only if it has fewer, and to gain one only if it has more. | How the bounces are paired if a net has several. |
 | Snapping leaves alone all that comes earlier. | The other branches, and the bounces before the first hollow note, keep their times, arcs and nets. Only nets' places are edited. That first note ends on a tick beside it, if a plain move allows either. | That the nearer tick is chosen, and that the later hollow notes are snapped too. |
 | Hang a net always hangs one. | It adds one net inside the grove and edits nothing else, unless there are 32 already. | That the net goes where it keeps the notes that were there. |
+| Undo brings back a grove that the page promised to. | A promised grove stays in the history through any number of edits, in this tab or another, until an Undo returns it. Redo then returns to the grove that was left. | That the page marks each promise that it makes, saves what Undo returns, and says when that sets aside another tab's work. |
 | Shorter nets sound higher. | In every scale, a shorter length has a higher note. | That a net is drawn at that length, and that the note that's heard is the one that's named. |
 
 These limits apply to the whole table:
 
-- **The proofs are about the edits that the page works out, and not about its controls or its picture.** It's only tested that the page asks for the right edit, draws and describes it truly, saves nothing before Accept, and then saves what was previewed, as one step to undo. The beat marks, the lanes' layout, the keyboard, saving, Undo and links are only tested too.
+- **The proofs are about the edits that the page works out, and not about its controls or its picture.** It's only tested that the page asks for the right edit, draws and describes it truly, saves nothing before Accept, and then saves what was previewed, as one step to undo. The beat marks, the lanes' layout, the keyboard, saving, links and the rest of Undo are only tested too.
 - **Moving, writing, retuning, erasing and transposing are checked on every call.** Code that isn't proved suggests where the nets go. Every olive is then flown again, and the suggestion is dropped if a rule would break. What's proved is that no bad suggestion gets past that check, and that no good one fails it.
 - **"No way was found" doesn't mean that there is none.** That the search finds a way to keep the notes is only tested, and it does miss some.
 - **Where a net's ends and the ground lie is only tested.** The test of whether an olive touches a net is proved to miss no touch, and only tested to find none where there isn't one.
@@ -84,12 +85,14 @@ Transposing tries sliding each net by itself before it uses that search. Every l
 ## Other rules
 
 - **The page keeps one grove, and links keep others.** It asks before another replaces the player's own. A browser that's killed may lose the latest saves.
+- **Undo can always bring back a grove that the page asked about replacing,** until it has done so or that page is left or reloaded. Of the other steps it keeps the latest 1,000, where each repeat of a held key is one, and it forgets them all when another tab changes the grove.
+- **If an Undo sets aside another tab's work, the page says so,** and Redo returns to it. As always, a new edit in either tab ends Redo.
 - **Snap to ticks warns of the notes that it would lose,** and the player decides.
 - **"Earlier" means earlier in the olive's flight.** A long flight runs over the end of the loop, and an edit applies to every olive from its branch, so notes further left can change.
 - **A fit never changes another branch,** since in a loop all of its arcs have come earlier. So a net that two branches play can only be moved by hand.
 - **Edits by hand are free.** They may change any bounce, and Undo takes them back.
 - **A preview pairs a net's bounces in order.** So if a net loses the first of two, the list says that one shifts and the other is lost. The timeline shows the notes as they would be.
-- **A tab that has missed another's edit gives way.** It drops its own next edit, shows the newer grove and says so.
+- **A tab that has missed another's edit gives way.** It drops its own next edit, Undo or Redo, shows the newer grove and says so.
 - **A net that a preview draws anew shows only its new name.**
 - **With four lanes, the side panel takes the window's whole height,** if that's at most 1008 pixels and the window is at least 1280 wide. In a narrower one, the panel may scroll.
 - A net is cut to one of 16 lengths, so it's always in the scale. A grove has up to 32 nets and four branches, and an olive bounces up to 16 times. A net that passes exactly through a tip plays one note as each olive drops, and keeps it.
@@ -98,4 +101,4 @@ Transposing tries sliding each net by itself before it uses that search. Every l
 
 In site/src, rules/ has the physics and the claims, with no vars or views. Start with flight.stet, fit.stet and composing.stet, whose search is in rehanging.stet and whose check is in plan.stet. transposing.stet uses both, and its own search in sliding.stet. state/ has what the page remembers, views/ draws it, and sound/ plays it. The page's tests are beside app.stet, and those of its sound and speed are in test/.
 
-The page uses Stet's look, icons, dialogs, menus, toasts, tooltips, shortcuts and extra/undo. It leaves out extra/zoomable, which pans on a drag, since a drag here stretches a net; extra/sortable, since notes go to a time and not into an order; and extra/panes, since the timeline's height follows from its lanes.
+The page uses Stet's look, icons, dialogs, menus, toasts, tooltips and shortcuts. It leaves out extra/undo, which can't keep a promised step while it forgets the others; extra/zoomable, which pans on a drag, since a drag here stretches a net; extra/sortable, since notes go to a time and not into an order; and extra/panes, since the timeline's height follows from its lanes.

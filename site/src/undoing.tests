@@ -1,6 +1,7 @@
 // The page promises that Undo brings back a grove that another has replaced.
 import codec
 import json
+import random
 import test_tabs { BrowserTab, css, open_tab, wait }
 import ./rules/grove { Grove }
 import ./rules/tunes { presets }
@@ -79,6 +80,41 @@ test "Undo reaches each grove that was replaced, after more edits than it rememb
   expect press_to_the_end(tab, "Undo") == [Grove { ..harvest_dance, tempo: 100 }, mine]
 }
 
+test "two tabs that have each replaced a grove can each bring theirs back" {
+  first = open_grove(stairs())
+  second = open_tab("/")
+  choose(first, "Harvest dance")
+  first.click("Open it")
+  second.click("Night")
+  choose(second, "Moonlit press")
+  second.click("Open it")
+  expect press_to_the_end(first, "Undo") == [stairs()]
+  expect press_to_the_end(second, "Undo") == [Grove { ..harvest_dance, hour: :night }]
+  expect first.is_visible(set_aside) and second.is_visible(set_aside)
+}
+
+test "a tab that has missed an edit gives way first, and its next Undo brings my grove back" {
+  tab = open_grove(stairs())
+  choose(tab, "Harvest dance")
+  tab.click("Open it")
+  theirs = Grove { ..harvest_dance, tempo: 133 }
+  tab.store(:local, "grove", json.encode(theirs), is_heard: false)
+  expect press_to_the_end(tab, "Undo") == [theirs, stairs()]
+  expect tab.has_text(css(".toast"), "Another tab had changed the grove")
+  expect press_to_the_end(tab, "Redo") == [theirs]
+}
+
+test "the promise holds even if the grove that's opened is the same as mine" {
+  tab = open_tab("/")
+  choose(tab, "Start from nothing")
+  mine = saved_grove(tab)
+  tab.reload()
+  choose(tab, "Start from nothing")
+  tab.click("Open it")
+  tab.store(:local, "grove", json.encode(stairs()))
+  expect press_to_the_end(tab, "Undo") == [mine]
+}
+
 type Move = nudge | open_tune | open_link | undo | redo | their_edit | missed_edit
 
 // Only the other tab sets a tempo this fast, so its work can be told from this tab's.
@@ -97,13 +133,13 @@ fn make_move(tab: BrowserTab, move: Move, turn: Int) {
   }
 }
 
-test "whatever happens after the promise, Undo keeps it, and owns up to setting work aside" (
-  moves: [Move; 10],
-) {
+test "whatever happens after the promise, Undo keeps it, and owns up to setting work aside" {
   set_time_limit(120s)
+  var rng = random.new(each(0..24))
   tab = open_grove(stairs())
   var owed = List<Grove>()
-  for turn, move in [Move.open_tune] + moves[..] {
+  for turn in 0..16 {
+    move = if turn == 0 { Move.open_tune } else { Move.all[rng.below(Move.all.size)] }
     before = saved_grove(tab)
     is_behind = tab.value("Tempo") != "{before.tempo}"
     make_move(tab, move, turn)

@@ -1,13 +1,16 @@
 // The groves that Undo and Redo can go to.
 import ./grove { Grove }
 
-pub const most_steps = 1000
+// Undo remembers this many steps, as well as those that were promised.
+const most_steps = 1000
 
 // One step of Undo or Redo, which leads to `grove`.
 pub data Step {
   grove: Grove,
   // The page has told the player that Undo will take this step.
   is_promised: Bool,
+  // Another tab's work lies between its two ends.
+  crosses_other_tab: Bool = false,
 }
 
 // In each list, the nearest step is the last.
@@ -34,15 +37,28 @@ pub fn History.record(edit self, before: Grove, is_promised: Bool) {
 
   @future.clear()
   @past.push(Step { grove: before, is_promised })
-  if @past.size > most_steps { _ = @past.remove(0) }
+  if @past.count(step => not step.is_promised) > most_steps { forget_oldest(edit @past) }
 }
 
-// Another tab has changed the grove, and Undo here would erase its work.
+fn forget_oldest(edit steps: List<Step>) {
+  claim identical(
+    steps.filter(step => step.is_promised),
+    (old steps).filter(step => step.is_promised),
+  )
+
+  oldest = steps.find_where(step => not step.is_promised) else return
+  _ = steps.remove(oldest)
+}
+
+// Another tab has changed the grove. Undo here would erase its work, which only a promise is worth.
 pub fn History.give_way(edit self) {
   claim @owed() == old @owed()
+  claim @future.is_empty() and every step in @past { step.is_promised }
+  claim if @past.last() is some(step) { step.crosses_other_tab }
 
-  @past.clear()
   @future.clear()
+  @past.retain(step => step.is_promised)
+  if @past.pop() is some(step) { @past.push(Step { ..step, crosses_other_tab: true }) }
 }
 
 pub fn History.undo(edit self, current: Grove) -> Step? {
@@ -51,12 +67,15 @@ pub fn History.undo(edit self, current: Grove) -> Step? {
   claim old @owed()
     == if result is some(step) and step.is_promised { @owed() + [step.grove] } else { @owed() }
 
+  claim if result is not none { @future.last()?.grove == current }
+
   step = try @past.pop()
   @future.push(Step { ..step, grove: current })
   step
 }
 
 pub fn History.redo(edit self, current: Grove) -> Grove? {
+  claim result == (old @future).last()?.grove
   claim @owed() == old @owed() or @owed() == old @owed() + [current]
 
   step = try @future.pop()

@@ -7,7 +7,7 @@ import ../rules/score { Score }
 import ../rules/tunes { presets }
 
 live slot =
-  storage.slot("grove", presets[0].1, from_text: read_grove, on.outside_change: forget_history())
+  storage.slot("grove", presets[0].1, from_text: read_grove, on.outside_change: give_way())
 
 var history = History()
 
@@ -50,18 +50,33 @@ pub fn discard_draft() { @draft = none }
 
 pub fn commit(edited: Grove, promises_undo: Bool = false) {
   @draft = none
-  if edited == @saved { return }
+
+  // A promise needs a step of its own, even if the same grove is opened again.
+  if (edited == @saved and not promises_undo) or has_missed_an_edit() { return }
   @history.record(@saved, promises_undo)
   save(edited)
 }
 
+// `promises_undo` is true if the page has said that Undo will bring back the grove that's replaced.
 pub fn open(other: Grove, promises_undo: Bool) {
   @chosen = none
   commit(other, promises_undo: promises_undo)
 }
 
-pub fn undo() { restore(@history.undo(@saved)?.grove else return) }
-pub fn redo() { restore(@history.redo(@saved) else return) }
+pub fn undo() {
+  if not @can_undo or has_missed_an_edit() { return }
+  step = @history.undo(@saved) else return
+  if step.crosses_other_tab {
+    toasts.show("Undo set aside another tab's work. Redo returns to it.")
+  }
+
+  restore(step.grove)
+}
+
+pub fn redo() {
+  if not @can_redo or has_missed_an_edit() { return }
+  restore(@history.redo(@saved) else return)
+}
 
 // Pieces are known by their positions, which may mean other pieces in another version.
 fn restore(version: Grove) {
@@ -70,20 +85,23 @@ fn restore(version: Grove) {
 }
 
 fn save(edited: Grove) {
-  // A tab that was frozen has missed what the others saved meanwhile.
-  known = copy @saved
-  @slot.read_again()
-  if @saved != known {
-    toasts.show("Another tab had changed the grove, and this is its version. Try your edit again.")
-    return forget_history()
-  }
-
+  is_tempo_only = edited.untimed() == @saved.untimed()
   @slot.set(edited)
-  start_revision(is_tempo_only: edited.untimed() == known.untimed())
+  start_revision(is_tempo_only: is_tempo_only)
 }
 
-// Another tab has changed the grove, and Undo here would erase its work.
-fn forget_history() {
+// A tab that was frozen has missed what the others saved meanwhile. If so, it gives way here. This
+// comes before any change to the history, so that a refused Undo doesn't use up its step.
+fn has_missed_an_edit() -> Bool {
+  known = copy @saved
+  @slot.read_again()
+  if @saved == known { return false }
+  toasts.show("Another tab had changed the grove, and this is its version. Try your edit again.")
+  give_way()
+  true
+}
+
+fn give_way() {
   @history.give_way()
   @chosen = none
   start_revision()

@@ -72,6 +72,6 @@ dialog.help h2 { outline: none; }
     height: auto;
   }
 
-  /* Below the lanes, the proposal can grow without moving them. */
+  /* The lanes stay next to the grove, and the proposal next to a branch's panel. */
   .timeline { display: flex; flex-direction: column-reverse; }
 }

@@ -3,6 +3,8 @@ import widgets/toasts { ToastList }
 import widgets/tooltips { Tooltips }
 import ./sound/speaker { Speaker }
 import ./sound/synth { Synth }
+import ./state/fitting
+import ./state/hand
 import ./state/keys
 import ./views/controls { Controls }
 import ./views/inspector { Inspector }
@@ -14,7 +16,10 @@ import ./views/timeline { Timeline }
 with Speaker = Synth {}
 
 view Page() {
-  <main on.keydown={keys.press(event)}>
+  <main
+    on.keydown={keys.press(event)}
+    on.wheel={if hand.is_down or fitting.is_dragging { event.prevent_default() }}
+  >
     <header class="masthead">
       <h1>"Olives " <em>"on"</em> " Tuned Nets"</h1>
     </header>

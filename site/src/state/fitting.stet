@@ -60,6 +60,7 @@ live is_standing =
 
 pub live wish = if @is_standing { @latest?.wish } else { none }
 pub live held = @wish?.note()
+pub live is_dragging = @drag is not none and @held is not none
 pub live is_snap = @wish is some(:snap(_, _))
 pub live openings = @held.map(note => open_ticks(@current, note.branch, note.bounce)) else []
 pub live outcome = outcome_of(@wish) catch obstacle { some(Outcome.blocked(obstacle)) }

@@ -13,15 +13,21 @@ const finger_reach = 22.0
 const least_drag = 4.0
 const least_new_net = 14.0
 
-data Gesture { pointer: Int, grip: Grip, from: Point, revision: Int, has_moved: Bool = false }
+data Gesture { press: PointerEvent, grip: Grip, revision: Int, has_moved: Bool = false }
 
 var latest: Gesture? = none
+
+pub live is_down = @latest is not none
 
 // What a press would take hold of, where the pointer is now.
 pub var hovered = Grip.air
 
 fn gesture_of(event: PointerEvent) -> Gesture? {
-  if @latest?.pointer == event.id and @latest?.revision == editor.revision { @latest } else { none }
+  if @latest?.press.id == event.id and @latest?.revision == editor.revision {
+    @latest
+  } else {
+    none
+  }
 }
 
 pub fn press(event: PointerEvent) {
@@ -34,7 +40,7 @@ pub fn press(event: PointerEvent) {
 
   fitting.cancel()
   grip = grip_under(event)
-  @latest = Gesture { pointer: event.id, grip, from: place_of(event), revision: editor.revision }
+  @latest = Gesture { press: event, grip, revision: editor.revision }
   editor.select(piece_of(grip))
   player.pluck_selected()
 }
@@ -45,7 +51,7 @@ pub fn follow(event: PointerEvent) {
     return
   }
 
-  drag = Segment { from: gesture.from, to: place_of(event) }
+  drag = travel(gesture.press, event)
   least = if gesture.grip == :air { least_new_net } else { least_drag }
   if not gesture.has_moved and drag.span().length() < in_grove_units(least, event) { return }
   @latest = Gesture { ..gesture, has_moved: true }
@@ -84,6 +90,17 @@ fn piece_of(grip: Grip) -> Piece? {
 fn grip_under(event: PointerEvent) -> Grip {
   reach = in_grove_units(if event.touch { finger_reach } else { mouse_reach }, event)
   grip_at(editor.saved, place_of(event), reach)
+}
+
+// This is measured in the window, so it's as far as the hand went even if the page has moved.
+fn travel(start: PointerEvent, end: PointerEvent) -> Segment {
+  from = place_of(start)
+  shift = Point {
+    x: in_grove_units(end.client_x - start.client_x, start),
+    y: in_grove_units(end.client_y - start.client_y, start),
+  }
+
+  Segment { from, to: from.plus(shift) }
 }
 
 // The picture is scaled to fit its element, in which it hangs from the middle of the top edge.

@@ -17,3 +17,8 @@ ol, li, p { margin: 0; color: var(--muted-foreground); }
 strong { color: var(--cream); }
 
 .pair { display: grid; grid-template-columns: auto auto; gap: 0.5rem; }
+
+/* Here it's the foot of the page, which would jump if a press chose a shorter panel. */
+@media (max-width: 52rem) {
+  .inspector { height: 20.5em; }
+}

@@ -1,4 +1,4 @@
-/* Its height is fixed, so that the lanes never shift under a note that's being dragged. */
+/* Its height is fixed, so that nothing shifts under a press or a drag. */
 .proposal {
   display: flex;
   align-items: center;
@@ -9,6 +9,7 @@
 }
 
 .keep { flex: none; margin-right: 0.5rem; white-space: nowrap; }
+.answers { display: flex; gap: 0.5rem; }
 .note-tools { display: flex; gap: 0.25rem; margin-right: 0.25rem; }
 
 .message { display: flex; flex: 1; flex-wrap: wrap; align-items: center; gap: 0.15rem 0.5rem; max-height: 100%; overflow-y: auto; }
@@ -20,10 +21,25 @@ strong { color: var(--cream); }
   .proposal { height: 4.4rem; }
 }
 
+/* These sizes are in ems, since a touch screen has larger words and buttons. */
 @media (max-width: 52rem) {
-  .proposal { flex-wrap: wrap; justify-content: end; height: auto; padding-block: 0.7rem; }
-  /* A branch's panel is below, and its buttons mustn't shift between presses that add up. */
-  .steady { align-content: start; min-height: 9rem; }
-  .keep { margin-right: auto; }
-  .message { flex-basis: 100%; max-height: none; }
+  .proposal {
+    display: grid;
+    grid-template: "message message message" minmax(0, 1fr) "keep tools answers" 2.75em / auto auto 1fr;
+    row-gap: 0.25rem;
+    height: 7em;
+    padding-block: 0.35rem;
+  }
+
+  .message { grid-area: message; line-height: 1.3; }
+  .keep { grid-area: keep; }
+  .note-tools { grid-area: tools; }
+  .answers { grid-area: answers; justify-self: end; }
+}
+
+@media (max-width: 43rem) {
+  .proposal {
+    grid-template: "message message" minmax(0, 1fr) "keep tools" auto "answers answers" 2.75em / auto 1fr;
+    height: 11.25em;
+  }
 }

@@ -10,34 +10,38 @@ import ../state/player
 import ./wording { beat_name, fate_words, when }
 
 pub view ProposalBar() {
-  <div class="proposal" class.steady={editor.selected is some(:branch(_))}>
+  <div class="proposal">
     <KeepSwitch/>
     if fitting.wish is some(wish) and wish is not :move(_, _) | :snap(_, _) | :transpose(_, _) {
       <NoteTools/>
     }
     <div class="message" role="status"><Message/></div>
+    if fitting.outcome is not none { <Answers/> }
+  </div>
+}
+
+view Answers() {
+  <div class="answers">
     if fitting.proposed is not none {
       <button class="ghost" aria-pressed={fitting.is_auditioning} on.click={toggle_audition()}>
         <Icon name={icons.ear}/>"Hear it first"
       </button>
     }
-    if fitting.outcome is not none {
-      <button
-        data-tip="Leave the nets where they are"
-        data-tip-keys="Esc"
-        on.click={fitting.cancel()}
-      >
-        "Cancel"
-      </button>
-      <button
-        id="accept"
-        class="primary"
-        disabled={fitting.proposed is none}
-        on.click={fitting.accept()}
-      >
-        "Accept"
-      </button>
-    }
+    <button
+      data-tip="Leave the nets where they are"
+      data-tip-keys="Esc"
+      on.click={fitting.cancel()}
+    >
+      "Cancel"
+    </button>
+    <button
+      id="accept"
+      class="primary"
+      disabled={fitting.proposed is none}
+      on.click={fitting.accept()}
+    >
+      "Accept"
+    </button>
   </div>
 }
 

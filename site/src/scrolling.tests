@@ -1,54 +1,12 @@
-// A press or a drag does the same however the page is scrolled. These tests aim at places in the
-// window, as a hand does, so they notice if the page moves underneath.
-import test_tabs { BoundingBox, BrowserTab, becomes_true, css, open_blank_tab }
+// A press or a drag does the same however the page is scrolled.
+import test_tabs { BoundingBox, BrowserTab, becomes_true, css }
+import ./hands { Hand, open_window, page_top }
 import ./rules/geometry { pixels }
 import ./rules/tunes { presets }
 import ./sound/speaker { Speaker }
 import ./visits { Ear, message, saved_grove }
 
 with test_tabs, Speaker = Ear {}
-
-data Hand { tab: BrowserTab, is_finger: Bool }
-
-fn open_window(across: Int, down: Int, is_finger: Bool) -> Hand {
-  tab = open_blank_tab()
-  if is_finger { tab.add_touch_screen() }
-  tab.resize(across, down)
-  tab.visit("/")
-  Hand { tab, is_finger }
-}
-
-fn page_top(tab: BrowserTab) -> F64 { tab.bounding_box(css("main")).y }
-
-fn Hand.tap(self, target: Str) {
-  if @is_finger { @tab.tap(target) } else { @tab.click(target) }
-}
-
-fn Hand.press(self, at: (F64, F64)) {
-  y = at.1 - page_top(@tab)
-  if @is_finger { return @tab.finger_down(css("main"), at.0, y) }
-  @tab.point_at(css("main"), at.0, y)
-  @tab.pointer_down()
-}
-
-fn Hand.move(self, to: (F64, F64)) {
-  y = to.1 - page_top(@tab)
-  if @is_finger {
-    @tab.finger_move(css("main"), to.0, y)
-  } else {
-    @tab.point_at(css("main"), to.0, y)
-  }
-}
-
-fn Hand.let_go(self) {
-  if @is_finger { @tab.finger_up() } else { @tab.pointer_up() }
-}
-
-fn Hand.drag(self, from: (F64, F64), across: F64) {
-  @press(from)
-  if across != 0.0 { @move((from.0 + across, from.1)) }
-  @let_go()
-}
 
 // Where a point of the grove is in the window.
 fn in_grove(tab: BrowserTab, x: F64, y: F64) -> (F64, F64) {

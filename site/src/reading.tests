@@ -1,0 +1,67 @@
+// A proposal can be read and answered in any window of at least 360 by 360.
+import test_tabs { BoundingBox, BrowserTab, css }
+import ./hands { Hand, open_window }
+import ./sound/speaker { Speaker }
+import ./visits { Ear }
+
+with test_tabs, Speaker = Ear {}
+
+fn is_within(inner: BoundingBox, outer: BoundingBox) -> Bool {
+  outer.x - 1.0 <= inner.x
+    and inner.x + inner.width <= outer.x + outer.width + 1.0
+    and outer.y - 1.0 <= inner.y
+    and inner.y + inner.height <= outer.y + outer.height + 1.0
+}
+
+// These words are in the window, and none is cut off by the bar.
+fn expect_whole(hand: Hand, words: Str) {
+  tab = hand.tab
+  for box in tab.bounding_boxes(words) {
+    expect is_within(box, tab.bounding_box(css(".message"))) and is_within(box, hand.window)
+  }
+
+  expect is_within(tab.bounding_box(css(".message")), tab.bounding_box(css(".proposal")))
+  expect not tab.overflows_horizontally(css(".message"))
+}
+
+fn expect_buttons_in_reach(hand: Hand, count: Int) {
+  tab = hand.tab
+  boxes = tab.bounding_boxes(css(".proposal button"))
+  expect boxes.size == count and not tab.overflows_horizontally(css("html"))
+  expect boxes.all(box => is_within(box, tab.bounding_box(css(".proposal"))))
+}
+
+fn open_small_window() -> Hand {
+  (across, down, is_finger) =
+    each((844, 390, true), (932, 430, true), (360, 640, true), (900, 700, false))
+  open_window(across, down, is_finger)
+}
+
+test "in a small window, a move's question and the notes that it loses can be read whole" {
+  set_time_limit(120s)
+  hand = open_small_window()
+  tab = hand.tab
+  hand.tap("Keep later notes")
+  tab.hover("G4 on beat 2½")
+  note = tab.bounding_box("G4 on beat 2½")
+  two_ticks = tab.bounding_box(css(".picual .track")).width / 16.0
+  hand.drag((note.x + note.width / 2.0, note.y + note.height / 2.0), -two_ticks)
+  expect tab.texts(css(".badge")) == ["C5: lost", "A4: lost", "G4: lost", "D4: lost"]
+  expect_whole(hand, css("strong", text: "Move G4 to beat 2?"))
+  expect_whole(hand, css(".badge"))
+  expect_buttons_in_reach(hand, 3)
+}
+
+test "in a small window, a retuning and a transposition can be read and answered" {
+  set_time_limit(120s)
+  hand = open_small_window()
+  hand.tap("G4 on beat 2½")
+  hand.tap("Higher")
+  expect_whole(hand, css("strong", text: "Retune G4 to A4?"))
+  expect_buttons_in_reach(hand, 6)
+
+  hand.tap(css(".kalamata .name"))
+  hand.tap("Transpose up")
+  expect_whole(hand, css("strong", text: "Transpose Kalamata up 1 step?"))
+  expect_buttons_in_reach(hand, 3)
+}

@@ -94,6 +94,7 @@ Transposing tries sliding each net by itself before it uses that search. Every l
 - **A preview pairs a net's bounces in order.** So if a net loses the first of two, the list says that one shifts and the other is lost. The timeline shows the notes as they would be.
 - **A tab that has missed another's edit gives way.** It drops its own next edit, Undo or Redo, shows the newer grove and says so.
 - **The page holds still under a press or a drag,** even if the wheel is turned. So a proposal's bar and the side panel keep their heights whatever they show. A drag goes as far as the hand does, however the page is scrolled.
+- **A proposal can be read in any window of at least 360 by 360.** Its question or refusal shows whole, and so does "Notes would be lost" if any would. Only a long list of later bounces scrolls. If the words are out of sight, the page scrolls up or down to them once the hand has let go.
 - **A net that a preview draws anew shows only its new name.**
 - **With four lanes, the side panel takes the window's whole height,** if that's at most 1008 pixels and the window is at least 1280 wide. In a narrower one, the panel may scroll.
 - A net is cut to one of 16 lengths, so it's always in the scale. A grove has up to 32 nets and four branches, and an olive bounces up to 16 times. A net that passes exactly through a tip plays one note as each olive drops, and keeps it.

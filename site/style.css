@@ -65,6 +65,11 @@ dialog.help h2 { outline: none; }
   }
 }
 
+/* Here the proposal takes three rows, which would leave a low window little of the grove. */
+@media (max-width: 63rem) {
+  main { min-height: 40rem; }
+}
+
 @media (max-width: 52rem) {
   main {
     grid-template: "masthead" "controls" "stage" "timeline" "inspector" / minmax(0, 1fr);

@@ -39,7 +39,7 @@ test "the preview shows what happens to later bounces" {
   expect message(tab) == "Move A4 to beat 2½? Later bounces: C4: 0.1 ticks later"
   expect tab.texts(css(".coming")) == ["C4"]
   drag_to(tab, "A4 on beat 2½", 8)
-  expect message(tab) == "Move A4 to beat 3? Later bounces: C4: lost"
+  expect message(tab) == "Move A4 to beat 3? Notes would be lost. Later bounces: C4: lost"
   expect tab.count(css(".coming")) == 0
   tab.click("Cancel")
   expect note_names(tab) == untouched and tab.is_disabled("Undo")

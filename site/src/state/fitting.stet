@@ -109,7 +109,10 @@ pub fn sounding_index(net: Size) -> Size? {
   if @is_auditioning { proposed_index(net) } else { net }
 }
 
-pub fn keep_later_notes(is_on: Bool) { @keeps_later_notes = is_on }
+pub fn keep_later_notes(is_on: Bool) {
+  @keeps_later_notes = is_on
+  show_words()
+}
 
 // The note as the timeline shows it, which is as it's wished if it's the one being edited.
 pub fn as_shown(note: Note) -> Note {
@@ -144,6 +147,14 @@ pub fn arrivals(branch: Size) -> List<Note> {
 
 fn ask(wish: Wish) {
   @latest = Request { wish, revision: editor.untimed_revision }
+  show_words()
+}
+
+// In a small window, a proposal's words may be out of sight. The page holds still during a drag.
+fn show_words() {
+  if @drag is not none or @outcome is none { return }
+  Window.scroll("message", 0, 0)
+  Window.scroll_into_view("message")
 }
 
 fn ask_to_move(note: Note, tick: Int) {
@@ -265,7 +276,12 @@ pub fn follow(event: PointerEvent) {
 }
 
 pub fn release(event: PointerEvent) {
-  if @drag?.pointer == event.id { @drag = none }
+  if @drag?.pointer != event.id { return }
+  has_moved = @drag?.has_moved == true
+  @drag = none
+
+  // A tap's click is still to come, and would land on whatever had scrolled under the finger.
+  if has_moved { show_words() }
 }
 
 pub fn interrupt(event: PointerEvent) {

@@ -21,8 +21,9 @@ strong { color: var(--cream); }
   .proposal { height: 4.4rem; }
 }
 
-/* These sizes are in ems, since a touch screen has larger words and buttons. */
-@media (max-width: 52rem) {
+/* Where the words would be squeezed, they get a row of their own. These sizes are in ems, since a
+   touch screen has larger words and buttons. */
+@container (max-width: 64em) {
   .proposal {
     display: grid;
     grid-template: "message message message" minmax(0, 1fr) "keep tools answers" 2.75em / auto auto 1fr;
@@ -37,7 +38,7 @@ strong { color: var(--cream); }
   .answers { grid-area: answers; justify-self: end; }
 }
 
-@media (max-width: 43rem) {
+@container (max-width: 43em) {
   .proposal {
     grid-template: "message message" minmax(0, 1fr) "keep tools" auto "answers answers" 2.75em / auto 1fr;
     height: 11.25em;

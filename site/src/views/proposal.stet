@@ -15,7 +15,7 @@ pub view ProposalBar() {
     if fitting.wish is some(wish) and wish is not :move(_, _) | :snap(_, _) | :transpose(_, _) {
       <NoteTools/>
     }
-    <div class="message" role="status"><Message/></div>
+    <div id="message" class="message" role="status"><Message/></div>
     if fitting.outcome is not none { <Answers/> }
   </div>
 }
@@ -182,7 +182,12 @@ view Message() {
 view LaterBounces(note: Note, fitted: Score) {
   before = editor.score.flights[note.branch].bounces[note.bounce + 1..]
   after = fitted.flights[note.branch].bounces[note.bounce + 1..]
+  changes = changes_between(before, after)
 
+  // The list may have to be scrolled, so the worst of it comes first.
+  if changes.any(change => change.fate is :lost) {
+    <strong class="refusal">"Notes would be lost."</strong>
+  }
   <p>
     if before.is_empty() and after.is_empty() {
       "There are no later bounces."
@@ -190,7 +195,7 @@ view LaterBounces(note: Note, fitted: Score) {
       "Later bounces:"
     }
   </p>
-  for i, change in changes_between(before, after) key i {
+  for i, change in changes key i {
     <span
       class="badge"
       class.danger={change.fate is :lost}

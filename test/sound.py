@@ -69,6 +69,13 @@ def stairs(variety="kalamata", hour="morning", pitches=(9, 5)):
     return {"branches": [branch(300, variety, "eight_beats")], "nets": nets, "hour": hour, "tempo": 60}
 
 
+def trampolines(interval, tempo, varieties=("kalamata", "picual", "arbequina", "cerignola")):
+    """Four branches that drop a tick apart, each onto a level G3 net that its olive strikes 16 times."""
+    places = [200, 400, 600, 800]
+    branches = [{**branch(x, varieties[i], interval), "drop_tick": i} for i, x in enumerate(places)]
+    return {"branches": branches, "nets": [net(x, 250, pitch=3) for x in places], "hour": "morning", "tempo": tempo}
+
+
 FIRST_BOUNCE, SECOND_BOUNCE = 100 / 64, 158 / 64
 
 # Web Audio's compressor holds all sound back by this many seconds.

@@ -48,6 +48,7 @@ def start_chromium(profile, address):
     names = [os.environ.get("CHROME_PATH", "chromium"), "chromium-browser", "google-chrome"]
     program = next(filter(shutil.which, names), names[0])
     flags = ["--headless", "--disable-gpu", "--disable-background-networking", f"--user-data-dir={profile}"]
+    flags.append("--autoplay-policy=no-user-gesture-required")
     if os.environ.get("STET_NO_BROWSER_SANDBOX") == "1":
         flags.append("--no-sandbox")
     return subprocess.Popen(

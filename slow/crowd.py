@@ -1,0 +1,37 @@
+#!/usr/bin/env python3
+"""Plays crowded groves on the real clock, and asks Chromium whether the sound kept up.
+
+It needs a machine that's otherwise idle: stet build && SITE=site/tmp/site slow/crowd.py
+"""
+import json
+import pathlib
+import sys
+import unittest
+
+sys.path.append(str(pathlib.Path(__file__).parent.parent / "test"))
+
+import studio
+from sound import trampolines
+
+
+class Crowd(unittest.TestCase):
+    def expect_to_keep_up(self, grove, notes):
+        heard = json.loads(studio.run("listener.js", {"grove": grove, "seconds": 20}))
+        print(f"{self.id()}: {heard}")
+        self.assertEqual(heard["notes"], notes)
+        self.assertEqual(heard["gaps"], 0)
+        self.assertAlmostEqual(heard["played"], heard["passed"], delta=0.05)
+        self.assertGreater(heard["least_lead"], 0, "a note came too late to start on time")
+
+    def test_256_notes_at_tempo_120(self):
+        self.expect_to_keep_up(trampolines("two_beats", 120), notes=256)
+
+    def test_512_notes_at_tempo_160(self):
+        self.expect_to_keep_up(trampolines("one_beat", 160), notes=512)
+
+    def test_512_notes_of_the_tone_that_has_the_most_waves(self):
+        self.expect_to_keep_up(trampolines("one_beat", 160, ["arbequina"] * 4), notes=512)
+
+
+if __name__ == "__main__":
+    unittest.main()

@@ -1,0 +1,45 @@
+// slow/crowd.py loads this ahead of the built page, along with a `scene`. It presses Play, listens
+// on the real clock, and sends back how well the sound kept up.
+
+const wait = seconds => new Promise(resolve => setTimeout(resolve, seconds * 1000))
+
+let device
+window.AudioContext = class extends AudioContext {
+  constructor() {
+    super()
+    device = this
+  }
+}
+
+// How many seconds ahead of its start each wave reached the device.
+let leads = []
+window.OscillatorNode = class extends OscillatorNode {
+  start(when) {
+    leads.push(when - this.context.currentTime)
+    super.start(when)
+  }
+}
+
+async function listen() {
+  while (!document.querySelector("button.play")) await wait(0.1)
+
+  // The browser has work of its own as it starts, and so has the device.
+  await wait(2)
+  document.querySelector("button.play").click()
+  await wait(1)
+
+  const read = () => [performance.now() / 1000, device.currentTime, device.playbackStats.underrunEvents]
+  const before = read()
+  leads = []
+  await wait(scene.seconds)
+  const [passed, played, gaps] = read().map((value, i) => value - before[i])
+  const notes = document.querySelectorAll("button.note").length
+  return JSON.stringify({ notes, passed, played, gaps, least_lead: leads.reduce((a, b) => Math.min(a, b)) })
+}
+
+const send = (address, body) => fetch(address, { method: "POST", body })
+
+localStorage.setItem("grove", JSON.stringify(scene.grove))
+addEventListener("error", event => send("/error", event.message))
+addEventListener("unhandledrejection", event => send("/error", String(event.reason)))
+addEventListener("load", async () => send("/report", await listen()))

@@ -1,5 +1,5 @@
 // sound.py loads this ahead of the built page, along with a `scene`. It presses Play, and sends back
-// the samples that would have reached the speakers.
+// the samples that would have reached the speakers, or else a list of the waves that make them up.
 //
 // Every audio node is the browser's own. Only the clocks are stand-ins, so that a recording comes
 // out the same however busy the machine is.
@@ -47,11 +47,57 @@ window.AudioContext = class extends OfflineAudioContext {
   async resume() { this.#wakesAt = Math.min(this.#wakesAt, now + scene.wakes_after * 1000) }
 }
 
+const waves = []
+window.OscillatorNode = class extends OscillatorNode {
+  #wave = { hertz: this.frequency.value }
+
+  start(when) {
+    this.#wave.start = when
+    waves.push(this.#wave)
+    if (scene.solo !== undefined && waves.length - 1 !== scene.solo) this.disconnect()
+    super.start(when)
+  }
+
+  stop(when) {
+    this.#wave.stop = when
+    super.stop(when)
+  }
+}
+
+const all = selector => [...document.querySelectorAll(selector)]
+
+// Opens one of the tunes while the loop plays, and turns the tempo right up.
+async function openTune(name) {
+  for (const words of ["Groves", name, "Open it"]) {
+    const button = all("button, [role=menuitem]").find(it => it.innerText.includes(words))
+    for (const type of ["pointerdown", "pointerup", "click"]) {
+      button.dispatchEvent(new PointerEvent(type, { bubbles: true }))
+    }
+
+    await new Promise(requestAnimationFrame)
+    await wait(0.1)
+  }
+
+  const tempo = document.querySelector("[aria-label=Tempo]")
+  tempo.value = tempo.max
+  tempo.dispatchEvent(new Event("input", { bubbles: true }))
+}
+
+// Each note on the timeline, with how far along the loop it's drawn.
+const notesShown = () => all("button.note").map(it => ({ name: it.textContent, percent: parseFloat(it.style.left) }))
+
 async function record() {
   await wait(0.1)
   document.querySelector("button.play").click()
+  if (scene.then_open) {
+    await wait(1)
+    await openTune(scene.then_open)
+    waves.length = 0
+  }
+
   await wait(scene.wakes_after + scene.seconds)
   if (!device) throw new Error("the page never asked for sound")
+  if (scene.lists_waves) return JSON.stringify({ waves, notes: notesShown() })
   const sound = await device.startRendering()
   return new Blob([sound.getChannelData(0), sound.getChannelData(1)])
 }

@@ -6,6 +6,7 @@ A musical toy in a web page. Branches drop olives over a terraced grove, the oli
     stet test
     stet test --scripts # also records and times the built page, with Python 3 and Chromium
     stet prove
+    stet build && SITE=site/tmp/site slow/crowd.py # listens for gaps, on an idle machine
 
 ## How to play
 
@@ -37,6 +38,7 @@ A *plain move* slides one net, and lets the later notes change. A note is *kept*
 | Snapping leaves alone all that comes earlier. | The other branches, and the bounces before the first hollow note, keep their times, arcs and nets. Only nets' places are edited. That first note ends on a tick beside it, if a plain move allows either. | That the nearer tick is chosen, and that the later hollow notes are snapped too. |
 | Hang a net always hangs one. | It adds one net inside the grove and edits nothing else, unless there are 32 already. | That the net goes where it keeps the notes that were there. |
 | Undo brings back a grove that the page promised to. | A promised grove stays in the history through any number of edits, in this tab or another, until an Undo returns it. Redo then returns to the grove that was left. | That the page marks each promise that it makes, saves what Undo returns, and says when that sets aside another tab's work. |
+| In a crowd, a note rings until 24 more have started. | Damping leaves out no note and changes none. In a loop of 24 notes or fewer, each has a whole loop to ring. | That it's the 24th that damps a note, and that the note then fades without a click. |
 | Shorter nets sound higher. | In every scale, a shorter length has a higher note. | That a net is drawn at that length, and that the note that's heard is the one that's named. |
 
 These limits apply to the whole table:
@@ -47,7 +49,7 @@ These limits apply to the whole table:
 - **Where a net's ends and the ground lie is only tested.** The test of whether an olive touches a net is proved to miss no touch, and only tested to find none where there isn't one.
 - No proof covers a call that panics.
 
-The sound is only tested. test/sound.py plays the built page in Chromium on a stand-in clock, and measures the samples that would reach the speakers: each tone's pitch and start, and that a crowd of olives doesn't clip. No test has a real sound device.
+The sound is only tested. test/sound.py plays the built page in Chromium on a stand-in clock, and measures the samples that would reach the speakers: each tone's pitch and start, and that a crowd of olives doesn't clip. test/damping.py checks each note's start and pitch in crowded groves. slow/crowd.py plays up to 512 notes on the real clock, and expects no gap and no late note. No test has a real sound device.
 
 ## Composing on the timeline
 
@@ -95,6 +97,8 @@ Transposing tries sliding each net by itself before it uses that search. Every l
 - **A tab that has missed another's edit gives way.** It drops its own next edit, Undo or Redo, shows the newer grove and says so.
 - **The page holds still under a press or a drag,** even if the wheel is turned. So a proposal's bar and the side panel keep their heights whatever they show. A drag goes as far as the hand does, however the page is scrolled.
 - **A proposal can be read in any window of at least 360 by 360.** Its question or refusal shows whole, and so does "Notes would be lost" if any would. Only a long list of later bounces scrolls. If the words are out of sight, the page scrolls up or down to them once the hand has let go.
+- **A note rings until 24 more of the loop's notes have started,** and then fades out in a twentieth of a second. A grove with no more notes than that, such as each of the three tunes, has none cut short. Nor is a net that's plucked by hand.
+- **Notes are sent to the speakers a fifth of a second early.** An edit that holds the page for longer, as the slowest searches in a full grove do, can make some late or leave them out. In a lane of more than 32 notes, their glow doesn't fade, which saves time for the sound.
 - **A net that a preview draws anew shows only its new name.**
 - **With four lanes, the side panel takes the window's whole height,** if that's at most 1008 pixels and the window is at least 1280 wide. In a narrower one, the panel may scroll.
 - A net is cut to one of 16 lengths, so it's always in the scale. A grove has up to 32 nets and four branches, and an olive bounces up to 16 times. A net that passes exactly through a tip plays one note as each olive drops, and keeps it.

@@ -17,11 +17,16 @@ from sound import trampolines
 class Crowd(unittest.TestCase):
     def expect_to_keep_up(self, grove, notes):
         heard = json.loads(studio.run("listener.js", {"grove": grove, "seconds": 20}))
+        starts = heard.pop("starts")
         print(f"{self.id()}: {heard}")
         self.assertEqual(heard["notes"], notes)
         self.assertEqual(heard["gaps"], 0)
         self.assertAlmostEqual(heard["played"], heard["passed"], delta=0.05)
         self.assertGreater(heard["least_lead"], 0, "a note came too late to start on time")
+
+        # A beat has 64 steps, and every note falls on one.
+        steps = [(start - starts[0]) * grove["tempo"] / 60 * 64 for start in starts]
+        self.assertLess(max(abs(step - round(step)) for step in steps), 0.01, "the rhythm slipped")
 
     def test_256_notes_at_tempo_120(self):
         self.expect_to_keep_up(trampolines("two_beats", 120), notes=256)

@@ -5,17 +5,19 @@ const wait = seconds => new Promise(resolve => setTimeout(resolve, seconds * 100
 
 let device
 window.AudioContext = class extends AudioContext {
-  constructor() {
-    super()
+  constructor(options) {
+    super(options)
     device = this
   }
 }
 
-// How many seconds ahead of its start each wave reached the device.
+// How many seconds ahead of its start each note reached the device, and when it started.
 let leads = []
-window.OscillatorNode = class extends OscillatorNode {
+let starts = []
+window.AudioBufferSourceNode = class extends AudioBufferSourceNode {
   start(when) {
     leads.push(when - this.context.currentTime)
+    starts.push(when)
     super.start(when)
   }
 }
@@ -31,10 +33,12 @@ async function listen() {
   const read = () => [performance.now() / 1000, device.currentTime, device.playbackStats.underrunEvents]
   const before = read()
   leads = []
+  starts = []
   await wait(scene.seconds)
   const [passed, played, gaps] = read().map((value, i) => value - before[i])
   const notes = document.querySelectorAll("button.note").length
-  return JSON.stringify({ notes, passed, played, gaps, least_lead: leads.reduce((a, b) => Math.min(a, b)) })
+  const least_lead = leads.reduce((a, b) => Math.min(a, b))
+  return JSON.stringify({ notes, passed, played, gaps, least_lead, starts })
 }
 
 const send = (address, body) => fetch(address, { method: "POST", body })

@@ -1,5 +1,5 @@
 // sound.py loads this ahead of the built page, along with a `scene`. It presses Play, and sends back
-// the samples that would have reached the speakers, or else a list of the waves that make them up.
+// the samples that would have reached the speakers, or else a list of the notes that make them up.
 //
 // Every audio node is the browser's own. Only the clocks are stand-ins, so that a recording comes
 // out the same however busy the machine is.
@@ -47,22 +47,33 @@ window.AudioContext = class extends OfflineAudioContext {
   async resume() { this.#wakesAt = Math.min(this.#wakesAt, now + scene.wakes_after * 1000) }
 }
 
-const waves = []
-window.OscillatorNode = class extends OscillatorNode {
-  #wave = { hertz: this.frequency.value }
-
+const played = []
+window.AudioBufferSourceNode = class extends AudioBufferSourceNode {
   start(when) {
-    this.#wave.start = when
-    waves.push(this.#wave)
-    if (scene.solo !== undefined && waves.length - 1 !== scene.solo) this.disconnect()
+    if (scene.solo !== undefined && scene.solo !== played.length) this.disconnect()
+    played.push({ start: when, stop: when + this.buffer.duration, samples: this.buffer.getChannelData(0) })
     super.start(when)
   }
-
-  stop(when) {
-    this.#wave.stop = when
-    super.stop(when)
-  }
 }
+
+// The MIDI key that's strongest in a note's first twentieth of a second.
+function keyOf(samples) {
+  const opening = samples.subarray(0, scene.rate / 20)
+  const strengths = Array.from({ length: 64 }, (_, above) => {
+    const turn = 2 * Math.PI * 55 * 2 ** (above / 12) / scene.rate
+    let [real, imaginary] = [0, 0]
+    opening.forEach((sample, at) => {
+      const faded = sample * Math.sin(Math.PI * at / opening.length)
+      real += faded * Math.cos(turn * at)
+      imaginary += faded * Math.sin(turn * at)
+    })
+    return Math.hypot(real, imaginary)
+  })
+
+  return 33 + strengths.indexOf(Math.max(...strengths))
+}
+
+const notesPlayed = () => played.map(({ start, stop, samples }) => ({ start, stop, key: keyOf(samples) }))
 
 const all = selector => [...document.querySelectorAll(selector)]
 
@@ -92,12 +103,12 @@ async function record() {
   if (scene.then_open) {
     await wait(1)
     await openTune(scene.then_open)
-    waves.length = 0
+    played.length = 0
   }
 
   await wait(scene.wakes_after + scene.seconds)
   if (!device) throw new Error("the page never asked for sound")
-  if (scene.lists_waves) return JSON.stringify({ waves, notes: notesShown() })
+  if (scene.lists_notes) return JSON.stringify({ played: notesPlayed(), shown: notesShown() })
   const sound = await device.startRendering()
   return new Blob([sound.getChannelData(0), sound.getChannelData(1)])
 }

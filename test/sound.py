@@ -5,10 +5,7 @@ A page test can only see what's sent to the synthesizer, since its own lines run
 """
 import array
 import cmath
-import itertools
-import json
 import math
-import random
 import unittest
 
 import studio
@@ -22,25 +19,9 @@ def play(grove, seconds, **options):
 
 
 def record(grove, seconds, **options):
-    """Presses Play on this grove, and returns the left and right channels. `solo` keeps just one wave."""
+    """Presses Play on this grove, and returns the left and right channels. `solo` keeps just one note."""
     samples = array.array("f", play(grove, seconds, **options))
     return samples[: seconds * RATE], samples[seconds * RATE :]
-
-
-def list_waves(grove, seconds, **options):
-    """Returns the sine waves that were played, and the notes on the timeline."""
-    report = json.loads(play(grove, seconds, lists_waves=True, **options))
-    return report["waves"], report["notes"]
-
-
-def most_at_once(waves):
-    changes = sorted([(wave["start"], 1) for wave in waves] + [(wave["stop"], -1) for wave in waves])
-    return max(itertools.accumulate(change for _, change in changes))
-
-
-def hertz_of(name):
-    key = 12 * (int(name[-1]) + 1) + "C.D.EF.G.A.B".index(name[0])
-    return 440 * 2 ** ((key - 69) / 12)
 
 
 def mixed(channels):
@@ -99,27 +80,10 @@ def trampolines(interval, tempo, varieties=VARIETIES):
     return {"branches": branches, "nets": [net(x, 250, pitch=3) for x in places], "hour": "morning", "tempo": tempo}
 
 
-def drawn_crowd(seed):
-    """Trampolines of any tone, height and pitch. Branches that are alike strike all together."""
-    rng = random.Random(seed)
-    grove = trampolines("one_beat", rng.choice([120, 160]), rng.choices(VARIETIES, k=4))
-    heights = [rng.randrange(112, 400) for _ in range(rng.choice([1, 4]))]
-    for source, target in zip(grove["branches"], grove["nets"]):
-        source["drop_tick"] = rng.randrange(len(heights))
-        target.update(net(source["x"], rng.choice(heights), pitch=rng.randrange(16)))
-    return grove
-
-
 FIRST_BOUNCE, SECOND_BOUNCE = 100 / 64, 158 / 64
 
 # Web Audio's compressor holds all sound back by this many seconds.
 LIMITER_DELAY = 0.006
-
-# Chromium began to fall behind at about 400 waves at once.
-MOST_WAVES = 250
-
-# How many seconds the four tones' waves last when nothing cuts them short.
-FULL_LENGTHS = {0.07, 0.14, 0.3, 0.35, 0.6, 0.7, 1.0, 1.2, 1.5, 1.6, 1.8, 2.4, 2.8}
 
 
 class Sound(unittest.TestCase):
@@ -160,44 +124,6 @@ class Sound(unittest.TestCase):
     def test_the_fullest_grove_doesnt_clip(self):
         for channel in record(trampolines("one_beat", 160), seconds=4):
             self.assertTrue(0.3 < peak(channel) <= 1, peak(channel))
-
-    def test_in_any_crowd_each_note_starts_on_time_and_few_waves_sound_at_once(self):
-        groves = [trampolines("one_beat", 160, ["kalamata"] * 4)] + [drawn_crowd(seed) for seed in range(5)]
-        for grove in groves:
-            with self.subTest(grove):
-                loop = 8 * 60 / grove["tempo"]
-                waves, notes = list_waves(grove, seconds=math.ceil(loop) + 1)
-                self.assertGreater(len(notes), 250)
-                self.assertLessEqual(most_at_once(waves), MOST_WAVES)
-
-                # The timeline begins half a tick before the loop. Each note needs a wave of its own.
-                unheard = [wave for wave in waves if wave["stop"] - wave["start"] > 0.049]
-                for note in notes:
-                    due, hertz = (note["percent"] / 100 - 1 / 64) % 1 * loop, hertz_of(note["name"])
-                    fits = [it for it in unheard if abs(it["start"] - due) < 0.002 and abs(it["hertz"] - hertz) < 0.1]
-                    self.assertTrue(fits, note)
-                    unheard.remove(fits[0])
-
-    def test_a_note_that_is_cut_short_fades_without_a_click(self):
-        crowd = trampolines("one_beat", 160, ["kalamata"] * 4)
-        waves, _ = list_waves(crowd, seconds=1)
-        solo = next(i for i, wave in enumerate(waves) if wave["start"] > 0.3 and round(wave["hertz"]) == 196)
-        start, stop = waves[solo]["start"], waves[solo]["stop"]
-        self.assertLess(stop - start, 0.5)
-
-        # A sine wave bends in proportion to its height, and a click bends far more.
-        sound = between(mixed(record(crowd, seconds=1, solo=solo)), start + 0.02, stop + 0.1)
-        bends = [a - 2 * b + c for a, b, c in zip(sound, sound[1:], sound[2:])]
-        self.assertGreater(peak(sound), 0.05)
-        self.assertLess(peak(bends), 2 * peak(sound) * (2 * math.pi * 196 / RATE) ** 2)
-
-    def test_no_note_of_the_three_tunes_is_cut_short_even_at_top_speed_after_a_crowd(self):
-        for tune, count in [("First light", 13), ("Harvest dance", 15), ("Moonlit press", 13)]:
-            with self.subTest(tune):
-                waves, notes = list_waves(trampolines("two_beats", 120), seconds=7, then_open=tune)
-                self.assertEqual(len(notes), count)
-                self.assertGreater(len(waves), 6 * count)
-                self.assertLessEqual({round(wave["stop"] - wave["start"], 6) for wave in waves}, FULL_LENGTHS)
 
 
 if __name__ == "__main__":

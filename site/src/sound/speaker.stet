@@ -2,7 +2,15 @@
 import ../rules/grove { Variety }
 
 // `loudness` is from 0 to 1, `pan` is from -1 on the left to 1, and `time` is as `now` gives it.
-pub data Strike { variety: Variety, hertz: F64, loudness: F64, pan: F64, time: F64 }
+// If the note is still ringing after `damped_after` seconds, it's cut short.
+pub data Strike {
+  variety: Variety,
+  hertz: F64,
+  loudness: F64,
+  pan: F64,
+  time: F64,
+  damped_after: F64?,
+}
 
 pub port Speaker {
   // A browser only allows sound after a click or a key press, so call this from one.

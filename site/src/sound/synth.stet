@@ -2,13 +2,12 @@
 import browser
 import random
 import ./speaker { Speaker, Strike, now }
-import ./voices { Partial, partials_of }
+import ./voices { samples_of }
 
 const volume = 0.26
 const echo_level = 0.3
 
 // These are in seconds.
-const attack = 0.004
 const echo_length = 1.8
 const most_drift = 0.03
 const time_to_wake = 0.5
@@ -40,12 +39,18 @@ fn synthesize(strike: Strike) {
   // Notes would pile up while the device holds the sound back, and then all play at once.
   if context.state != :running and now() > @woken_at + time_to_wake { return }
 
+  // With an oscillator for each of its waves, a crowd of notes would be too much for the browser.
+  rate = context.sample_rate
+  samples = samples_of(strike, rate)
+  buffer = AudioBuffer(length: samples.size, sample_rate: rate)
+  buffer.copy_to_channel(samples, 0)
+  source = AudioBufferSourceNode(context, buffer: buffer)
   panner = StereoPannerNode(context, pan: strike.pan)
+  source.connect(panner)
   panner.connect(input)
-  start = audio_time(context, strike.time)
-  for partial in partials_of(strike.variety) {
-    ring(context, strike, partial, start).connect(panner)
-  }
+
+  // Starting between two samples would dull the tone.
+  source.start((audio_time(context, strike.time) * rate).round() / rate)
 }
 
 action resume() {
@@ -62,19 +67,6 @@ fn audio_time(context: AudioContext, page_time: F64) -> F64 {
   gap = context.current_time - now()
   if (gap - @clock_gap).abs() > most_drift { @clock_gap = gap }
   max(page_time + @clock_gap, context.current_time)
-}
-
-fn ring(context: AudioContext, strike: Strike, partial: Partial, start: F64) -> GainNode {
-  envelope = GainNode(context, gain: 0)
-  envelope.gain.set_value_at_time(0, start)
-  envelope.gain.linear_ramp_to_value_at_time(partial.level * strike.loudness, start + attack)
-  envelope.gain.exponential_ramp_to_value_at_time(0.0005, start + partial.seconds)
-
-  tone = OscillatorNode(context, frequency: strike.hertz * partial.ratio)
-  tone.connect(envelope)
-  tone.start(start)
-  tone.stop(start + partial.seconds)
-  envelope
 }
 
 fn new_mixer() -> Mixer {

@@ -1,10 +1,19 @@
 // Each olive's tone is a few sine waves that die away at their own rates.
+import math { tau }
 import ../rules/grove { Variety }
+import ./speaker { Strike }
+
+// These are in seconds.
+const attack = 0.004
+const damping_time = 0.05
+
+// A wave ends when it has faded to this level.
+const faintest = 0.0005
 
 // `ratio` multiplies the net's frequency, and `seconds` is how long the wave takes to fade.
-pub data Partial { ratio: F64, level: F64, seconds: F64 }
+data Partial { ratio: F64, level: F64, seconds: F64 }
 
-pub fn partials_of(variety: Variety) -> List<Partial> {
+fn partials_of(variety: Variety) -> List<Partial> {
   match variety {
     // A string has whole-number overtones.
     :kalamata => [
@@ -24,3 +33,39 @@ pub fn partials_of(variety: Variety) -> List<Partial> {
 }
 
 fn wave(ratio: F64, level: F64, seconds: F64) -> Partial { Partial { ratio, level, seconds } }
+
+// The sound of one note, at `rate` samples a second.
+pub fn samples_of(strike: Strike, rate: F64) -> List<F32> {
+  partials = partials_of(strike.variety)
+  whole = partials.map(partial => count_in(partial.seconds, rate)).max() else 0
+  damped = strike.damped_after.map(seconds => count_in(seconds, rate)) else whole
+  fade = count_in(damping_time, rate)
+
+  var samples = List.filled(min(whole, damped + fade), F32(0.0))
+  for partial in partials { add_wave(edit samples, strike, partial, rate) }
+  for i in damped..samples.size { samples[i] *= F32(1.0 - F64(i - damped) / F64(fade)) }
+  samples
+}
+
+fn count_in(seconds: F64, rate: F64) -> Int { (seconds * rate).round().to_int_clamped() }
+
+fn add_wave(edit samples: [F32], strike: Strike, partial: Partial, rate: F64) {
+  hertz = strike.hertz * partial.ratio
+
+  // The device can't play a wave this high, which would come out at another pitch.
+  if hertz >= rate / 2.0 { return }
+
+  (rise, end) = (count_in(attack, rate), count_in(partial.seconds, rate))
+  var level = partial.level * strike.loudness
+  decay = (faintest / level).pow(1.0 / F64(end - rise))
+
+  // Each point of a sine wave follows from the two before it, which is much quicker than `sin`.
+  turn = tau * hertz / rate
+  pull = 2.0 * turn.cos()
+  var previous = -turn.sin(), sine = 0.0
+  for i in 0..min(end, samples.size) {
+    samples[i] += F32(sine * if i < rise { level * F64(i) / F64(rise) } else { level })
+    if i >= rise { level *= decay }
+    (previous, sine) = (sine, pull * sine - previous)
+  }
+}

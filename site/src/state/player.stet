@@ -1,4 +1,5 @@
 // Runs the loop.
+import ../rules/damping { Cue, cues_for }
 import ../rules/geometry { pixel }
 import ../rules/grove { Net, Variety, width }
 import ../rules/pace { Pace, next_sounding }
@@ -7,7 +8,7 @@ import ./editor
 import ./fitting
 
 // Notes are sent this many seconds early, so that a slow frame can't make them late.
-const lookahead = 0.15
+const lookahead = 0.2
 
 pub var is_playing = false
 
@@ -18,6 +19,7 @@ var pace = Pace { step: 0.0, seconds: 0.0, tempo: 96 }
 var first_unsent_step = 0
 
 live tempo = editor.grove.tempo
+live cues = cues_for(fitting.sounding.notes())
 
 pub fn toggle() {
   @is_playing = not @is_playing
@@ -51,7 +53,7 @@ task keep_sounding {
 
 fn send_notes(from: Int, to: Int) {
   score = fitting.sounding
-  for note in score.notes() {
+  for Cue { note, ringing } in @cues {
     step = next_sounding(note, from)
     if step >= to { continue }
     loudness = min(0.35 + F64(note.force) / 450.0, 1.0)
@@ -60,6 +62,7 @@ fn send_notes(from: Int, to: Int) {
       score.grove.branches[note.branch].variety,
       loudness,
       @pace.time_of(step),
+      damped_after: @pace.time_of(step + ringing) - @pace.time_of(step),
     )
   }
 }
@@ -71,7 +74,14 @@ pub fn pluck_selected() {
   strike(editor.grove.nets[index], editor.score.player_of(index) else :kalamata, 0.5, now())
 }
 
-fn strike(net: Net, variety: Variety, loudness: F64, time: F64) {
+fn strike(net: Net, variety: Variety, loudness: F64, time: F64, damped_after: F64? = none) {
   pan = F64(net.middle.x) / F64(width * pixel) - 0.5
-  Speaker.play(Strike { variety, hertz: editor.grove.hour.hertz(net.pitch), loudness, pan, time })
+  Speaker.play(Strike {
+    variety,
+    hertz: editor.grove.hour.hertz(net.pitch),
+    loudness,
+    pan,
+    time,
+    damped_after,
+  })
 }

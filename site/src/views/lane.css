@@ -51,6 +51,9 @@
 .loose { background: var(--well); color: var(--tint); }
 .sounding { box-shadow: 0 0 14px 2px var(--tint); scale: 1.12; transition: none; }
 
+/* In a crowded lane, fading every glow would take time that the sound needs. */
+.track:has(> button:nth-of-type(33)) .note { transition: none; }
+
 button.note { z-index: 1; cursor: ew-resize; touch-action: none; }
 .leaving { opacity: 0.3; }
 .coming { z-index: 1; border: 1.5px dashed var(--cream); background: var(--well); color: var(--cream); }

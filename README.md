@@ -58,6 +58,7 @@ The sound is only tested. test/sound.py plays the built page in Chromium on a st
 - **Retuning** goes by steps, and stops at the scale's ends.
 - **Erasing** takes down the note's net.
 - Writing, retuning and erasing keep every other note, whatever the switch says. Otherwise they're refused, because no olive is in the air, there are 32 nets, the net plays another bounce too, or no way was found.
+- **"Every other note is kept" leaves out the edited note's repeats.** An edit applies to every olive from the branch, so they change with it.
 - The page may slide and tilt the note's net and its branch's later ones, but none that an earlier bounce or another branch plays. Erasing may also tilt the net just before, whose bounce keeps its time and place. Small changes are preferred, and nets that don't cross.
 - A kept note keeps its time and pitch, but its loudness and stereo place may change, since they follow how hard the olive strikes and where the net hangs. The search prefers strikes as hard as the old ones.
 - The same request on the same grove gives the same proposal. Nothing is saved before Accept, which saves what was previewed, as one step to undo.
@@ -82,14 +83,16 @@ The search goes bounce by bounce, and keeps only the 16 cheapest ways so far, so
 
 In the three tunes, it keeps the later notes for 67 of the 68 allowed moves of one or two ticks, and writes a note on 225 of the 226 empty ticks that have an olive. test/speed.py times the built page. A step of a move takes about 10 ms in the three tunes, and up to 100 ms while the browser warms up. The slowest edit that we could find in a full grove took under half a second.
 
-Transposing tries sliding each net by itself before it uses that search. Every lane of the three tunes can go as far as the scale does: of those 106 transpositions, 93 move no net, ten only slide some, and three tilt some. It's likeliest to find no way if a net is struck several times, since one place has to suit every strike. A press takes up to about a quarter of a second in test/speed.py's full grove.
+Transposing tries sliding each net by itself before it uses that search. Every lane of the three tunes can go as far as the scale does: of those 106 transpositions, 93 move no net, ten only slide some, and three tilt some. It can miss a way that exists, most likely if a net is struck several times, since one place has to suit every strike. A press takes up to about a quarter of a second in test/speed.py's full grove.
 
 ## Other rules
 
-- **The page keeps one grove, and links keep others.** It asks before another replaces the player's own. A browser that's killed may lose the latest saves.
+- **The page keeps one grove, and links keep others.** It asks before another replaces the player's own. A browser that's killed may lose the latest edit, or the last few.
 - **Undo can always bring back a grove that the page asked about replacing,** until it has done so or that page is left or reloaded. Of the other steps it keeps the latest 1,000, where each repeat of a held key is one, and it forgets them all when another tab changes the grove.
 - **If an Undo sets aside another tab's work, the page says so,** and Redo returns to it. As always, a new edit in either tab ends Redo.
-- **Snap to ticks warns of the notes that it would lose,** and the player decides.
+- **Snap to ticks warns of the notes that it would lose,** and the player decides. It can also leave more hollow notes than it found, since each net that it slides changes the later bounces.
+- **Delete removes the selected net or branch at once, unless a note is in hand,** when it proposes erasing that note. It does so even while the Groves menu is open, and Undo takes it back. A grove's last branch stays.
+- **Hang a net can pile up spare nets in a crowded sky,** exactly on top of each other, so that they look like one.
 - **"Earlier" means earlier in the olive's flight.** A long flight runs over the end of the loop, and an edit applies to every olive from its branch, so notes further left can change.
 - **A fit never changes another branch,** since in a loop all of its arcs have come earlier. So a net that two branches play can only be moved by hand.
 - **Edits by hand are free.** They may change any bounce, and Undo takes them back.
@@ -100,7 +103,7 @@ Transposing tries sliding each net by itself before it uses that search. Every l
 - **A note rings until 24 more of the loop's notes have started,** and then fades out in a twentieth of a second. A grove with no more notes than that, such as each of the three tunes, has none cut short. Nor is a net that's plucked by hand.
 - **Notes are sent to the speakers a fifth of a second early.** An edit that holds the page for longer, as the slowest searches in a full grove do, can make some late or leave them out. In a lane of more than 32 notes, their glow doesn't fade, which saves time for the sound.
 - **A net that a preview draws anew shows only its new name.**
-- **With four lanes, the side panel takes the window's whole height,** if that's at most 1008 pixels and the window is at least 1280 wide. In a narrower one, the panel may scroll.
+- **With four lanes, the side panel takes the window's whole height,** if that's at most 1008 pixels and the window is at least 1280 wide. In a narrower or a low window, the panel may scroll, whatever the number of lanes.
 - A net is cut to one of 16 lengths, so it's always in the scale. A grove has up to 32 nets and four branches, and an olive bounces up to 16 times. A net that passes exactly through a tip plays one note as each olive drops, and keeps it.
 
 ## The code

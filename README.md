@@ -49,7 +49,7 @@ These limits apply to the whole table:
 - **Where a net's ends and the ground lie is only tested.** The test of whether an olive touches a net is proved to miss no touch, and only tested to find none where there isn't one.
 - No proof covers a call that panics.
 
-The sound is only tested. test/sound.py plays the built page in Chromium on a stand-in clock, and measures the samples that would reach the speakers: each tone's pitch and start, and that a crowd of olives doesn't clip. test/damping.py checks each note's start and pitch in crowded groves. slow/crowd.py plays up to 512 notes on the real clock, and expects no gap and no late note. No test has a real sound device.
+The sound itself is only tested. test/sound.py plays the built page in Chromium on a stand-in clock, and measures the samples that would reach the speakers: each tone's pitch and start, and that a crowd of olives doesn't clip. test/damping.py checks each note's start and pitch in crowded groves. slow/crowd.py plays up to 512 notes on the real clock, and expects no gap and no late note. No test has a real sound device.
 
 ## Composing on the timeline
 
@@ -91,7 +91,7 @@ Transposing tries sliding each net by itself before it uses that search. Every l
 - **Undo can always bring back a grove that the page asked about replacing,** until it has done so or that page is left or reloaded. Of the other steps it keeps the latest 1,000, where each repeat of a held key is one, and it forgets them all when another tab changes the grove.
 - **If an Undo sets aside another tab's work, the page says so,** and Redo returns to it. As always, a new edit in either tab ends Redo.
 - **Snap to ticks warns of the notes that it would lose,** and the player decides. It can also leave more hollow notes than it found, since each net that it slides changes the later bounces.
-- **Delete removes the selected net or branch at once, unless a note is in hand,** when it proposes erasing that note. It does so even while the Groves menu is open, and Undo takes it back. A grove's last branch stays.
+- **Delete removes the selected net or branch at once, unless a note is in hand,** when it proposes erasing that note. It acts even while the Groves menu is open, but removes nothing at once while the focus is on the timeline. Undo takes it back. A grove's last branch stays.
 - **Hang a net can pile up spare nets in a crowded sky,** exactly on top of each other, so that they look like one.
 - **"Earlier" means earlier in the olive's flight.** A long flight runs over the end of the loop, and an edit applies to every olive from its branch, so notes further left can change.
 - **A fit never changes another branch,** since in a loop all of its arcs have come earlier. So a net that two branches play can only be moved by hand.
@@ -108,6 +108,6 @@ Transposing tries sliding each net by itself before it uses that search. Every l
 
 ## The code
 
-In site/src, rules/ has the physics and the claims, with no vars or views. Start with flight.stet, fit.stet and composing.stet, whose search is in rehanging.stet and whose check is in plan.stet. transposing.stet uses both, and its own search in sliding.stet. state/ has what the page remembers, views/ draws it, and sound/ plays it. The page's tests are beside app.stet, and those of its sound and speed are in test/.
+In site/src, rules/ has the physics and the claims, with no vars or views. Start with flight.stet, fit.stet and composing.stet, whose search is in rehanging.stet and whose check is in plan.stet. transposing.stet uses both, and its own search in sliding.stet. state/ has what the page remembers, views/ draws it, and sound/ plays it. The page's tests are beside app.stet, and those of its sound and speed are in test/ and slow/.
 
 The page uses Stet's look, icons, dialogs, menus, toasts, tooltips and shortcuts. It leaves out extra/undo, which can't keep a promised step while it forgets the others; extra/zoomable, which pans on a drag, since a drag here stretches a net; extra/sortable, since notes go to a time and not into an order; and extra/panes, since the timeline's height follows from its lanes.

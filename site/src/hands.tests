@@ -18,6 +18,20 @@ pub fn open_window(across: Int, down: Int, is_finger: Bool) -> Hand {
 
 pub fn page_top(tab: BrowserTab) -> F64 { tab.bounding_box(css("main")).y }
 
+// The wheel is turned over the grove, which has nothing of its own to scroll.
+pub fn scroll_page(tab: BrowserTab, down: F64) {
+  wanted = page_top(tab) - down
+  tab.hover(css("#grove"))
+  tab.scroll_by(css("#grove"), 0.0, page_top(tab) - wanted)
+}
+
+pub fn is_within(inner: BoundingBox, outer: BoundingBox) -> Bool {
+  outer.x - 1.0 <= inner.x
+    and inner.x + inner.width <= outer.x + outer.width + 1.0
+    and outer.y - 1.0 <= inner.y
+    and inner.y + inner.height <= outer.y + outer.height + 1.0
+}
+
 pub fn Hand.tap(self, target: Str) {
   if @is_finger { @tab.tap(target) } else { @tab.click(target) }
 }

@@ -1,7 +1,7 @@
 // A proposal can be read and answered in any window of at least 360 by 360.
 import json
-import test_tabs { BoundingBox, BrowserTab, css }
-import ./hands { Hand, open_window }
+import test_tabs { BrowserTab, css }
+import ./hands { Hand, is_within, open_window }
 import ./rules/grove { Branch, Grove }
 import ./rules/samples { grove_with, net_at }
 import ./rules/tunes { presets }
@@ -9,13 +9,6 @@ import ./sound/speaker { Speaker }
 import ./visits { Ear, stairs }
 
 with test_tabs, Speaker = Ear {}
-
-fn is_within(inner: BoundingBox, outer: BoundingBox) -> Bool {
-  outer.x - 1.0 <= inner.x
-    and inner.x + inner.width <= outer.x + outer.width + 1.0
-    and outer.y - 1.0 <= inner.y
-    and inner.y + inner.height <= outer.y + outer.height + 1.0
-}
 
 // These words are in the window, and none is cut off by the bar.
 fn expect_whole(hand: Hand, words: Str) {

@@ -1,6 +1,6 @@
 // A press or a drag does the same however the page is scrolled.
 import test_tabs { BoundingBox, BrowserTab, becomes_true, css }
-import ./hands { Hand, open_window, page_top }
+import ./hands { Hand, open_window, page_top, scroll_page }
 import ./rules/geometry { pixels }
 import ./rules/tunes { presets }
 import ./sound/speaker { Speaker }
@@ -21,13 +21,6 @@ fn on_picual_tick(tab: BrowserTab, tick: Int) -> (F64, F64) {
 }
 
 fn g3_net(tab: BrowserTab) -> (F64, F64) { in_grove(tab, 593.0, 463.0) }
-
-// The wheel is turned over the grove, which has nothing of its own to scroll.
-fn scroll_page(tab: BrowserTab, down: F64) {
-  wanted = page_top(tab) - down
-  tab.hover(css("#grove"))
-  tab.scroll_by(css("#grove"), 0.0, page_top(tab) - wanted)
-}
 
 test "on a phone that has scrolled, a net follows the finger" {
   hand = open_window(390, 844, true)

@@ -1,0 +1,75 @@
+// Presses on Transpose up, Transpose down, Higher and Lower add up, so nobody aims afresh for each.
+import test_tabs { css, wait }
+import ./hands { Hand, is_within, open_window, scroll_page }
+import ./sound/speaker { Speaker }
+import ./visits { Ear, melody }
+
+with test_tabs, Speaker = Ear {}
+
+fn aim_at(hand: Hand, button: Str) -> (F64, F64) {
+  box = hand.tab.bounding_box(button)
+  (box.x + box.width / 2.0, box.y + box.height / 2.0)
+}
+
+fn tap_at(hand: Hand, point: (F64, F64)) {
+  hand.drag(point, 0.0)
+  wait(500ms)
+}
+
+// These words show whole somewhere in the window.
+fn expect_legible(hand: Hand, words: Str) {
+  expect hand.tab.bounding_boxes(css("strong, p", text: words))
+    .any(box => is_within(box, hand.window))
+}
+
+// Taps a lane's olive, and then one point again and again.
+fn transpose(hand: Hand, lane: Str, way: Str, taps: Int) {
+  hand.tab.set_frame_rate(10)
+  hand.tap(css(".{lane.lower_ascii()} .name"))
+  point = aim_at(hand, "Transpose {way}")
+  for steps in 1..=taps {
+    tap_at(hand, point)
+    expect hand.tab.stored(:local, "grove") is none
+    expect_legible(hand, "Transpose {lane} {way} {steps.with_noun("step", "steps")}?")
+  }
+}
+
+test "on a phone, two taps on Transpose up go up two steps" {
+  set_time_limit(120s)
+  (across, down) =
+    each((667, 375), (740, 360), (812, 375), (832, 390), (360, 360), (844, 390), (390, 844))
+  hand = open_window(across, down, true)
+  transpose(hand, "Picual", "up", 2)
+  hand.tap("Accept")
+  expect melody(hand.tab) == "A4 1, C5 2½, E5 3½, D5 5, C5 6½, G4 7½"
+  expect hand.tab.count(css(".net")) == 11
+}
+
+test "on a phone held sideways, five taps go up an octave" {
+  set_time_limit(120s)
+  hand = open_window(740, 360, true)
+  transpose(hand, "Kalamata", "up", 5)
+  hand.tap("Accept")
+  expect melody(hand.tab, lane: "kalamata") == "C4 5, G4 7, C4 1, G4 3"
+}
+
+test "on a phone held sideways, two taps on Transpose down go down two steps" {
+  set_time_limit(120s)
+  hand = open_window(667, 375, true)
+  transpose(hand, "Picual", "down", 2)
+  hand.tap("Accept")
+  expect melody(hand.tab) == "C4 1, D4 2½, G4 3½, E4 5, D4 6½, A3 7½"
+}
+
+test "at the very top of the window, two taps on Higher go up two steps" {
+  set_time_limit(120s)
+  hand = open_window(740, 360, true)
+  hand.tab.set_frame_rate(10)
+  hand.tap("G4 on beat 2½")
+  scroll_page(hand.tab, hand.tab.bounding_box("Higher").y)
+  expect hand.tab.bounding_box("Higher").y.abs() < 1.0
+  point = aim_at(hand, "Higher")
+  for _ in 0..2 { tap_at(hand, point) }
+  expect_legible(hand, "Retune G4 to C5?")
+  expect hand.tab.stored(:local, "grove") is none
+}

@@ -1,6 +1,9 @@
 // Presses on Transpose up, Transpose down, Higher and Lower add up, so nobody aims afresh for each.
+import json
 import test_tabs { css, wait }
 import ./hands { Hand, is_within, open_window, scroll_page }
+import ./rules/grove { Branch }
+import ./rules/samples { grove_with, net_at }
 import ./sound/speaker { Speaker }
 import ./visits { Ear, melody }
 
@@ -72,4 +75,87 @@ test "at the very top of the window, two taps on Higher go up two steps" {
   for _ in 0..2 { tap_at(hand, point) }
   expect_legible(hand, "Retune G4 to C5?")
   expect hand.tab.stored(:local, "grove") is none
+}
+
+// Where a button has been scrolled to, as far as the page will go.
+type Place = top | middle | bottom | half_under
+
+fn scroll_to(hand: Hand, button: Str, place: Place) {
+  hand.tab.hover(button)
+  box = hand.tab.bounding_box(button)
+  room = hand.window.height - box.height
+  wanted = match place {
+    :top => 0.0
+    :middle => room / 2.0
+    :bottom => room
+    :half_under => room + box.height / 2.0 - 4.0
+  }
+
+  scroll_page(hand.tab, box.y - wanted)
+}
+
+// Presses one point once for each verdict, which has to show whole and clear of the button.
+fn expect_steady(hand: Hand, button: Str, verdicts: [(Str, Str)]) {
+  tab = hand.tab
+  rows = css(".pair, .note-tools")
+  (before, box, point) = (tab.bounding_boxes(rows), tab.bounding_box(button), aim_at(hand, button))
+  saved = tab.stored(:local, "grove")
+  for (headline, detail) in verdicts {
+    tap_at(hand, point)
+    expect tab.bounding_boxes(rows) == before and tab.stored(:local, "grove") == saved
+    for words in [headline, detail] {
+      expect_legible(hand, words)
+      expect not tab.bounding_boxes(css("strong, p", text: words)).any(it => it.overlaps(box))
+    }
+  }
+}
+
+// There's a low window for each layout of the page and of the proposal's bar.
+fn open_any_window() -> Hand {
+  (across, down, is_finger) = each(
+    (360, 360, true),
+    (360, 640, true),
+    (667, 375, true),
+    (740, 360, true),
+    (844, 390, true),
+    (800, 360, false),
+    (1100, 400, true),
+    (1366, 360, false),
+  )
+  hand = open_window(across, down, is_finger)
+  hand.tab.set_frame_rate(4)
+  hand
+}
+
+test "wherever Higher and Lower are in any window, they stay there and the question shows" {
+  set_time_limit(120s)
+  hand = open_any_window()
+  kept = "Every other note is kept."
+  hand.tap("G4 on beat 2½")
+  for place in Place.all {
+    scroll_to(hand, "Higher", place)
+    expect_steady(hand, "Higher", [("Retune G4 to A4?", kept), ("Retune G4 to C5?", kept)])
+    expect_steady(hand, "Lower", [("Retune G4 to A4?", kept)])
+
+    // This one leaves nothing to ask.
+    tap_at(hand, aim_at(hand, "Lower"))
+  }
+}
+
+test "wherever the Transpose buttons are in any window, they stay there and the verdict shows" {
+  set_time_limit(120s)
+  hand = open_any_window()
+  var trio = grove_with([net_at(300, 250)])
+  for x in [245, 355] { trio.branches.push(Branch { x, y: 100, variety: :picual }) }
+  hand.tab.store(:local, "grove", json.encode(trio))
+  hand.tap(css(".kalamata .name"))
+  kept = "Every note keeps its time."
+  refusal =
+    ("Kalamata can't be transposed down 2 steps.", "No way was found that keeps every other note.")
+  for place in Place.all {
+    scroll_to(hand, "Transpose down", place)
+    expect_steady(hand, "Transpose down", [("Transpose Kalamata down 1 step?", kept), refusal])
+    expect_steady(hand, "Transpose up", [("Transpose Kalamata down 1 step?", kept)])
+    hand.tab.press("escape")
+  }
 }

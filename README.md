@@ -99,7 +99,8 @@ Transposing tries sliding each net by itself before it uses that search. Every l
 - **A preview pairs a net's bounces in order.** So if a net loses the first of two, the list says that one shifts and the other is lost. The timeline shows the notes as they would be.
 - **A tab that has missed another's edit gives way.** It drops its own next edit, Undo or Redo, shows the newer grove and says so.
 - **The page holds still under a press or a drag,** even if the wheel is turned. So a proposal's bar and the side panel keep their heights whatever they show. A drag goes as far as the hand does, however the page is scrolled.
-- **A proposal can be read in any window of at least 360 by 360.** Its question or refusal shows whole, and so does "Notes would be lost" if any would. Only a long list of later bounces scrolls. If the words are out of sight, the page scrolls up or down to them once the hand has let go.
+- **A proposal can be read in any window of at least 360 by 360.** Its question or refusal shows whole, and so does "Notes would be lost" if any would. Only a long list of later bounces scrolls. If the words are out of sight, the page scrolls up or down to them once the hand has let go, except after the four buttons below.
+- **Transpose up, Transpose down, Higher and Lower stay where they are in the window when they're pressed.** While the bar's words are out of sight or under a notice, a copy floats just below or above those buttons' group. So the words show however near the window's edge the button is. The copy may cover another control, such as Prune this branch, until you answer or scroll to the bar's words. Cancel and Accept stay in the bar, and may need scrolling to.
 - **A note rings until 24 more of the loop's notes have started,** and then fades out in a twentieth of a second. A grove with no more notes than that, such as each of the three tunes, has none cut short. Nor is a net that's plucked by hand.
 - **Notes are sent to the speakers a fifth of a second early.** An edit that holds the page for longer, as the slowest searches in a full grove do, can make some late or leave them out. In a lane of more than 32 notes, their glow doesn't fade, which saves time for the sound.
 - **A net that a preview draws anew shows only its new name.**
@@ -110,4 +111,4 @@ Transposing tries sliding each net by itself before it uses that search. Every l
 
 In site/src, rules/ has the physics and the claims, with no vars or views. Start with flight.stet, fit.stet and composing.stet, whose search is in rehanging.stet and whose check is in plan.stet. transposing.stet uses both, and its own search in sliding.stet. state/ has what the page remembers, views/ draws it, and sound/ plays it. The page's tests are beside app.stet, and those of its sound and speed are in test/ and slow/.
 
-The page uses Stet's look, icons, dialogs, menus, toasts, tooltips and shortcuts. It leaves out extra/undo, which can't keep a promised step while it forgets the others; extra/zoomable, which pans on a drag, since a drag here stretches a net; extra/sortable, since notes go to a time and not into an order; and extra/panes, since the timeline's height follows from its lanes.
+The page uses Stet's look, icons, dialogs, menus, toasts, tooltips, floating panel and shortcuts. It leaves out extra/undo, which can't keep a promised step while it forgets the others; extra/zoomable, which pans on a drag, since a drag here stretches a net; extra/sortable, since notes go to a time and not into an order; and extra/panes, since the timeline's height follows from its lanes.

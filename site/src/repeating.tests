@@ -19,10 +19,12 @@ fn tap_at(hand: Hand, point: (F64, F64)) {
   wait(500ms)
 }
 
-// These words show whole somewhere in the window.
+// These words show whole somewhere in the window, where no notice covers them.
 fn expect_legible(hand: Hand, words: Str) {
-  expect hand.tab.bounding_boxes(css("strong, p", text: words))
-    .any(box => is_within(box, hand.window))
+  tab = hand.tab
+  notices = if tab.count(css(".toast")) > 0 { tab.bounding_boxes(css(".toast")) } else { [] }
+  expect tab.bounding_boxes(css("strong, p", text: words))
+    .any(box => is_within(box, hand.window) and not notices.any(notice => notice.overlaps(box)))
 }
 
 // Taps a lane's olive, and then one point again and again.
@@ -146,7 +148,7 @@ test "wherever the Transpose buttons are in any window, they stay there and the 
   set_time_limit(120s)
   hand = open_any_window()
   var trio = grove_with([net_at(300, 250)])
-  for x in [245, 355] { trio.branches.push(Branch { x, y: 100, variety: :picual }) }
+  for x in [240, 360] { trio.branches.push(Branch { x, y: 100, variety: :picual }) }
   hand.tab.store(:local, "grove", json.encode(trio))
   hand.tap(css(".kalamata .name"))
   kept = "Every note keeps its time."
@@ -158,4 +160,49 @@ test "wherever the Transpose buttons are in any window, they stay there and the 
     expect_steady(hand, "Transpose up", [("Transpose Kalamata down 1 step?", kept)])
     hand.tab.press("escape")
   }
+}
+
+test "Higher and Lower stay put for a note that's being written too" {
+  set_time_limit(120s)
+  hand = open_window(667, 375, true)
+  hand.tab.set_frame_rate(4)
+  hand.tab.focus("Write a note for Picual")
+  for key in ["right", "right", "right", "right", "enter"] { hand.tab.press(key) }
+  scroll_to(hand, "Higher", :top)
+  expect_steady(hand, "Higher", [("Write E4 on beat 2?", "Every other note is kept.")])
+  expect_steady(hand, "Lower", [("Write D4 on beat 2?", "Every other note is kept.")])
+}
+
+test "the notice of the scale's end doesn't hide the question that still stands" {
+  set_time_limit(120s)
+  (across, down) = each((360, 360), (360, 520), (844, 360))
+  hand = open_window(across, down, true)
+  transpose(hand, "Arbequina", "up", 2)
+  scroll_to(hand, "Transpose up", :top)
+  question = ("Transpose Arbequina up 2 steps?", "Every note keeps its time.")
+  expect_steady(hand, "Transpose up", [question])
+  expect hand.tab.is_visible("The scale ends at C6, so Arbequina can't go any higher.")
+}
+
+test "the words are by the buttons only while those show and the bar's own words don't" {
+  set_time_limit(120s)
+  hand = open_window(667, 375, true)
+  tab = hand.tab
+  transpose(hand, "Picual", "up", 1)
+  echo = tab.bounding_box(css(".echo"))
+  expect not tab.bounding_boxes(css(".proposal button")).any(button => button.overlaps(echo))
+
+  // A tap on them doesn't reach Prune this branch, which is underneath.
+  hand.tap(css(".echo"))
+  expect tab.stored(:local, "grove") is none
+
+  // The page goes up to the bar, on to the grove, and back to its foot.
+  for (down, copies) in [(-100.0, 0), (-5000.0, 0), (5000.0, 1)] {
+    scroll_page(tab, down)
+    wait(500ms)
+    expect tab.count(css(".echo")) == copies
+  }
+
+  tab.press("escape")
+  expect tab.count(css(".echo")) == 0
 }

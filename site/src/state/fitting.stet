@@ -38,7 +38,10 @@ pub fn Wish.branch(self) -> Size {
   }
 }
 
-data Request { wish: Wish, revision: Int }
+// The pairs of buttons whose presses add up: Higher and Lower, and Transpose up and down.
+pub type Stepper = note | lane
+
+data Request { wish: Wish, revision: Int, stepper: Stepper? }
 
 data Drag { pointer: Int, from_x: F64, from_age: Int, has_moved: Bool = false }
 
@@ -59,6 +62,7 @@ live is_standing =
   @latest?.revision == editor.untimed_revision and @untimed == editor.saved.untimed()
 
 pub live wish = if @is_standing { @latest?.wish } else { none }
+pub live stepper = if @is_standing { @latest?.stepper } else { none }
 pub live held = @wish?.note()
 pub live is_dragging = @drag is not none and @held is not none
 pub live is_snap = @wish is some(:snap(_, _))
@@ -145,9 +149,11 @@ pub fn arrivals(branch: Size) -> List<Note> {
   )
 }
 
-fn ask(wish: Wish) {
-  @latest = Request { wish, revision: editor.untimed_revision }
-  show_words()
+fn ask(wish: Wish, stepper: Stepper? = none) {
+  @latest = Request { wish, revision: editor.untimed_revision, stepper }
+
+  // A stepper has to stay under the finger, so the words come to it instead.
+  if stepper is none { show_words() }
 }
 
 // In a small window, a proposal's words may be out of sight. The page holds still during a drag.
@@ -173,19 +179,19 @@ pub fn new_pitch() -> Pitch? {
 }
 
 // Goes up or down the scale from the pitch that's shown.
-pub fn retune(steps: Int) {
+pub fn retune(steps: Int, stepper: Stepper? = none) {
   if @wish is some(:write(branch, tick, _)) and new_pitch() is some(shown) {
-    return ask(:write(branch, tick, Pitch.of(shown + steps) else return))
+    return ask(:write(branch, tick, Pitch.of(shown + steps) else return), stepper: stepper)
   }
 
   note = @held else return
   pitch = Pitch.of(as_shown(note).pitch + steps) else return
   @drag = none
-  ask(if pitch == note.pitch { :hold(note) } else { :retune(note, pitch) })
+  ask(if pitch == note.pitch { :hold(note) } else { :retune(note, pitch) }, stepper: stepper)
 }
 
 // Presses on one lane add up.
-pub fn transpose(branch: Size, step: Int) {
+pub fn transpose(branch: Size, step: Int, stepper: Stepper? = none) {
   if @current.flights[branch].bounces.is_empty() { return }
   so_far: Int? = if @wish is some(:transpose(lane, steps)) and lane == branch {
     steps
@@ -196,7 +202,7 @@ pub fn transpose(branch: Size, step: Int) {
   total = (so_far else 0) + step
   if not stays_in_scale(@current, branch, total) { return report_scale_end(branch, step > 0) }
   if so_far is none { cancel() }
-  ask(:transpose(branch, total))
+  ask(:transpose(branch, total), stepper: stepper)
 }
 
 fn report_scale_end(branch: Size, is_top: Bool) {

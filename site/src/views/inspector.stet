@@ -135,8 +135,12 @@ view BranchPanel(index: Size) {
     >
       <Icon name={icons.magnet}/>"Snap to ticks"
     </button>
-    <button disabled={is_silent} on.click={fitting.transpose(index, 1)}>"Transpose up"</button>
-    <button disabled={is_silent} on.click={fitting.transpose(index, -1)}>"Transpose down"</button>
+    <button disabled={is_silent} on.click={fitting.transpose(index, 1, stepper: :lane)}>
+      "Transpose up"
+    </button>
+    <button disabled={is_silent} on.click={fitting.transpose(index, -1, stepper: :lane)}>
+      "Transpose down"
+    </button>
   </div>
   <button disabled={editor.grove.branches.size == 1} on.click={pieces.remove_selected()}>
     <Icon name={icons.scissors}/>"Prune this branch"

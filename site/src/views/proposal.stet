@@ -7,6 +7,7 @@ import ../rules/tuning { Pitch }
 import ../state/editor
 import ../state/fitting { Outcome, Wish }
 import ../state/player
+import ./echo { Echo }
 import ./wording { beat_name, fate_words, when }
 
 pub view ProposalBar() {
@@ -18,6 +19,9 @@ pub view ProposalBar() {
     <div id="message" class="message" role="status"><Message/></div>
     if fitting.outcome is not none { <Answers/> }
   </div>
+  if fitting.stepper is some(stepper) and fitting.outcome is not none {
+    <Echo stepper={stepper}><Message/></Echo>
+  }
 }
 
 view Answers() {
@@ -68,7 +72,7 @@ view NoteTools() {
       aria-label="Higher"
       data-tip="A step higher"
       data-tip-keys="Up"
-      on.click={fitting.retune(1)}
+      on.click={fitting.retune(1, stepper: :note)}
     >
       <Icon name={icons.arrow_up}/>
     </button>
@@ -77,7 +81,7 @@ view NoteTools() {
       aria-label="Lower"
       data-tip="A step lower"
       data-tip-keys="Down"
-      on.click={fitting.retune(-1)}
+      on.click={fitting.retune(-1, stepper: :note)}
     >
       <Icon name={icons.arrow_down}/>
     </button>

@@ -5,7 +5,7 @@ import ./hands { Hand, is_within, open_window, scroll_page }
 import ./rules/grove { Branch }
 import ./rules/samples { grove_with, net_at }
 import ./sound/speaker { Speaker }
-import ./visits { Ear, melody }
+import ./visits { Ear, melody, notices }
 
 with test_tabs, Speaker = Ear {}
 
@@ -22,9 +22,9 @@ fn tap_at(hand: Hand, point: (F64, F64)) {
 // These words show whole somewhere in the window, where no notice covers them.
 fn expect_legible(hand: Hand, words: Str) {
   tab = hand.tab
-  notices = if tab.count(css(".toast")) > 0 { tab.bounding_boxes(css(".toast")) } else { [] }
+  covers = if tab.count(css(".toast")) > 0 { tab.bounding_boxes(css(".toast")) } else { [] }
   expect tab.bounding_boxes(css("strong, p", text: words))
-    .any(box => is_within(box, hand.window) and not notices.any(notice => notice.overlaps(box)))
+    .any(box => is_within(box, hand.window) and not covers.any(cover => cover.overlaps(box)))
 }
 
 // Taps a lane's olive, and then one point again and again.
@@ -77,6 +77,19 @@ test "at the very top of the window, two taps on Higher go up two steps" {
   for _ in 0..2 { tap_at(hand, point) }
   expect_legible(hand, "Retune G4 to C5?")
   expect hand.tab.stored(:local, "grove") is none
+}
+
+test "four presses past the scale's end show one notice" {
+  set_time_limit(120s)
+  (across, down, is_finger) = each((667, 375, true), (1366, 800, false))
+  hand = open_window(across, down, is_finger)
+  tab = hand.tab
+  tab.set_frame_rate(10)
+  hand.tap(css(".kalamata .name"))
+  point = aim_at(hand, "Transpose down")
+  for _ in 0..4 { tap_at(hand, point) }
+  expect notices(tab) == ["The scale ends at C3, so Kalamata can't go any lower."]
+  expect not tab.is_visible("Accept") and tab.stored(:local, "grove") is none
 }
 
 // Where a button has been scrolled to, as far as the page will go.

@@ -69,6 +69,8 @@ pub fn drag_to(tab: BrowserTab, note: Str, tick: Int) {
 
 pub fn message(tab: BrowserTab) -> Text { tab.texts(css(".message > *")).join(" ") }
 
+pub fn notices(tab: BrowserTab) -> List<Text> { tab.texts(css(".toast > span")) }
+
 // A lane's notes in brief, as in "E4 1, G4 2½".
 pub fn melody(tab: BrowserTab, lane: Str = "picual") -> Text {
   note_names(tab, lane: lane).join(", ").replace(" on beat", "")

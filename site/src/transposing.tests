@@ -5,8 +5,8 @@ import ./rules/score { Score }
 import ./rules/tunes { presets }
 import ./sound/speaker { Speaker }
 import ./visits {
-  Ear, drag, expect_same_backing, hold_at, melody, message, net_names, note_names, open_grove,
-  saved_grove, tab_to, track, x_of,
+  Ear, drag, expect_same_backing, hold_at, melody, message, net_names, note_names, notices,
+  open_grove, saved_grove, tab_to, track, x_of,
 }
 
 with test_tabs, Speaker = Ear {}
@@ -60,6 +60,36 @@ test "a press past the top of the scale leaves the earlier presses standing" {
   expect tab.is_visible("Transpose Arbequina up 2 steps?")
   tab.click("Accept")
   expect melody(tab, lane: "arbequina") == "A5 4½, G5 6, C6 8"
+}
+
+type Step = past_bottom | past_top | dismiss | short_pause | long_pause
+
+fn press_past_end(tab: BrowserTab, lane: Str, key: Str, notice: Str) {
+  tab.press_in(css(".{lane} button.note:nth-of-type(1)"), key)
+  wait(1s)
+  expect notices(tab).has(notice)
+}
+
+test "each press past the scale's end is answered, and no notice ever shows twice" (
+  steps: [Step; 6],
+) {
+  set_time_limit(120s)
+  tab = open_tab("/")
+  bottom = "The scale ends at C3, so Kalamata can't go any lower."
+  top = "The scale ends at C6, so Arbequina can't go any higher."
+  tab.focus("G5 on beat 8")
+  for _ in 0..2 { tab.press("shift+up") }
+  for step in steps {
+    match step {
+      :past_bottom => press_past_end(tab, "kalamata", "shift+down", bottom)
+      :past_top => press_past_end(tab, "arbequina", "shift+up", top)
+      :dismiss => if not notices(tab).is_empty() { tab.click(css(".toast:first-child button")) }
+      :short_pause => wait(500ms)
+      :long_pause => wait(3.5s)
+    }
+
+    expect Set.of(notices(tab)).size == notices(tab).size
+  }
 }
 
 test "a press replaces another lane's proposal, unless it would pass the scale's end" {

@@ -73,7 +73,7 @@ The sound itself is only tested. test/sound.py plays the built page in Chromium 
 - Every note of the lane moves by the same number of steps and keeps its exact time, hollow ones too. None is added or lost, whatever the switch says.
 - Each net that the branch plays is recut, and keeps its middle and tilt where it can, even if it then crosses another. One that can't stay is slid, and nets are tilted only if sliding finds no way. Silent nets and the other branches are left alone.
 - Presses add up in one proposal, which replaces any other. Coming back to no steps leaves nothing to accept. Nothing is saved before Accept, which saves what was previewed, as one step to undo.
-- A press that would take a note past the scale's end changes nothing, not even another proposal, and the page says so. A lane with no notes can't be transposed.
+- A press that would take a note past the scale's end changes nothing, not even another proposal, and the page says so. Another such press renews that notice, so one copy shows at a time. A lane with no notes can't be transposed.
 - It's refused if another branch plays one of the nets, since that lane would change too, or if no way is found. Presses still add up while it's refused.
 - Elsewhere on the timeline than on a note, Shift with Up or Down transposes the lane of the proposal or of the note that's held.
 

@@ -208,7 +208,21 @@ pub fn transpose(branch: Size, step: Int, stepper: Stepper? = none) {
 fn report_scale_end(branch: Size, is_top: Bool) {
   (end, further): (Pitch, Str) = if is_top { (highest_pitch, "higher") } else { (0, "lower") }
   (name, lane) = (@untimed.hour.note_name(end), @untimed.branches[branch].variety.label)
-  toasts.show("The scale ends at {name}, so {lane} can't go any {further}.")
+  show_one_copy("The scale ends at {name}, so {lane} can't go any {further}.")
+}
+
+// A copy that's still showing is dismissed, so that the new one gets its full time.
+action show_one_copy(notice: Text) {
+  queue if running
+
+  if Window.find(".toast > span", "").find_where(((text, _)) => text == notice) is some(index) {
+    Window.click_match(".toast > button", index)
+
+    // The click waits for the page to be drawn, and mustn't find the new copy there.
+    await next_draw()
+  }
+
+  toasts.show(notice)
 }
 
 // A note that's only proposed is simply withdrawn.

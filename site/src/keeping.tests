@@ -2,7 +2,9 @@
 import test_tabs { css, open_tab }
 import ./rules/tunes { presets }
 import ./sound/speaker { Speaker }
-import ./visits { Ear, drag_to, expect_same_backing, melody, message, open_grove, saved_grove }
+import ./visits {
+  Ear, drag_to, expect_same_backing, melody, message, open_grove, open_laptop, saved_grove,
+}
 
 with test_tabs, Speaker = Ear {}
 
@@ -75,4 +77,15 @@ test "a proposal outlasts a pull of the tempo, which Accept keeps and Undo takes
   expect saved_grove(tab).tempo == 60 and tab.is_visible("G4 on beat 2¾")
   tab.click("Undo")
   expect saved_grove(tab).tempo == 60 and saved_grove(tab).nets == presets[0].1.nets
+}
+
+test "the switch is on again after a reload" {
+  tab = open_laptop()
+  tab.click("Keep later notes")
+  expect not tab.is_checked("Keep later notes")
+  tab.reload()
+  expect tab.is_checked("Keep later notes")
+  tab.click("G4 on beat 2½")
+  for _ in 0..2 { tab.press("left") }
+  expect message(tab) == "Move G4 to beat 2? Every other note is kept."
 }

@@ -1,5 +1,6 @@
 import test_tabs { BrowserTab, css, open_tab, role }
-import ./visits { net_names, open_grove, saved_grove, stairs }
+import ./rules/tunes { presets }
+import ./visits { net_names, open_grove, open_laptop, saved_grove, stairs }
 
 with test_tabs
 
@@ -96,4 +97,16 @@ test "the player isn't asked while they only go from tune to tune" {
     choose_another_grove(tab, way)
     expect tab.count(css(".net")) == nets
   }
+}
+
+test "a link to the grove that's already saved opens without asking, and isn't an edit" {
+  first = open_laptop()
+  first.click("Night")
+  first.click("Copy a link")
+  link = first.copied() else panic("no link was copied")
+  second = open_tab("/#{link.cut('#').1 else panic("the link has no code")}")
+  expect net_names(second) == net_names(first) and not second.is_visible("Open it")
+  expect second.is_disabled("Undo") and second.address() == "/"
+  first.click("Undo")
+  expect saved_grove(first) == presets[0].1
 }

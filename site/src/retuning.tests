@@ -2,7 +2,7 @@ import test_tabs { css, open_tab, wait }
 import ./rules/samples { grove_with, net_at }
 import ./rules/tunes { presets }
 import ./sound/speaker { Speaker }
-import ./visits { Ear, expect_same_backing, melody, message, open_grove, saved_grove }
+import ./visits { Ear, expect_same_backing, melody, message, open_grove, open_laptop, saved_grove }
 
 with test_tabs, Speaker = Ear {}
 
@@ -53,4 +53,14 @@ test "retuning takes the place of a move that hasn't been accepted" {
   tab.focus("A4 on beat 5")
   for key in ["right", "down", "enter"] { tab.press(key) }
   expect melody(tab) == "E4 1, G4 2½, C5 3½, G4 5, G4 6½, D4 7½"
+}
+
+test "a note goes up the scale of the hour, and keeps that place in another hour's scale" {
+  tab = open_laptop()
+  for target in ["Night", "E4 on beat 2½", "Higher"] { tab.click(target) }
+  expect message(tab) == "Retune E4 to F4? Every other note is kept."
+  tab.click("Accept")
+  expect melody(tab) == "C4 1, F4 2½, A4 3½, F4 5, E4 6½, B3 7½"
+  tab.click("Morning")
+  expect melody(tab) == "E4 1, A4 2½, C5 3½, A4 5, G4 6½, D4 7½"
 }

@@ -6,7 +6,7 @@ import ./rules/tunes { presets }
 import ./sound/speaker { Speaker }
 import ./visits {
   Ear, drag, expect_same_backing, hold_at, melody, message, net_names, note_names, notices,
-  open_grove, saved_grove, tab_to, track, x_of,
+  open_grove, open_laptop, saved_grove, tab_to, track, x_of,
 }
 
 with test_tabs, Speaker = Ear {}
@@ -273,4 +273,12 @@ test "in any grove, Accept saves just the transposition that's shown, as one ste
   expect (tab.attribute(css(".kalamata .arc"), "d") else "").replace("M", "L").ends_with(arc)
   tab.click("Undo")
   expect saved_grove(tab) == grove
+}
+
+test "the notice names the end of the hour's own scale" {
+  tab = open_laptop()
+  tab.click("Dusk")
+  transpose(tab, "kalamata", "down")
+  expect notices(tab) == ["The scale ends at D3, so Kalamata can't go any lower."]
+  expect not tab.is_visible("Accept")
 }

@@ -6,7 +6,7 @@ import test_tabs { BrowserTab, css, open_tab, wait }
 import ./rules/grove { Grove }
 import ./rules/tunes { presets }
 import ./sound/speaker { Speaker }
-import ./visits { Ear, melody, net_names, open_grove, saved_grove, stairs }
+import ./visits { Ear, melody, net_names, open_grove, open_laptop, saved_grove, stairs }
 
 with test_tabs, Speaker = Ear {}
 
@@ -167,4 +167,15 @@ test "whatever happens after the promise, Undo keeps it, and owns up to setting 
 
   passed = press_to_the_end(tab, "Undo")
   expect owed.all(grove => passed.has(grove))
+}
+
+test "a new edit ends Redo, and takes the place of the one that was undone" {
+  tab = open_laptop()
+  tab.click("Dusk")
+  tab.click("Undo")
+  expect tab.is_enabled("Redo")
+  tab.click("Night")
+  expect tab.is_disabled("Redo")
+  expect press_to_the_end(tab, "Undo") == [presets[0].1]
+  expect tab.attribute("Morning", "aria-pressed") == "true"
 }

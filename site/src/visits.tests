@@ -26,6 +26,14 @@ pub fn open_grove(grove: Grove) -> BrowserTab {
   tab
 }
 
+// A first visit, so the grove is First light.
+pub fn open_laptop() -> BrowserTab {
+  tab = open_blank_tab()
+  tab.resize(1366, 800)
+  tab.visit("/")
+  tab
+}
+
 pub fn saved_grove(tab: BrowserTab) -> Grove {
   read_grove(tab.stored(:local, "grove") else "") else panic("no valid grove is saved")
 }

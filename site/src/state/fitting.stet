@@ -1,17 +1,15 @@
 // Editing notes on the timeline. Nothing in the grove changes until a proposal is accepted.
-import widgets/toasts
 import ../rules/composing { Obstacle, erased, moved, retuned, starting_pitch, written }
-import ../rules/edits { snapped, stray_count }
+import ../rules/edits { snapped }
 import ../rules/fit { Refusal, fit, open_ticks }
 import ../rules/grove { Grove, Net }
 import ../rules/meter { LoopTick, steps_per_tick, ticks_per_loop }
 import ../rules/score { Note, Score }
 import ../rules/transposing { stays_in_scale, transposed }
-import ../rules/tuning { Pitch, highest_pitch }
+import ../rules/tuning { Pitch }
 import ./editor
-
-// A press that moves fewer pixels than this is a click.
-const least_drag = 4.0
+import ./notices
+import ./tolerances { least_drag }
 
 // A move's tick counts from the olive's drop. A snap names the first note to move, and the later
 // ones are snapped after it. A new note has no pitch until the player changes it.
@@ -200,29 +198,12 @@ pub fn transpose(branch: Size, step: Int, stepper: Stepper? = none) {
   }
 
   total = (so_far else 0) + step
-  if not stays_in_scale(@current, branch, total) { return report_scale_end(branch, step > 0) }
-  if so_far is none { cancel() }
-  ask(:transpose(branch, total), stepper: stepper)
-}
-
-fn report_scale_end(branch: Size, is_top: Bool) {
-  (end, further): (Pitch, Str) = if is_top { (highest_pitch, "higher") } else { (0, "lower") }
-  (name, lane) = (@untimed.hour.note_name(end), @untimed.branches[branch].variety.label)
-  show_one_copy("The scale ends at {name}, so {lane} can't go any {further}.")
-}
-
-// A copy that's still showing is dismissed, so that the new one gets its full time.
-action show_one_copy(notice: Text) {
-  queue if running
-
-  if Window.find(".toast > span", "").find_where(((text, _)) => text == notice) is some(index) {
-    Window.click_match(".toast > button", index)
-
-    // The click waits for the page to be drawn, and mustn't find the new copy there.
-    await next_draw()
+  if not stays_in_scale(@current, branch, total) {
+    return notices.report_scale_end(branch, step > 0)
   }
 
-  toasts.show(notice)
+  if so_far is none { cancel() }
+  ask(:transpose(branch, total), stepper: stepper)
 }
 
 // A note that's only proposed is simply withdrawn.
@@ -252,16 +233,7 @@ pub fn propose_snap(branch: Size) {
     return
   }
 
-  report_strays(@current, branch)
-}
-
-fn report_strays(score: Score, branch: Size) {
-  strays = stray_count(score, branch)
-  if strays > 0 {
-    toasts.show(
-      "{strays.with_noun("bounce", "bounces")} couldn't be snapped. Drag a hollow note to see why."
-    )
-  }
+  notices.report_strays(@current, branch)
 }
 
 // Taking hold of another note forgets all about the last one, even a drag that never ended.
@@ -312,7 +284,7 @@ pub fn audition(is_on: Bool) { @is_auditioning = is_on }
 
 pub fn accept() {
   score = @proposed else return
-  if @is_snap and @held is some(note) { report_strays(score, note.branch) }
+  if @is_snap and @held is some(note) { notices.report_strays(score, note.branch) }
 
   // Nets are known by their positions, which shift when one is taken down.
   if @wish is some(:erase(_)) { editor.select(none) }

@@ -4,14 +4,9 @@ import ../rules/grips { Grip, dragged, grip_at }
 import ../rules/grove { height, width }
 import ./editor { Piece }
 import ./fitting
-import ./pieces
+import ./notices
 import ./player
-
-// These are in the screen's pixels.
-const mouse_reach = 16.0
-const finger_reach = 22.0
-const least_drag = 4.0
-const least_new_net = 14.0
+import ./tolerances { finger_reach, least_drag, least_new_net, mouse_reach }
 
 data Gesture { press: PointerEvent, grip: Grip, revision: Int, has_moved: Bool = false }
 
@@ -67,7 +62,7 @@ pub fn follow(event: PointerEvent) {
 pub fn release(event: PointerEvent) {
   gesture = gesture_of(event) else return cancel()
   if gesture.grip == :air and gesture.has_moved and editor.grove == editor.saved {
-    pieces.explain_missing_net()
+    notices.explain_missing_net()
   }
 
   @latest = none

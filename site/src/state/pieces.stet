@@ -1,10 +1,10 @@
 // Changing nets and branches with the buttons, sliders and keys.
-import widgets/toasts
 import ../rules/edits { with_net_under, with_new_branch }
 import ../rules/geometry { Segment, pixels }
 import ../rules/grips { Grip, dragged }
-import ../rules/grove { Branch, Net, most_nets }
+import ../rules/grove { Branch, Net }
 import ./editor
+import ./notices
 import ./player
 
 // These two only change the draft, so that a whole pull of a slider is one step to undo.
@@ -44,17 +44,9 @@ pub fn add_branch() {
 }
 
 pub fn hang_net(branch: Size) {
-  edited = with_net_under(editor.score, branch) else return explain_missing_net()
+  edited = with_net_under(editor.score, branch) else return notices.explain_missing_net()
   editor.select(:net(editor.grove.nets.size))
   editor.commit(edited)
-}
-
-pub fn explain_missing_net() {
-  if editor.saved.nets.size == most_nets {
-    toasts.show("A grove holds {most_nets} nets. Take one down first.")
-  } else {
-    toasts.show("There's no room. A net has to hang inside the grove, above the terraces.")
-  }
 }
 
 pub fn remove_selected() {

@@ -3,13 +3,13 @@ import widgets/toasts { ToastList }
 import widgets/tooltips { Tooltips }
 import ./sound/speaker { Speaker }
 import ./sound/synth { Synth }
-import ./state/fitting
 import ./state/hand
 import ./state/keys
+import ./state/note_drag
 import ./views/controls { Controls }
 import ./views/inspector { Inspector }
 import ./views/invitation { Invitation }
-import ./views/proposal { ProposalBar }
+import ./views/proposal_bar { ProposalBar }
 import ./views/stage { Stage }
 import ./views/timeline { Timeline }
 
@@ -18,7 +18,7 @@ with Speaker = Synth {}
 view Page() {
   <main
     on.keydown={keys.press(event)}
-    on.wheel={if hand.is_down or fitting.is_dragging { event.prevent_default() }}
+    on.wheel={if hand.is_down or note_drag.is_under_way { event.prevent_default() }}
   >
     <header class="masthead">
       <h1>"Olives " <em>"on"</em> " Tuned Nets"</h1>

@@ -3,9 +3,9 @@ import ../rules/geometry { Point, Segment, pixel }
 import ../rules/grips { Grip, dragged, grip_at }
 import ../rules/grove { height, width }
 import ./editor { Piece }
-import ./fitting
 import ./notices
 import ./player
+import ./proposal
 import ./tolerances { finger_reach, least_drag, least_new_net, mouse_reach }
 
 data Gesture { press: PointerEvent, grip: Grip, revision: Int, has_moved: Bool = false }
@@ -33,7 +33,7 @@ pub fn press(event: PointerEvent) {
   cancel()
   if is_second_finger { return }
 
-  fitting.cancel()
+  proposal.cancel()
   grip = grip_under(event)
   @latest = Gesture { press: event, grip, revision: editor.revision }
   editor.select(piece_of(grip))

@@ -2,10 +2,11 @@
 import widgets/shortcuts { Command, Listener }
 import ../rules/score { Note }
 import ./editor
-import ./fitting
 import ./hand
+import ./note_edits
 import ./pieces
 import ./player
+import ./proposal
 
 pub type Shortcut = play | accept | cancel | remove | undo | redo
 
@@ -28,7 +29,7 @@ pub fn press(event: KeyEvent) {
   available = commands.filter(command => command.id != :accept or event.target_is_self)
   match @listener.press(event, available + [mac_delete]) else return {
     :play => if not event.repeat { player.toggle() }
-    :accept => fitting.accept()
+    :accept => proposal.accept()
     :cancel => cancel()
     :remove => remove()
     :undo => editor.undo()
@@ -43,30 +44,30 @@ pub fn edit_note(event: KeyEvent, focused: Note?) {
   event.prevent_default()
   event.stop_propagation()
   if event.shift and event.key is "ArrowUp" | "ArrowDown" {
-    lane = focused?.branch else fitting.wish?.branch() else return
-    return fitting.transpose(lane, if event.key == "ArrowUp" { 1 } else { -1 })
+    lane = focused?.branch else proposal.wish?.branch() else return
+    return note_edits.transpose(lane, if event.key == "ArrowUp" { 1 } else { -1 })
   }
 
-  if focused is some(note) { fitting.hold(note) }
+  if focused is some(note) { note_edits.hold(note) }
   match event.key {
-    "ArrowUp" => fitting.retune(1)
-    "ArrowDown" => fitting.retune(-1)
-    else => fitting.erase()
+    "ArrowUp" => note_edits.retune(1)
+    "ArrowDown" => note_edits.retune(-1)
+    else => note_edits.erase()
   }
 }
 
 // A note selects its net too, but Delete is still meant for the note, or for its lane's proposal.
 fn remove() {
-  if fitting.held is some(note) and editor.selected == :net(note.net) {
-    fitting.erase()
-  } else if fitting.wish is some(:transpose(_, _)) and editor.selected is some(:net(_)) {
-    fitting.cancel()
+  if proposal.held is some(note) and editor.selected == :net(note.net) {
+    note_edits.erase()
+  } else if proposal.wish is some(:transpose(_, _)) and editor.selected is some(:net(_)) {
+    proposal.cancel()
   } else {
     pieces.remove_selected()
   }
 }
 
 fn cancel() {
-  fitting.cancel()
+  proposal.cancel()
   hand.cancel()
 }

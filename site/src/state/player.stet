@@ -5,7 +5,7 @@ import ../rules/grove { Net, Variety, width }
 import ../rules/pace { Pace, next_sounding }
 import ../sound/speaker { Speaker, Strike, now }
 import ./editor
-import ./fitting
+import ./proposal
 
 // Notes are sent this many seconds early, so that a slow frame can't make them late.
 const lookahead = 0.2
@@ -19,7 +19,7 @@ var pace = Pace { step: 0.0, seconds: 0.0, tempo: 96 }
 var first_unsent_step = 0
 
 live tempo = editor.grove.tempo
-live cues = cues_for(fitting.sounding.notes())
+live cues = cues_for(proposal.sounding.notes())
 
 pub fn toggle() {
   @is_playing = not @is_playing
@@ -52,7 +52,7 @@ task keep_sounding {
 }
 
 fn send_notes(from: Int, to: Int) {
-  score = fitting.sounding
+  score = proposal.sounding
   for Cue { note, ringing } in @cues {
     step = next_sounding(note, from)
     if step >= to { continue }

@@ -1,7 +1,7 @@
 // A copy of a proposal's words, by the buttons that asked for it, while the bar's can't be read.
 import page { Rect }
 import widgets/floating
-import ../state/fitting { Stepper }
+import ../state/proposal { Stepper }
 
 // The copy goes below or above all of this, so it covers neither the stepper nor its neighbors.
 table anchor_of(stepper: Stepper) -> Str {

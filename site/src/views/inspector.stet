@@ -5,8 +5,9 @@ import ../rules/grove { Branch, Net, most_branches }
 import ../rules/meter { Interval, LoopTick }
 import ../rules/tuning { highest_pitch, length_of }
 import ../state/editor { Piece }
-import ../state/fitting
+import ../state/note_edits
 import ../state/pieces
+import ../state/proposal
 import ./slider { Slider }
 import ./wording { beat_name }
 
@@ -129,16 +130,16 @@ view BranchPanel(index: Size) {
       data-tip="Fit each hollow note to a tick beside it"
       disabled={stray_count(editor.score, index) == 0}
       on.click={
-        fitting.propose_snap(index)
-        if fitting.is_snap { Window.focus("accept") }
+        note_edits.snap(index)
+        if proposal.is_snap { Window.focus("accept") }
       }
     >
       <Icon name={icons.magnet}/>"Snap to ticks"
     </button>
-    <button disabled={is_silent} on.click={fitting.transpose(index, 1, stepper: :lane)}>
+    <button disabled={is_silent} on.click={note_edits.transpose(index, 1, stepper: :lane)}>
       "Transpose up"
     </button>
-    <button disabled={is_silent} on.click={fitting.transpose(index, -1, stepper: :lane)}>
+    <button disabled={is_silent} on.click={note_edits.transpose(index, -1, stepper: :lane)}>
       "Transpose down"
     </button>
   </div>

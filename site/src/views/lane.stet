@@ -3,9 +3,11 @@ import ../rules/meter { steps_per_loop, steps_per_tick }
 import ../rules/score { Note, drops_of }
 import ../rules/staff { Spot, height_for, tops_within }
 import ../state/editor
-import ../state/fitting
 import ../state/keys
+import ../state/note_drag
+import ../state/note_edits
 import ../state/player
+import ../state/proposal
 import ./inspector { inspect }
 import ./motion { ringing_progress }
 import ./pen { Pen }
@@ -25,22 +27,38 @@ fn spot_of(note: Note, is_fading: Bool = false) -> Spot {
   Spot { step: note.step(), pitch: note.pitch, is_fading }
 }
 
-fn is_leaving(note: Note) -> Bool {
-  fitting.as_shown(note) == note and fitting.would_replace(note)
+fn would_replace(note: Note) -> Bool {
+  edited = proposal.held else return false
+  if proposal.proposed is none or note.branch != edited.branch { return false }
+  note.bounce == edited.bounce
+    or (note.bounce > edited.bounce and proposal.outcome is some(:fits(_)))
 }
+
+// The proposal's notes in this lane that aren't in it yet, apart from the one that's held.
+fn arrivals(branch: Size) -> List<Note> {
+  score = proposal.proposed else return []
+  edited = proposal.held
+    else return score.notes_of(branch).filter(note => note.net == editor.grove.nets.size)
+  if proposal.wish is some(:erase(_)) { return [] }
+  score.notes_of(branch).filter(
+    note => would_replace(note) and (note.drop, note.bounce) != (edited.drop, edited.bounce)
+  )
+}
+
+fn is_leaving(note: Note) -> Bool { proposal.as_shown(note) == note and would_replace(note) }
 
 // The notes that the proposal would bring, where a moved note came from, and a new one that's
 // refused.
 fn shadows_in(branch: Size) -> List<Spot> {
-  var shadows = fitting.arrivals(branch).map(note => spot_of(note))
-  if fitting.held is some(held) and held.branch == branch and fitting.as_shown(held) != held {
+  var shadows = arrivals(branch).map(note => spot_of(note))
+  if proposal.held is some(held) and held.branch == branch and proposal.as_shown(held) != held {
     shadows.push(spot_of(held, is_fading: true))
   }
 
-  if fitting.wish is some(:write(lane, tick, _)) and lane == branch and fitting.proposed is none {
+  if proposal.wish is some(:write(lane, tick, _)) and lane == branch and proposal.proposed is none {
     shadows.push(Spot {
       step: tick * steps_per_tick,
-      pitch: fitting.new_pitch() else return shadows,
+      pitch: proposal.new_pitch() else return shadows,
     })
   }
 
@@ -56,7 +74,7 @@ pub view Lane(index: Size) {
   branch = editor.grove.branches.get(index) else return
   notes = editor.score.notes_of(index)
   shadows = shadows_in(index)
-  spots = notes.map(note => spot_of(fitting.as_shown(note), is_fading: is_leaving(note)))
+  spots = notes.map(note => spot_of(proposal.as_shown(note), is_fading: is_leaving(note)))
   tops = tops_within(spots + shadows, @height).map(top => rems(top + margin))
 
   <div class="lane {branch.variety.name}" role="group" aria-label="{branch.variety.label}'s notes">
@@ -67,9 +85,9 @@ pub view Lane(index: Size) {
     <div
       class="track"
       style.height="{rems(@height + 2 * margin)}rem"
-      on.pointermove={fitting.follow(event)}
-      on.pointerup={fitting.release(event)}
-      on.pointercancel={fitting.interrupt(event)}
+      on.pointermove={note_drag.follow(event)}
+      on.pointerup={note_drag.release(event)}
+      on.pointercancel={note_drag.interrupt(event)}
     >
       <Pen branch={index} label="Write a note for {branch.variety.label}">
         for drop in drops_of(branch) {
@@ -83,14 +101,14 @@ pub view Lane(index: Size) {
       for i, note in notes key (note.drop, note.bounce) {
         <NoteChip note={note} top={tops[i]}/>
       }
-      if fitting.held is some(held) and held.branch == index { <Openings held={held}/> }
+      if proposal.held is some(held) and held.branch == index { <Openings held={held}/> }
       for i, spot in shadows key i { <Shadow spot={spot} top={tops[notes.size + i]}/> }
     </div>
   </div>
 }
 
 view NoteChip(note: Note, top: F64) {
-  live shown = fitting.as_shown(note)
+  live shown = proposal.as_shown(note)
   live name = editor.grove.hour.note_name(@shown.pitch)
   live is_moving = @shown != note
   live is_sounding = player.is_playing and ringing_progress(note) < 0.4
@@ -100,24 +118,24 @@ view NoteChip(note: Note, top: F64) {
     id={note_id(note)}
     class="plain note"
     class.loose={not @shown.is_on_tick()}
-    class.sounding={@is_sounding and not fitting.would_replace(note)}
+    class.sounding={@is_sounding and not would_replace(note)}
     class.moving={@is_moving}
-    class.refused={@is_moving and fitting.proposed is none}
+    class.refused={@is_moving and proposal.proposed is none}
     class.leaving={is_leaving(note)}
     style.left="{percent_along(F64(@shown.step()))}%"
     style.top="{top}rem"
     aria-label="{@name} {when(@shown.step())}"
     on.pointerdown={
-      fitting.grab(note, event)
+      note_drag.grab(note, event)
       editor.select(:net(note.net))
       player.pluck_selected()
     }
     on.pointermove={}
     on.focus={editor.select(:net(note.net))}
     on.keydown={keys.edit_note(event, note)}
-    on.keydown.left.prevent={fitting.nudge_earlier(note)}
-    on.keydown.right.prevent={fitting.nudge_later(note)}
-    on.keydown.enter={fitting.accept()}
+    on.keydown.left.prevent={note_edits.nudge_earlier(note)}
+    on.keydown.right.prevent={note_edits.nudge_later(note)}
+    on.keydown.enter={proposal.accept()}
   >
     {@name}
   </button>
@@ -125,7 +143,7 @@ view NoteChip(note: Note, top: F64) {
 
 // Where the held note could go.
 view Openings(held: Note) {
-  for tick in fitting.openings {
+  for tick in proposal.openings {
     <span
       class="opening"
       style.left="{percent_along(F64(held.drop + tick * steps_per_tick))}%"
@@ -138,7 +156,7 @@ view Shadow(spot: Spot, top: F64) {
     class="note"
     class.leaving={spot.is_fading}
     class.coming={not spot.is_fading}
-    class.refused={fitting.proposed is none}
+    class.refused={proposal.proposed is none}
     style.left="{percent_along(F64(spot.step))}%"
     style.top="{top}rem"
   >

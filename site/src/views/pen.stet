@@ -1,17 +1,18 @@
 // The background of a lane, where a click or the keys choose a tick to write on.
 import ../rules/meter { LoopTick, steps_per_tick, ticks_per_loop }
 import ../state/editor
-import ../state/fitting
+import ../state/note_edits
+import ../state/proposal
 import ./lane { note_id, percent_along }
 import ./wording { beat_name }
 
 pub view Pen(branch: Size, label: Str, children: view()) {
   var tick: LoopTick = 0
-  live is_asked = fitting.wish is some(:write(lane, at, _)) and lane == branch and at == @tick
+  live is_asked = proposal.wish is some(:write(lane, at, _)) and lane == branch and at == @tick
 
   fn go_to(wanted: Int) {
     next = wanted.clamp(0, ticks_per_loop - 1)
-    if @is_asked and next != @tick { fitting.cancel() }
+    if @is_asked and next != @tick { proposal.cancel() }
     @tick = next
   }
 
@@ -24,10 +25,10 @@ pub view Pen(branch: Size, label: Str, children: view()) {
   fn choose() {
     notes = editor.score.notes_of(branch)
     if notes.first_where(it => it.step() == @tick * steps_per_tick) is some(note) {
-      fitting.hold(note)
+      note_edits.hold(note)
       Window.focus(note_id(note))
     } else if not @is_asked {
-      fitting.write(branch, @tick)
+      note_edits.write(branch, @tick)
     }
   }
 
@@ -49,7 +50,7 @@ pub view Pen(branch: Size, label: Str, children: view()) {
     on.keydown.right.prevent={step_by(1)}
     on.keydown.enter={
       if event.repeat { return }
-      if @is_asked { fitting.accept() } else { choose() }
+      if @is_asked { proposal.accept() } else { choose() }
     }
   >
     <span

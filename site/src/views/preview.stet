@@ -6,17 +6,17 @@ import ../rules/meter { steps_per_tick }
 import ../rules/plan { impacts }
 import ../rules/score { Note, Score }
 import ../state/editor
-import ../state/fitting
+import ../state/proposal
 import ./drawing { px, xy }
 import ./paths { Marks, line_through }
 import ./pieces { Hammock }
 
 pub view Preview() {
-  wish = fitting.wish else return
+  wish = proposal.wish else return
 
-  match fitting.outcome {
+  match proposal.outcome {
     some(:keeps_tune(score) | :fits(score)) => <Fitted branch={wish.branch()} score={score}/>
-    some(:refused(refusal)) => if fitting.held is some(note) {
+    some(:refused(refusal)) => if proposal.held is some(note) {
       <Refused note={note} refusal={refusal}/>
     }
     some(:blocked(_)) | none => {}
@@ -25,11 +25,11 @@ pub view Preview() {
 
 // Whether the preview draws this net anew, with a name that the old one could stick out from under.
 pub fn supersedes(index: Size) -> Bool {
-  match fitting.outcome {
+  match proposal.outcome {
     // While a proposal is heard, the grove has its nets already.
-    some(:keeps_tune(score) | :fits(score)) => not fitting.is_auditioning
-      and fitting.proposed_index(index).map(it => score.grove.nets[it]) != editor.grove.nets[index]
-    some(:refused(refusal)) => refusal.net is not none and fitting.held?.net == index
+    some(:keeps_tune(score) | :fits(score)) => not proposal.is_auditioning
+      and proposal.proposed_index(index).map(it => score.grove.nets[it]) != editor.grove.nets[index]
+    some(:refused(refusal)) => refusal.net is not none and proposal.held?.net == index
     some(:blocked(_)) | none => false
   }
 }
@@ -44,7 +44,7 @@ view Fitted(branch: Size, score: Score) {
     <path class="new-arc" d={line_through(flight.path[parting..])}/>
     <Marks marks={score.marks(branch)[parting / steps_per_tick..]}/>
     for index, net in editor.grove.nets key index {
-      match fitting.proposed_index(index).map(it => score.grove.nets[it]) {
+      match proposal.proposed_index(index).map(it => score.grove.nets[it]) {
         some(rehung) => if rehung != net { <SlidNet index={index} net={rehung}/> }
         none => <g class="taken-down">
           <Hammock net={net} label={editor.grove.hour.note_name(net.pitch)}/>
@@ -52,7 +52,7 @@ view Fitted(branch: Size, score: Score) {
         </g>
       }
     }
-    if fitting.new_net is some(net) {
+    if proposal.new_net is some(net) {
       <Hammock net={net} label={editor.grove.hour.note_name(net.pitch)}/>
     }
     for i, bounce in flight.bounces[settled..] key i {

@@ -2,9 +2,9 @@
 import ../rules/grips { Grip }
 import ../rules/grove { height, width }
 import ../state/editor
-import ../state/fitting
 import ../state/hand
 import ../state/pieces
+import ../state/proposal
 import ./inspector { inspect }
 import ./motion { Olives, RingingNet, RipeningBough }
 import ./paths { FlightPath }
@@ -30,7 +30,7 @@ pub view Stage() {
     <Scenery/>
     <svg
       id="grove"
-      class.previewing={fitting.outcome is not none}
+      class.previewing={proposal.outcome is not none}
       style.cursor={cursor_for(hand.hovered)}
       viewBox="0 0 {width} {height}"
       preserveAspectRatio="xMidYMin meet"
@@ -48,7 +48,7 @@ pub view Stage() {
       for branch in 0..editor.score.flights.size {
         <FlightPath score={editor.score} branch={branch}/>
         <BranchPiece index={branch}/>
-        <Olives score={fitting.sounding} branch={branch}/>
+        <Olives score={proposal.sounding} branch={branch}/>
       }
       <Preview/>
     </svg>
@@ -69,13 +69,13 @@ view NetPiece(index: Size) {
     on.focus={editor.select(:net(index))}
     on.keydown={
       // Letting go of any note leaves Delete to take down the net itself.
-      if event.key is "Delete" | "Backspace" { fitting.cancel() }
+      if event.key is "Delete" | "Backspace" { proposal.cancel() }
       pieces.nudge(:net(index), event)
     }
     on.keydown.enter={inspect(:net(index))}
   >
-    if fitting.sounding_index(index) is some(sounding) {
-      <RingingNet score={fitting.sounding} index={sounding}/>
+    if proposal.sounding_index(index) is some(sounding) {
+      <RingingNet score={proposal.sounding} index={sounding}/>
     }
   </g>
 }

@@ -5,44 +5,45 @@ import ../rules/meter { steps_per_tick }
 import ../rules/score { Note, Score }
 import ../rules/tuning { Pitch }
 import ../state/editor
-import ../state/fitting { Outcome, Wish }
+import ../state/note_edits
 import ../state/player
+import ../state/proposal { Outcome, Wish }
 import ./echo { Echo }
 import ./wording { beat_name, fate_words, when }
 
 pub view ProposalBar() {
   <div class="proposal">
     <KeepSwitch/>
-    if fitting.wish is some(wish) and wish is not :move(_, _) | :snap(_, _) | :transpose(_, _) {
+    if proposal.wish is some(wish) and wish is not :move(_, _) | :snap(_, _) | :transpose(_, _) {
       <NoteTools/>
     }
     <div id="message" class="message" role="status"><Message/></div>
-    if fitting.outcome is not none { <Answers/> }
+    if proposal.outcome is not none { <Answers/> }
   </div>
-  if fitting.stepper is some(stepper) and fitting.outcome is not none {
+  if proposal.stepper is some(stepper) and proposal.outcome is not none {
     <Echo stepper={stepper}><Message/></Echo>
   }
 }
 
 view Answers() {
   <div class="answers">
-    if fitting.proposed is not none {
-      <button class="ghost" aria-pressed={fitting.is_auditioning} on.click={toggle_audition()}>
+    if proposal.proposed is not none {
+      <button class="ghost" aria-pressed={proposal.is_auditioning} on.click={toggle_audition()}>
         <Icon name={icons.ear}/>"Hear it first"
       </button>
     }
     <button
       data-tip="Leave the nets where they are"
       data-tip-keys="Esc"
-      on.click={fitting.cancel()}
+      on.click={proposal.cancel()}
     >
       "Cancel"
     </button>
     <button
       id="accept"
       class="primary"
-      disabled={fitting.proposed is none}
-      on.click={fitting.accept()}
+      disabled={proposal.proposed is none}
+      on.click={proposal.accept()}
     >
       "Accept"
     </button>
@@ -55,10 +56,10 @@ view KeepSwitch() {
     <input
       type="checkbox"
       role="switch"
-      checked={fitting.keeps_later_notes}
-      on.change={fitting.keep_later_notes(checked)}
+      checked={proposal.keeps_later_notes}
+      on.change={proposal.keep_later_notes(checked)}
       on.keydown.space={event.stop_propagation()}
-      on.keydown.enter={fitting.keep_later_notes(not fitting.keeps_later_notes)}
+      on.keydown.enter={proposal.keep_later_notes(not proposal.keeps_later_notes)}
     />
     "Keep later notes"
   </label>
@@ -72,7 +73,7 @@ view NoteTools() {
       aria-label="Higher"
       data-tip="A step higher"
       data-tip-keys="Up"
-      on.click={fitting.retune(1, stepper: :note)}
+      on.click={note_edits.retune(1, stepper: :note)}
     >
       <Icon name={icons.arrow_up}/>
     </button>
@@ -81,7 +82,7 @@ view NoteTools() {
       aria-label="Lower"
       data-tip="A step lower"
       data-tip-keys="Down"
-      on.click={fitting.retune(-1, stepper: :note)}
+      on.click={note_edits.retune(-1, stepper: :note)}
     >
       <Icon name={icons.arrow_down}/>
     </button>
@@ -90,7 +91,7 @@ view NoteTools() {
       aria-label="Erase"
       data-tip="Erase this note"
       data-tip-keys="Delete"
-      on.click={fitting.erase()}
+      on.click={note_edits.erase()}
     >
       <Icon name={icons.eraser}/>
     </button>
@@ -98,16 +99,16 @@ view NoteTools() {
 }
 
 fn toggle_audition() {
-  fitting.audition(not fitting.is_auditioning)
-  if fitting.is_auditioning and not player.is_playing { player.toggle() }
+  proposal.audition(not proposal.is_auditioning)
+  if proposal.is_auditioning and not player.is_playing { player.toggle() }
 }
 
 // How a wish is put as a question, and how it's turned down.
 fn headlines(wish: Wish) -> (Text, Text) {
   match wish {
     :hold(note) | :move(note, _) | :snap(note, _) => {
-      (name, place) = (name_of(note.pitch), beat_name(fitting.as_shown(note).step()))
-      verb = if fitting.is_snap { "Snap" } else { "Move" }
+      (name, place) = (name_of(note.pitch), beat_name(proposal.as_shown(note).step()))
+      verb = if proposal.is_snap { "Snap" } else { "Move" }
       ("{verb} {name} to {place}?", "{name} can't move to {place}.")
     }
     :retune(note, pitch) => {
@@ -119,7 +120,7 @@ fn headlines(wish: Wish) -> (Text, Text) {
       ("Erase {name} {when(note.step())}?", "{name} can't be erased.")
     }
     :write(_, tick, _) => {
-      name = name_of(fitting.new_pitch() else panic("a note is being written"))
+      name = name_of(proposal.new_pitch() else panic("a note is being written"))
       place = when(tick * steps_per_tick)
       ("Write {name} {place}?", "{name} can't be written {place}.")
     }
@@ -149,10 +150,10 @@ view Verdict(wish: Wish, outcome: Outcome) {
     }
     :fits(score) => {
       <strong>{question}</strong>
-      if fitting.keeps_later_notes and not fitting.is_snap {
+      if proposal.keeps_later_notes and not proposal.is_snap {
         <strong class="refusal">"The page can't keep the later notes."</strong>
       }
-      if fitting.held is some(note) { <LaterBounces note={note} fitted={score}/> }
+      if proposal.held is some(note) { <LaterBounces note={note} fitted={score}/> }
     }
     :refused(refusal) => {
       <strong class="refusal">{denial}</strong>
@@ -166,9 +167,9 @@ view Verdict(wish: Wish, outcome: Outcome) {
 }
 
 view Message() {
-  if fitting.wish is some(wish) and fitting.outcome is some(outcome) {
+  if proposal.wish is some(wish) and proposal.outcome is some(outcome) {
     <Verdict wish={wish} outcome={outcome}/>
-  } else if fitting.held is some(note) {
+  } else if proposal.held is some(note) {
     <p>
       "Drag {name_of(note.pitch)} to any shaded tick, or use the arrow keys. "
       "You can also retune or erase it."

@@ -1,6 +1,7 @@
 // Dragging a note along the timeline.
 import ../rules/meter { steps_per_tick, ticks_per_loop }
 import ../rules/score { Note }
+import ./legibility
 import ./note_edits
 import ./proposal
 import ./tolerances { least_drag }
@@ -49,7 +50,7 @@ pub fn release(event: PointerEvent) {
   proposal.grip(false)
 
   // A tap's click is still to come, and would land on whatever had scrolled under the finger.
-  if has_moved { proposal.show_words() }
+  if has_moved { legibility.scroll_to_words() }
 }
 
 pub fn interrupt(event: PointerEvent) {

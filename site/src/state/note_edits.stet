@@ -4,8 +4,14 @@ import ../rules/meter { LoopTick, steps_per_tick }
 import ../rules/score { Note }
 import ../rules/transposing { stays_in_scale }
 import ../rules/tuning { Pitch }
+import ./legibility
 import ./notices
-import ./proposal { Stepper, as_shown, ask }
+import ./proposal { Wish, as_shown }
+
+fn ask(wish: Wish) {
+  proposal.ask(wish)
+  legibility.show_new_words()
+}
 
 // Taking hold of another note forgets all about the last one, even a drag that never ended.
 pub fn hold(note: Note) {
@@ -23,21 +29,27 @@ pub fn move(note: Note, tick: Int) {
 pub fn nudge_later(note: Note) { move(note, as_shown(note).age.floor_div(steps_per_tick) + 1) }
 pub fn nudge_earlier(note: Note) { move(note, as_shown(note).age.ceil_div(steps_per_tick) - 1) }
 
+// A move that's already proposed may now come to something else.
+pub fn keep_later_notes(is_on: Bool) {
+  proposal.keep_later_notes(is_on)
+  legibility.scroll_to_words()
+}
+
 pub fn write(branch: Size, tick: LoopTick) {
   proposal.cancel()
   ask(:write(branch, tick, none))
 }
 
 // Goes up or down the scale from the pitch that's shown.
-pub fn retune(steps: Int, stepper: Stepper? = none) {
+pub fn retune(steps: Int) {
   if proposal.wish is some(:write(branch, tick, _)) and proposal.new_pitch() is some(shown) {
-    return ask(:write(branch, tick, Pitch.of(shown + steps) else return), stepper: stepper)
+    return ask(:write(branch, tick, Pitch.of(shown + steps) else return))
   }
 
   note = proposal.held else return
   pitch = Pitch.of(as_shown(note).pitch + steps) else return
   proposal.grip(false)
-  ask(if pitch == note.pitch { :hold(note) } else { :retune(note, pitch) }, stepper: stepper)
+  ask(if pitch == note.pitch { :hold(note) } else { :retune(note, pitch) })
 }
 
 // A note that's only proposed is simply withdrawn.
@@ -47,7 +59,7 @@ pub fn erase() {
 }
 
 // Presses on one lane add up.
-pub fn transpose(branch: Size, step: Int, stepper: Stepper? = none) {
+pub fn transpose(branch: Size, step: Int) {
   if proposal.current.flights[branch].bounces.is_empty() { return }
   so_far: Int? = if proposal.wish is some(:transpose(lane, steps)) and lane == branch {
     steps
@@ -61,7 +73,7 @@ pub fn transpose(branch: Size, step: Int, stepper: Stepper? = none) {
   }
 
   if so_far is none { proposal.cancel() }
-  ask(:transpose(branch, total), stepper: stepper)
+  ask(:transpose(branch, total))
 }
 
 pub fn snap(branch: Size) {

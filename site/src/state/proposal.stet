@@ -36,10 +36,7 @@ pub fn Wish.branch(self) -> Size {
   }
 }
 
-// The pairs of buttons whose presses add up: Higher and Lower, and Transpose up and down.
-pub type Stepper = note | lane
-
-data Request { wish: Wish, revision: Int, stepper: Stepper? }
+data Request { wish: Wish, revision: Int }
 
 // A score that merely fits may have changed the later notes.
 pub type Outcome = keeps_tune(Score) | fits(Score) | refused(Refusal) | blocked(Obstacle)
@@ -60,7 +57,6 @@ live is_standing =
   @latest?.revision == editor.untimed_revision and @untimed == editor.saved.untimed()
 
 pub live wish = if @is_standing { @latest?.wish } else { none }
-pub live stepper = if @is_standing { @latest?.stepper } else { none }
 pub live held = @wish?.note()
 pub live is_snap = @wish is some(:snap(_, _))
 pub live openings = @held.map(note => open_ticks(@current, note.branch, note.bounce)) else []
@@ -110,11 +106,6 @@ pub fn sounding_index(net: Size) -> Size? {
   if @is_auditioning { proposed_index(net) } else { net }
 }
 
-pub fn keep_later_notes(is_on: Bool) {
-  @keeps_later_notes = is_on
-  show_words()
-}
-
 // The note as the timeline shows it, which is as it's wished if it's the one being edited.
 pub fn as_shown(note: Note) -> Note {
   if @wish is some(:transpose(branch, steps)) and branch == note.branch {
@@ -129,26 +120,17 @@ pub fn as_shown(note: Note) -> Note {
   }
 }
 
-pub fn ask(wish: Wish, stepper: Stepper? = none) {
-  @latest = Request { wish, revision: editor.untimed_revision, stepper }
-
-  // A stepper has to stay under the finger, so the words come to it instead.
-  if stepper is none { show_words() }
-}
-
-// In a small window, a proposal's words may be out of sight. The page holds still during a drag.
-pub fn show_words() {
-  if @is_gripped or @outcome is none { return }
-  Window.scroll("message", 0, 0)
-  Window.scroll_into_view("message")
-}
-
 // The pitch of the note that's being written, even if it's refused.
 pub fn new_pitch() -> Pitch? {
   some(:write(branch, tick, chosen)) = @wish else return none
   @new_net?.pitch else chosen else starting_pitch(@current, branch, tick)
 }
 
+pub fn ask(wish: Wish) {
+  @latest = Request { wish, revision: editor.untimed_revision }
+}
+
+pub fn keep_later_notes(is_on: Bool) { @keeps_later_notes = is_on }
 pub fn grip(is_on: Bool) { @is_gripped = is_on }
 pub fn audition(is_on: Bool) { @is_auditioning = is_on }
 

@@ -5,6 +5,7 @@ import ../rules/grove { Branch, Net, most_branches }
 import ../rules/meter { Interval, LoopTick }
 import ../rules/tuning { highest_pitch, length_of }
 import ../state/editor { Piece }
+import ../state/legibility
 import ../state/note_edits
 import ../state/pieces
 import ../state/proposal
@@ -136,10 +137,16 @@ view BranchPanel(index: Size) {
     >
       <Icon name={icons.magnet}/>"Snap to ticks"
     </button>
-    <button disabled={is_silent} on.click={note_edits.transpose(index, 1, stepper: :lane)}>
+    <button
+      disabled={is_silent}
+      on.click={legibility.press(:lane, () => note_edits.transpose(index, 1))}
+    >
       "Transpose up"
     </button>
-    <button disabled={is_silent} on.click={note_edits.transpose(index, -1, stepper: :lane)}>
+    <button
+      disabled={is_silent}
+      on.click={legibility.press(:lane, () => note_edits.transpose(index, -1))}
+    >
       "Transpose down"
     </button>
   </div>

@@ -5,6 +5,7 @@ import ../rules/meter { steps_per_tick }
 import ../rules/score { Note, Score }
 import ../rules/tuning { Pitch }
 import ../state/editor
+import ../state/legibility
 import ../state/note_edits
 import ../state/player
 import ../state/proposal { Outcome, Wish }
@@ -20,7 +21,7 @@ pub view ProposalBar() {
     <div id="message" class="message" role="status"><Message/></div>
     if proposal.outcome is not none { <Answers/> }
   </div>
-  if proposal.stepper is some(stepper) and proposal.outcome is not none {
+  if legibility.asker is some(stepper) and proposal.outcome is not none {
     <Echo stepper={stepper}><Message/></Echo>
   }
 }
@@ -57,9 +58,9 @@ view KeepSwitch() {
       type="checkbox"
       role="switch"
       checked={proposal.keeps_later_notes}
-      on.change={proposal.keep_later_notes(checked)}
+      on.change={note_edits.keep_later_notes(checked)}
       on.keydown.space={event.stop_propagation()}
-      on.keydown.enter={proposal.keep_later_notes(not proposal.keeps_later_notes)}
+      on.keydown.enter={note_edits.keep_later_notes(not proposal.keeps_later_notes)}
     />
     "Keep later notes"
   </label>
@@ -73,7 +74,7 @@ view NoteTools() {
       aria-label="Higher"
       data-tip="A step higher"
       data-tip-keys="Up"
-      on.click={note_edits.retune(1, stepper: :note)}
+      on.click={legibility.press(:note, () => note_edits.retune(1))}
     >
       <Icon name={icons.arrow_up}/>
     </button>
@@ -82,7 +83,7 @@ view NoteTools() {
       aria-label="Lower"
       data-tip="A step lower"
       data-tip-keys="Down"
-      on.click={note_edits.retune(-1, stepper: :note)}
+      on.click={legibility.press(:note, () => note_edits.retune(-1))}
     >
       <Icon name={icons.arrow_down}/>
     </button>

@@ -3,6 +3,7 @@ import widgets/toasts { ToastList }
 import widgets/tooltips { Tooltips }
 import ./sound/speaker { Speaker }
 import ./sound/synth { Synth }
+import ./state/deleting
 import ./state/hand
 import ./state/keys
 import ./state/note_drag
@@ -17,7 +18,10 @@ with Speaker = Synth {}
 
 view Page() {
   <main
-    on.keydown={keys.press(event)}
+    on.keydown={
+      deleting.press(event, :elsewhere)
+      keys.press(event)
+    }
     on.wheel={if hand.is_down or note_drag.is_under_way { event.prevent_default() }}
   >
     <header class="masthead">
@@ -26,7 +30,14 @@ view Page() {
     <Controls/>
     <Stage/>
     <Inspector/>
-    <section class="timeline" aria-label="Timeline" on.keydown={keys.edit_note(event, none)}>
+    <section
+      class="timeline"
+      aria-label="Timeline"
+      on.keydown={
+        deleting.press(event, :rest_of_timeline)
+        keys.change_pitch(event, none)
+      }
+    >
       <ProposalBar/>
       <Timeline/>
     </section>

@@ -2,6 +2,7 @@
 import ../rules/meter { steps_per_loop, steps_per_tick }
 import ../rules/score { Note, drops_of }
 import ../rules/staff { Spot, height_for, tops_within }
+import ../state/deleting
 import ../state/editor
 import ../state/keys
 import ../state/note_drag
@@ -132,7 +133,10 @@ view NoteChip(note: Note, top: F64) {
     }
     on.pointermove={}
     on.focus={editor.select(:net(note.net))}
-    on.keydown={keys.edit_note(event, note)}
+    on.keydown={
+      deleting.press(event, :note(note))
+      keys.change_pitch(event, note)
+    }
     on.keydown.left.prevent={note_edits.nudge_earlier(note)}
     on.keydown.right.prevent={note_edits.nudge_later(note)}
     on.keydown.enter={proposal.accept()}

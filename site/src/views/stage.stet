@@ -1,6 +1,7 @@
 // The picture of the grove.
 import ../rules/grips { Grip }
 import ../rules/grove { height, width }
+import ../state/deleting
 import ../state/editor
 import ../state/hand
 import ../state/pieces
@@ -68,8 +69,7 @@ view NetPiece(index: Size) {
     aria-label="{editor.grove.hour.note_name(net.pitch)} net"
     on.focus={editor.select(:net(index))}
     on.keydown={
-      // Letting go of any note leaves Delete to take down the net itself.
-      if event.key is "Delete" | "Backspace" { proposal.cancel() }
+      deleting.press(event, :net)
       pieces.nudge(:net(index), event)
     }
     on.keydown.enter={inspect(:net(index))}

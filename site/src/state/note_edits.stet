@@ -1,7 +1,7 @@
 // What the player can ask of the notes on the timeline. Each of these only makes a proposal.
-import ../rules/edits { snapped }
 import ../rules/meter { LoopTick, steps_per_tick }
 import ../rules/score { Note }
+import ../rules/snapping { snapped }
 import ../rules/transposing { stays_in_scale }
 import ../rules/tuning { Pitch }
 import ./legibility

@@ -1,8 +1,8 @@
 // The notices that say why an edit wasn't made, or was made only in part.
 import widgets/toasts
-import ../rules/edits { stray_count }
 import ../rules/grove { most_nets }
 import ../rules/score { Score }
+import ../rules/snapping { stray_count }
 import ../rules/tuning { Pitch, highest_pitch }
 import ./editor
 

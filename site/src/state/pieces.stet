@@ -1,5 +1,5 @@
 // Changing nets and branches with the buttons, sliders and keys.
-import ../rules/edits { with_net_under, with_new_branch }
+import ../rules/adding { with_net_under, with_new_branch }
 import ../rules/geometry { Segment, pixels }
 import ../rules/grips { Grip, dragged }
 import ../rules/grove { Branch, Net }

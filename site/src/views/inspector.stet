@@ -1,8 +1,8 @@
 // The panel for whichever net or branch is selected.
 import icons { Icon }
-import ../rules/edits { stray_count }
 import ../rules/grove { Branch, Net, most_branches }
 import ../rules/meter { Interval, LoopTick }
+import ../rules/snapping { stray_count }
 import ../rules/tuning { highest_pitch, length_of }
 import ../state/editor { Piece }
 import ../state/legibility

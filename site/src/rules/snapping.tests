@@ -1,5 +1,5 @@
-import ./samples { Placement, grove_with, net_at, tangled_grove }
-import ./tunes { presets }
+import ./grove { Branch }
+import ./samples { grove_with, net_at }
 
 fn steps(score: Score) -> List<Int> { score.flights[0].bounces.map(bounce => bounce.step) }
 
@@ -20,22 +20,4 @@ test "a bounce that can't be snapped doesn't hold up the next" {
   duet.branches.push(Branch { x: 330, y: 200, variety: :picual })
   expect steps(Score(duet)) == [100, 158]
   expect steps(snapped(Score(duet), 0)) == [100, 160]
-}
-
-fn check_hanging(score: Score, branch: Size) {
-  grown = Score(with_net_under(score, branch) else panic("no net was hung"))
-  for i, was in score.flights {
-    now = grown.flights[i].bounces
-    expect now[..was.bounces.size] == was.bounces
-    expect now.size <= was.bounces.size + if i == branch { 1 } else { 0 }
-  }
-}
-
-test "hanging a net keeps every note of the page's own tunes" {
-  score = Score(presets[each(0..presets.size)].1)
-  for branch in 0..score.flights.size { check_hanging(score, branch) }
-}
-
-test "hanging a net keeps every note of a tangled grove" (placements: [Placement; 6]) {
-  check_hanging(Score(tangled_grove(placements)), 0)
 }

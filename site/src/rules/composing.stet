@@ -7,16 +7,15 @@ import ./meter { LoopTick, steps_per_tick }
 import ./olive { Olive }
 import ./plan { Cue, carry_out, plan_from }
 import ./promises {
-  adds_a_note, is_aloft, is_later_net, keeps_note, keeps_the_rest, plays_another,
-  rehangs_only_later_nets, sounds,
+  adds_a_note, is_aloft, is_later_net, keeps_note, keeps_the_rest, rehangs_only_later_nets, sounds,
 }
+import ./rehanging { full_breadth }
+import ./rewrite_refusal { Obstacle, plays_another }
 import ./score { Score }
 import ./tuning { Pitch }
 
-// How many ways the search keeps after each bounce.
-pub const breadth = 16
-
-// The olives that could play a new note share this many, so that a crowd can't hold up the page.
+// The olives that could play a new note share this many ways, so that a crowd can't hold up the
+// page.
 const shared_breadth = 48
 
 // The sixth lowest, for a new note that has none before it.
@@ -25,14 +24,6 @@ const opening_pitch: Pitch = 5
 // An olive that leaves a net like this stays up for a while, with room for more nets on its arc.
 const lob = Point { x: 150, y: -200 }
 const turning_room: Int = 250 * pixel
-
-pub table Obstacle | words: Str {
-  no_olive         | "No olive is in the air then."
-  full_grove       | "The grove is full, with 32 nets."
-  busy_net         | "Its net plays another bounce too."
-  shared_net       | "Another branch plays one of its nets too."
-  no_way           | "No way was found that keeps every other note."
-}
 
 // A move that `fit` allows, with the later notes kept. It's none if no way is found.
 pub fn moved(score: Score, branch: Size, bounce: Size, tick: Int) -> Score? {
@@ -61,7 +52,7 @@ pub fn moved(score: Score, branch: Size, bounce: Size, tick: Int) -> Score? {
   var plan = plan_from(score, branch, bounce, min(step, score.flights[branch].bounces[bounce].step))
   plan.grove = slid.grove
   plan.cues[bounce].step = step
-  carry_out(score, plan, breadth)
+  carry_out(score, plan, full_breadth)
 }
 
 // Adds a net, which is the last in the grove. With no pitch, it takes that of the note before it.
@@ -92,7 +83,7 @@ pub fn written(score: Score, branch: Size, tick: LoopTick, pitch: Pitch?) -> Sco
   if score.grove.nets.size >= most_nets { fail Obstacle.full_grove }
   ages = airborne(score, branch, tick)
   if ages.is_empty() { fail Obstacle.no_olive }
-  share = (shared_breadth / ages.size).clamp(1, breadth)
+  share = (shared_breadth / ages.size).clamp(1, full_breadth)
   for age in reverse ages {
     if written_at(score, branch, age, pitch, share) is some(grown) { return grown }
   }
@@ -196,7 +187,7 @@ pub fn retuned(score: Score, branch: Size, bounce: Size, pitch: Pitch) -> Score 
   if is_busy(score, branch, bounce) { fail Obstacle.busy_net }
   var plan = plan_from(score, branch, bounce, struck.step)
   plan.grove.nets[struck.net].pitch = pitch
-  carry_out(score, plan, breadth) else fail Obstacle.no_way
+  carry_out(score, plan, full_breadth) else fail Obstacle.no_way
 }
 
 pub fn erased(score: Score, branch: Size, bounce: Size) -> Score fails Obstacle {
@@ -252,7 +243,7 @@ pub fn erased(score: Score, branch: Size, bounce: Size) -> Score fails Obstacle 
     if cue.net > net { cue.net -= 1 }
   }
 
-  carry_out(score, plan, breadth) else fail Obstacle.no_way
+  carry_out(score, plan, full_breadth) else fail Obstacle.no_way
 }
 
 // Whether this bounce's net plays any other, of any branch.

@@ -3,32 +3,16 @@
 // `slide` works out where the net should go. `fit` then flies every olive again, and gives the new
 // score only if that keeps the rules. A slip in `slide` can refuse a move, but can't spoil one.
 import ./flight { Flight, is_clear, is_gone, most_steps }
-import ./geometry { Point, Segment, pixel }
-import ./grove { Grove, Net }
+import ./geometry { pixel }
+import ./grove { Net }
 import ./meter { steps_per_tick }
-import ./olive { Olive }
-import ./refusals {
-  falls_to, is_gone_by, is_gone_within, is_justified, is_off_the_arc, is_shared, lands_badly, plays,
+import ./move_refusal {
+  Refusal, falls_to, is_gone_by, is_gone_within, is_justified, is_off_the_arc, lands_badly,
 }
+import ./olive { Olive }
+import ./promises { differs_by_a_slide, is_shared, plays }
 import ./score { Score }
 import ./tuning { length_of }
-
-pub table Reason     | words: Str {
-  before_drop        | "The olive hasn't dropped yet."
-  before_last_bounce | "That isn't after the olive's previous bounce."
-  played_earlier     | "This net also plays an earlier bounce, which has to stay."
-  shared             | "Another branch plays this net too."
-  out_of_reach       | "The olive is gone by then."
-  no_room            | "There's no room for the net there."
-  intercepted        | "The olive would hit another net first."
-  blocks_arc         | "The net would block an earlier arc."
-  too_soon           | "The net would cross this arc sooner, before that tick."
-  blocks_branch      | "The net would block another branch's arc."
-  missed             | "The olive would only graze the net."
-}
-
-// To show why, a refusal may have the net as it would have hung, and the place where it goes wrong.
-pub data Refusal { reason: Reason, net: Net? = none, clash: Point? = none }
 
 // Moves a branch's bounce to `tick`, which counts from the olive's drop.
 pub fn fit(score: Score, branch: Size, bounce: Size, tick: Int) -> Score fails Refusal {
@@ -98,15 +82,6 @@ pub fn fit(score: Score, branch: Size, bounce: Size, tick: Int) -> Score fails R
   check_landing(score.flights[branch], fitted.flights[branch], bounce, step, net)
   check_other_branches(score.flights, fitted.flights, branch, net)
   fitted
-}
-
-pub spec fn differs_by_a_slide(before: Grove, after: Grove, moved: Int) -> Bool {
-  (after.branches, after.hour, after.tempo) == (before.branches, before.hour, before.tempo)
-    and after.nets.size == before.nets.size
-    and after.nets[moved].pitch == before.nets[moved].pitch
-    and after.nets[moved].tilt == before.nets[moved].tilt
-    and after.nets[moved].is_in_grove()
-    and every i in 0..before.nets.size { i == moved or after.nets[i] == before.nets[i] }
 }
 
 // The ticks to which a bounce can be moved.

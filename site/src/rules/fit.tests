@@ -1,4 +1,6 @@
-import ./grove { Branch }
+import ./geometry { Point, Segment }
+import ./grove { Branch, Grove }
+import ./move_refusal { Reason }
 import ./samples { Placement, grove_with, net_at, tangled_grove }
 
 // The olive strikes this at step 100, and flies off to the right.

@@ -1,7 +1,6 @@
-// What the edits in composing.stet and transposing.stet promise to leave alone. Only claims use
-// this file.
-import ./flight { is_clear }
-import ./refusals { is_shared, plays }
+// What the edits on the timeline promise to do, and to leave alone. Only claims use this file.
+import ./flight { Bounce, is_clear }
+import ./grove { Grove }
 import ./score { Score, drops_at }
 import ./tuning { Pitch }
 
@@ -53,6 +52,15 @@ pub spec fn keeps_bounce(before: Score, after: Score, branch: Int, i: Int) -> Bo
     and after.grove.nets[now.net] == before.grove.nets[was.net]
 }
 
+pub spec fn differs_by_a_slide(before: Grove, after: Grove, moved: Int) -> Bool {
+  (after.branches, after.hour, after.tempo) == (before.branches, before.hour, before.tempo)
+    and after.nets.size == before.nets.size
+    and after.nets[moved].pitch == before.nets[moved].pitch
+    and after.nets[moved].tilt == before.nets[moved].tilt
+    and after.nets[moved].is_in_grove()
+    and every i in 0..before.nets.size { i == moved or after.nets[i] == before.nets[i] }
+}
+
 pub spec fn sounds(score: Score, branch: Int, bounce: Int, step: Int, pitch: Int) -> Bool {
   struck = score.flights[branch].bounces[bounce]
   struck.step == step and score.grove.nets[struck.net].pitch == pitch
@@ -62,6 +70,14 @@ pub spec fn sounds(score: Score, branch: Int, bounce: Int, step: Int, pitch: Int
 pub spec fn keeps_note(before: Score, after: Score, branch: Int, from: Int, to: Int) -> Bool {
   was = before.flights[branch].bounces[from]
   sounds(after, branch, to, was.step, before.grove.nets[was.net].pitch)
+}
+
+pub spec fn plays(bounces: [Bounce], net: Int) -> Bool {
+  any bounce in bounces { bounce.net == net }
+}
+
+pub spec fn is_shared(score: Score, branch: Int, net: Int) -> Bool {
+  any other, flight in score.flights { other != branch and plays(flight.bounces, net) }
 }
 
 // Only this branch plays the net, and not in its first `settled` bounces.
@@ -101,17 +117,6 @@ pub spec fn adds_a_note(before: Score, after: Score, branch: Int, age: Int, pitc
 pub spec fn is_aloft(score: Score, branch: Int, step: Int, age: Int) -> Bool {
   0 < age < score.flights[branch].path.size - 1
     and drops_at(score.grove.branches[branch], step - age)
-}
-
-pub spec fn plays_another(score: Score, branch: Int, bounce: Int) -> Bool {
-  net = score.flights[branch].bounces[bounce].net
-  any other, flight in score.flights {
-    any i, it in flight.bounces { it.net == net and (other != branch or i != bounce) }
-  }
-}
-
-pub spec fn shares_a_net(score: Score, branch: Int) -> Bool {
-  any bounce in score.flights[branch].bounces { is_shared(score, branch, bounce.net) }
 }
 
 // Only the pitches of the branch's nets differ, and every olive still strikes as it did.

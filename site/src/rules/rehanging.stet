@@ -12,6 +12,9 @@ import ./plan { Cue, Plan }
 import ./score { Score }
 import ./tuning { length_of }
 
+// How many ways are kept after each bounce, unless the caller can only wait for fewer.
+pub const full_breadth = 16
+
 // A cost is the length of a slide that would be as bad.
 const cost_of_a_change: Int = 20 * pixel
 const cost_per_degree: Int = 2 * pixel

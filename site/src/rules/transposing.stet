@@ -1,8 +1,8 @@
 // Moving all of a lane's notes along the scale, by recutting every net that its branch plays.
-import ./composing { Obstacle, breadth }
 import ./plan { Plan, carry_out, checked, fulfills, plan_from }
-import ./promises { is_recut_in_place, keeps_the_rest, shares_a_net, sounds }
-import ./refusals { plays }
+import ./promises { is_recut_in_place, keeps_the_rest, plays, sounds }
+import ./rehanging { full_breadth }
+import ./rewrite_refusal { Obstacle, shares_a_net }
 import ./score { Score }
 import ./sliding { slide_nets }
 import ./tuning { highest_pitch }
@@ -58,7 +58,7 @@ pub fn transposed(score: Score, branch: Size, steps: Int) -> Score fails Obstacl
   }
 
   if checked(score, plan, plan.grove.nets) is some(in_place) { return in_place }
-  var found = slid(score, plan) else carry_out(score, plan, breadth) else fail Obstacle.no_way
+  var found = slid(score, plan) else carry_out(score, plan, full_breadth) else fail Obstacle.no_way
   while with_a_net_put_back(score, plan, found) is some(nearer) {
     invariant found.grove.is_valid() and fulfills(found, plan, score)
 

@@ -1,9 +1,11 @@
 // The one edit that's proposed on the timeline, and what it would come to. Nothing in the grove
 // changes until it's accepted.
-import ../rules/composing { Obstacle, erased, moved, retuned, starting_pitch, written }
-import ../rules/fit { Refusal, fit, open_ticks }
+import ../rules/composing { erased, moved, retuned, starting_pitch, written }
+import ../rules/fit { fit, open_ticks }
 import ../rules/grove { Grove, Net }
 import ../rules/meter { LoopTick, steps_per_tick }
+import ../rules/move_refusal { Refusal }
+import ../rules/rewrite_refusal { Obstacle }
 import ../rules/score { Note, Score }
 import ../rules/snapping { snapped }
 import ../rules/transposing { transposed }

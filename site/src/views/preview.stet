@@ -1,8 +1,8 @@
 // A proposal, drawn over the grove.
-import ../rules/fit { Refusal }
 import ../rules/geometry { Point }
 import ../rules/grove { Net }
 import ../rules/meter { steps_per_tick }
+import ../rules/move_refusal { Refusal }
 import ../rules/plan { impacts }
 import ../rules/score { Note, Score }
 import ../state/editor

@@ -1,9 +1,27 @@
-// What has to be true for `fit` to give each reason for a refusal. Only claims use this file.
-import ./fit { Reason, Refusal, differs_by_a_slide }
-import ./flight { Bounce, Flight, is_gone }
+// Why `fit` refuses to move a note, and what has to be true for it to give each reason.
+import ./flight { Flight, is_gone }
 import ./geometry { Point }
+import ./grove { Net }
 import ./olive { Olive, gravity }
+import ./promises { differs_by_a_slide, is_shared, plays }
 import ./score { Score }
+
+pub table Reason     | words: Str {
+  before_drop        | "The olive hasn't dropped yet."
+  before_last_bounce | "That isn't after the olive's previous bounce."
+  played_earlier     | "This net also plays an earlier bounce, which has to stay."
+  shared             | "Another branch plays this net too."
+  out_of_reach       | "The olive is gone by then."
+  no_room            | "There's no room for the net there."
+  intercepted        | "The olive would hit another net first."
+  blocks_arc         | "The net would block an earlier arc."
+  too_soon           | "The net would cross this arc sooner, before that tick."
+  blocks_branch      | "The net would block another branch's arc."
+  missed             | "The olive would only graze the net."
+}
+
+// To show why, a refusal may have the net as it would have hung, and the place where it goes wrong.
+pub data Refusal { reason: Reason, net: Net? = none, clash: Point? = none }
 
 // `target` is the step to which the bounce was to move.
 pub spec fn is_justified(
@@ -57,14 +75,6 @@ pub spec fn lands_badly(
     :missed => landed is none or (landed is some(it) and it.step > target)
     else => false
   }
-}
-
-pub spec fn plays(bounces: [Bounce], net: Int) -> Bool {
-  any bounce in bounces { bounce.net == net }
-}
-
-pub spec fn is_shared(score: Score, branch: Int, net: Int) -> Bool {
-  any other, flight in score.flights { other != branch and plays(flight.bounces, net) }
 }
 
 pub spec fn is_off_the_arc(reason: Reason, flight: Flight, bounce: Int, step: Int) -> Bool {

@@ -43,7 +43,8 @@ pub spec fn keeps_flight(before: Score, after: Score, branch: Int) -> Bool {
     and every i in 0..was.bounces.size { keeps_bounce(before, after, branch, i) }
 }
 
-// It has the same time, place and force, and its net has the same place, tilt and pitch.
+// It has the same time, place and force, and its net has the same place, tilt and pitch. That net
+// may have another number in the grove's list, since erasing a note takes one out.
 pub spec fn keeps_bounce(before: Score, after: Score, branch: Int, i: Int) -> Bool {
   (was, now) = (before.flights[branch].bounces[i], after.flights[branch].bounces[i])
   now.step == was.step
@@ -52,11 +53,28 @@ pub spec fn keeps_bounce(before: Score, after: Score, branch: Int, i: Int) -> Bo
     and after.grove.nets[now.net] == before.grove.nets[was.net]
 }
 
-pub spec fn differs_by_a_slide(before: Grove, after: Grove, moved: Int) -> Bool {
+// An edit that takes down no net can promise this too, of the bounces that `keeps_the_rest` covers.
+pub spec fn keeps_net_numbers(before: Score, after: Score, branch: Int, settled: Int) -> Bool {
+  every other, was in before.flights {
+    every i in 0..if other == branch { settled } else { was.bounces.size } {
+      after.flights[other].bounces[i].net == was.bounces[i].net
+    }
+  }
+}
+
+// Nothing is edited but the places of nets, which stay in the grove.
+pub spec fn differs_by_slides(before: Grove, after: Grove) -> Bool {
   (after.branches, after.hour, after.tempo) == (before.branches, before.hour, before.tempo)
     and after.nets.size == before.nets.size
-    and after.nets[moved].pitch == before.nets[moved].pitch
-    and after.nets[moved].tilt == before.nets[moved].tilt
+    and every i, was in before.nets {
+      now = after.nets[i]
+      now.pitch == was.pitch and now.tilt == was.tilt and (now == was or now.is_in_grove())
+    }
+}
+
+// The same, where no net but `moved` is slid.
+pub spec fn differs_by_a_slide(before: Grove, after: Grove, moved: Int) -> Bool {
+  differs_by_slides(before, after)
     and after.nets[moved].is_in_grove()
     and every i in 0..before.nets.size { i == moved or after.nets[i] == before.nets[i] }
 }

@@ -1,8 +1,8 @@
 // Snap to ticks, which makes a plain move of each note that falls between two.
 import ./fit { fit }
 import ./flight { Bounce }
-import ./grove { Grove }
 import ./meter { nearest_tick, steps_per_tick }
+import ./promises { differs_by_slides, keeps_net_numbers, keeps_the_rest }
 import ./score { Score }
 
 // Fits each of a branch's stray bounces to a tick beside it. Going in order works because a fit
@@ -12,8 +12,8 @@ pub fn snapped(score: Score, branch: Size) -> Score {
   spec settled = first_stray(score.flights[branch].bounces)
 
   // Like a single fit, it leaves alone all that comes earlier, and only slides nets.
-  claim keeps_other_branches(score, result, branch)
-  claim keeps_first_bounces(score, result, branch, settled)
+  claim keeps_the_rest(score, result, branch, settled, last_step(score, branch, settled))
+  claim keeps_net_numbers(score, result, branch, settled)
   claim differs_by_slides(score.grove, result.grove)
 
   // It doesn't just give up. The first stray bounce ends on a tick, if one beside it is open.
@@ -28,9 +28,15 @@ pub fn snapped(score: Score, branch: Size) -> Score {
     }
 
     // No bounce before the first stray one is ever fitted, and each fit keeps those before its own.
-    invariant keeps_first_bounces(score, tidy, branch, settled)
+    invariant keeps_the_rest(score, tidy, branch, settled, last_step(score, branch, settled))
+    invariant keeps_net_numbers(score, tidy, branch, settled)
 
-    if snap_bounce(tidy, branch, bounce) is some(fitted) { tidy = fitted }
+    if snap_bounce(tidy, branch, bounce) is some(fitted) {
+      // This fit keeps at least as much of the path as the claim needs.
+      prove last_step(score, branch, settled) <= last_step(tidy, branch, bounce)
+      tidy = fitted
+    }
+
     bounce += 1
   }
 
@@ -45,8 +51,8 @@ fn snap_bounce(score: Score, branch: Size, bounce: Size) -> Score? {
     is_stray
       and differs_by_slides(score.grove, fitted.grove)
       and is_snapped(score, fitted, branch, bounce)
-      and keeps_other_branches(score, fitted, branch)
-      and keeps_first_bounces(score, fitted, branch, bounce)
+      and keeps_the_rest(score, fitted, branch, bounce, last_step(score, branch, bounce))
+      and keeps_net_numbers(score, fitted, branch, bounce)
   }
 
   step = score.flights[branch].bounces[bounce].step
@@ -73,39 +79,9 @@ spec fn first_stray(bounces: [Bounce]) -> Int {
   bounces.find_where(bounce => bounce.step % steps_per_tick != 0) else bounces.size
 }
 
-// The other branches have the same flights, and the nets that they play haven't moved.
-spec fn keeps_other_branches(before: Score, after: Score, branch: Int) -> Bool {
-  every other, flight in before.flights {
-    if other != branch {
-      after.flights[other] == flight
-        and every bounce in flight.bounces { keeps_net(before, after, bounce.net) }
-    }
-  }
-}
-
-// The branch's first bounces are the same, and so are their nets and the arcs that lead to them.
-spec fn keeps_first_bounces(before: Score, after: Score, branch: Int, count: Int) -> Bool {
-  (was, now) = (before.flights[branch], after.flights[branch])
-  every i in 0..count {
-    bounce = was.bounces[i]
-    now.bounces.get(i) == bounce
-      and keeps_net(before, after, bounce.net)
-      and every step in 0..=bounce.step { now.path.get(step) == was.path.get(step) }
-  }
-}
-
-spec fn keeps_net(before: Score, after: Score, net: Int) -> Bool {
-  after.grove.nets.get(net) == before.grove.nets.get(net)
-}
-
-// Nothing is edited but the places of nets, which stay in the grove.
-spec fn differs_by_slides(before: Grove, after: Grove) -> Bool {
-  (after.branches, after.hour, after.tempo) == (before.branches, before.hour, before.tempo)
-    and after.nets.size == before.nets.size
-    and every i, was in before.nets {
-      now = after.nets[i]
-      now.pitch == was.pitch and now.tilt == was.tilt and (now == was or now.is_in_grove())
-    }
+// The step of the last of the branch's first `count` bounces, or else of its drop.
+spec fn last_step(score: Score, branch: Int, count: Int) -> Int {
+  if count == 0 { 0 } else { score.flights[branch].bounces[count - 1].step }
 }
 
 spec fn can_snap(score: Score, branch: Size, bounce: Size) -> Bool {

@@ -10,7 +10,7 @@ import ./promises {
   adds_a_note, is_aloft, is_later_net, keeps_note, keeps_the_rest, rehangs_only_later_nets, sounds,
 }
 import ./rehanging { full_breadth }
-import ./rewrite_refusal { Obstacle, plays_another }
+import ./rewrite_refusal { RewriteRefusal, plays_another }
 import ./score { Score }
 import ./tuning { Pitch }
 
@@ -56,7 +56,8 @@ pub fn moved(score: Score, branch: Size, bounce: Size, tick: Int) -> Score? {
 }
 
 // Adds a net, which is the last in the grove. With no pitch, it takes that of the note before it.
-pub fn written(score: Score, branch: Size, tick: LoopTick, pitch: Pitch?) -> Score fails Obstacle {
+pub fn written(score: Score, branch: Size, tick: LoopTick, pitch: Pitch?) -> Score
+    fails RewriteRefusal {
   require branch < score.flights.size
   spec step = tick * steps_per_tick
   spec has_olive = any age: Int { is_aloft(score, branch, step, age) }
@@ -69,8 +70,8 @@ pub fn written(score: Score, branch: Size, tick: LoopTick, pitch: Pitch?) -> Sco
   }
 
   claim if succeeds { result.grove.is_valid() }
-  claim if fails obstacle {
-    obstacle
+  claim if fails refusal {
+    refusal
       == if score.grove.nets.size >= most_nets {
         :full_grove
       } else if has_olive {
@@ -80,15 +81,15 @@ pub fn written(score: Score, branch: Size, tick: LoopTick, pitch: Pitch?) -> Sco
       }
   }
 
-  if score.grove.nets.size >= most_nets { fail Obstacle.full_grove }
+  if score.grove.nets.size >= most_nets { fail RewriteRefusal.full_grove }
   ages = airborne(score, branch, tick)
-  if ages.is_empty() { fail Obstacle.no_olive }
+  if ages.is_empty() { fail RewriteRefusal.no_olive }
   share = (shared_breadth / ages.size).clamp(1, full_breadth)
   for age in reverse ages {
     if written_at(score, branch, age, pitch, share) is some(grown) { return grown }
   }
 
-  fail Obstacle.no_way
+  fail RewriteRefusal.no_way
 }
 
 // The ages of the olives that have left the branch by this tick and haven't landed, youngest first.
@@ -160,7 +161,8 @@ fn lobbing_net(olive: Olive, pitch: Pitch) -> Net {
   Net { ..level, tilt }
 }
 
-pub fn retuned(score: Score, branch: Size, bounce: Size, pitch: Pitch) -> Score fails Obstacle {
+pub fn retuned(score: Score, branch: Size, bounce: Size, pitch: Pitch) -> Score
+    fails RewriteRefusal {
   require branch < score.flights.size and bounce < score.flights[branch].bounces.size
   spec was = score.flights[branch].bounces
 
@@ -179,18 +181,18 @@ pub fn retuned(score: Score, branch: Size, bounce: Size, pitch: Pitch) -> Score 
 
   claim if succeeds { result.grove.is_valid() }
   claim if succeeds { not plays_another(score, branch, bounce) }
-  claim if fails obstacle {
-    obstacle == if plays_another(score, branch, bounce) { :busy_net } else { :no_way }
+  claim if fails refusal {
+    refusal == if plays_another(score, branch, bounce) { :busy_net } else { :no_way }
   }
 
   struck = score.flights[branch].bounces[bounce]
-  if is_busy(score, branch, bounce) { fail Obstacle.busy_net }
+  if is_busy(score, branch, bounce) { fail RewriteRefusal.busy_net }
   var plan = plan_from(score, branch, bounce, struck.step)
   plan.grove.nets[struck.net].pitch = pitch
-  carry_out(score, plan, full_breadth) else fail Obstacle.no_way
+  carry_out(score, plan, full_breadth) else fail RewriteRefusal.no_way
 }
 
-pub fn erased(score: Score, branch: Size, bounce: Size) -> Score fails Obstacle {
+pub fn erased(score: Score, branch: Size, bounce: Size) -> Score fails RewriteRefusal {
   require branch < score.flights.size and bounce < score.flights[branch].bounces.size
   spec was = score.flights[branch].bounces
   spec gone = was[bounce].net
@@ -225,11 +227,11 @@ pub fn erased(score: Score, branch: Size, bounce: Size) -> Score fails Obstacle 
 
   claim if succeeds { result.grove.is_valid() }
   claim if succeeds { not plays_another(score, branch, bounce) }
-  claim if fails obstacle {
-    obstacle == if plays_another(score, branch, bounce) { :busy_net } else { :no_way }
+  claim if fails refusal {
+    refusal == if plays_another(score, branch, bounce) { :busy_net } else { :no_way }
   }
 
-  if is_busy(score, branch, bounce) { fail Obstacle.busy_net }
+  if is_busy(score, branch, bounce) { fail RewriteRefusal.busy_net }
 
   // The net just before may be tilted, to throw the olive over the gap.
   previous = max(bounce - 1, 0)
@@ -243,7 +245,7 @@ pub fn erased(score: Score, branch: Size, bounce: Size) -> Score fails Obstacle 
     if cue.net > net { cue.net -= 1 }
   }
 
-  carry_out(score, plan, full_breadth) else fail Obstacle.no_way
+  carry_out(score, plan, full_breadth) else fail RewriteRefusal.no_way
 }
 
 // Whether this bounce's net plays any other, of any branch.

@@ -181,8 +181,8 @@ test "a net that plays another bounce can't be retuned or erased" {
   var duet = grove_with([net_at(300, 250, tilt: 45)])
   duet.branches.push(Branch { x: 310, y: 100, variety: :picual })
   score = Score(each(duet, grove_with([net_at(300, 250)])))
-  expect retuned(score, 0, 0, 10) fails Obstacle.busy_net
-  expect erased(score, 0, 0) fails Obstacle.busy_net
+  expect retuned(score, 0, 0, 10) fails RewriteRefusal.busy_net
+  expect erased(score, 0, 0) fails RewriteRefusal.busy_net
 }
 
 test "in any grove, retuning and erasing keep the rest of the tune" (
@@ -217,8 +217,8 @@ test "in the three tunes, a note can be written on all but one of the ticks that
     for branch in 0..score.flights.size {
       for tick in 0..32 {
         if score.notes_of(branch).any(note => note.step() == tick * 16) { continue }
-        (after, _) = checked_writing(score, branch, tick, none) catch obstacle {
-          if obstacle != :no_olive { missed += 1 }
+        (after, _) = checked_writing(score, branch, tick, none) catch refusal {
+          if refusal != :no_olive { missed += 1 }
           continue
         }
 
@@ -233,7 +233,7 @@ test "in the three tunes, a note can be written on all but one of the ticks that
 
 test "no note is written as the olive drops, or once it has landed" {
   empty = Score(grove_with([]))
-  expect written(empty, 0, each(0, 11, 31), none) fails Obstacle.no_olive
+  expect written(empty, 0, each(0, 11, 31), none) fails RewriteRefusal.no_olive
   expect checked_writing(empty, 0, 9, none).1 == 144
 }
 
@@ -256,15 +256,15 @@ test "a tune can be written from nothing, with a note on every beat" {
 test "the 32nd net can be written, and the 33rd can't" {
   nearly_full = Score(grove_with(List.filled_by(31, i => net_at(900, 100 + 10 * i))))
   full = checked_writing(nearly_full, 0, 6, none).0
-  expect written(full, 0, 8, none) fails Obstacle.full_grove
-  expect Obstacle.full_grove.words.contains("{most_nets} nets")
+  expect written(full, 0, 8, none) fails RewriteRefusal.full_grove
+  expect RewriteRefusal.full_grove.words.contains("{most_nets} nets")
 }
 
 test "there's no way to give an olive a 17th bounce" {
   var hopping = grove_with([net_at(1000, 577)])
   hopping.branches[0].x = 1000
   expect Score(hopping).flights[0].bounces.size == 16
-  expect written(Score(hopping), 0, 3, none) fails Obstacle.no_way
+  expect written(Score(hopping), 0, 3, none) fails RewriteRefusal.no_way
 }
 
 test "in any grove, writing keeps the rest of the tune" (

@@ -7,7 +7,7 @@ import ./geometry { pixel }
 import ./grove { Net }
 import ./meter { steps_per_tick }
 import ./move_refusal {
-  Refusal, falls_to, is_gone_by, is_gone_within, is_justified, is_off_the_arc, lands_badly,
+  MoveRefusal, falls_to, is_gone_by, is_gone_within, is_justified, is_off_the_arc, lands_badly,
 }
 import ./olive { Olive }
 import ./promises { differs_by_a_slide, is_shared, plays }
@@ -15,7 +15,7 @@ import ./score { Score }
 import ./tuning { length_of }
 
 // Moves a branch's bounce to `tick`, which counts from the olive's drop.
-pub fn fit(score: Score, branch: Size, bounce: Size, tick: Int) -> Score fails Refusal {
+pub fn fit(score: Score, branch: Size, bounce: Size, tick: Int) -> Score fails MoveRefusal {
   require branch < score.flights.size and bounce < score.flights[branch].bounces.size
   spec was = score.flights[branch]
   spec moved = was.bounces[bounce].net
@@ -73,7 +73,7 @@ pub fn fit(score: Score, branch: Size, bounce: Size, tick: Int) -> Score fails R
   step = tick * steps_per_tick
   check_net_is_free(score, branch, bounce)
   net = slide(score.grove.nets[index], score.flights[branch], bounce, step)
-  if not net.is_in_grove() { fail Refusal { reason: :no_room, net } }
+  if not net.is_in_grove() { fail MoveRefusal { reason: :no_room, net } }
 
   var edited = score.grove
   edited.nets[index] = net
@@ -118,11 +118,11 @@ fn check_net_is_free(score: Score, branch: Size, bounce: Size) {
 
   net = score.flights[branch].bounces[bounce].net
   if score.flights[branch].bounces[..bounce].any(earlier => earlier.net == net) {
-    fail Refusal { reason: :played_earlier }
+    fail MoveRefusal { reason: :played_earlier }
   }
 
   if score.flights.count(flight => flight.bounces.any(other => other.net == net)) > 1 {
-    fail Refusal { reason: :shared }
+    fail MoveRefusal { reason: :shared }
   }
 }
 
@@ -140,15 +140,15 @@ fn slide(net: Net, flight: Flight, bounce: Size, step: Int) -> Net {
 }
 
 // The olive at `step`, if nothing stopped it on the arc that leads to this bounce.
-pub fn follow_arc(flight: Flight, bounce: Size, step: Int) -> Olive fails Refusal {
+pub fn follow_arc(flight: Flight, bounce: Size, step: Int) -> Olive fails MoveRefusal {
   claim if fails refusal { is_off_the_arc(refusal.reason, flight, bounce, step) }
 
   claim if succeeds { step > 0 and not is_gone_by(flight, bounce, step) }
 
-  if step <= 0 { fail Refusal { reason: :before_drop } }
+  if step <= 0 { fail MoveRefusal { reason: :before_drop } }
   previous = flight.bounces[..bounce].last()
   start = previous.map(it => it.step + 1) else 0
-  if step < start { fail Refusal { reason: :before_last_bounce } }
+  if step < start { fail MoveRefusal { reason: :before_last_bounce } }
 
   var olive = previous?.olive else Olive { at: flight.path[0] }
   spec launched = olive
@@ -159,7 +159,7 @@ pub fn follow_arc(flight: Flight, bounce: Size, step: Int) -> Olive fails Refusa
     olive.fall()
     prove falls_to(launched, reached - start + 1, olive.at)
     prove if is_gone(olive.at) { is_gone_within(launched, step - start) }
-    if is_gone(olive.at) { fail Refusal { reason: :out_of_reach } }
+    if is_gone(olive.at) { fail MoveRefusal { reason: :out_of_reach } }
   }
 
   olive
@@ -186,19 +186,19 @@ fn check_landing(was: Flight, now: Flight, bounce: Size, step: Int, net: Net) {
   shared = steps_in_common(was, now)
   clash = now.path.get(shared)
   if now.bounces.size < bounce or now.bounces[..bounce] != was.bounces[..bounce] {
-    fail Refusal { reason: :blocks_arc, net, clash }
+    fail MoveRefusal { reason: :blocks_arc, net, clash }
   }
 
-  if shared <= min(step, original.step) { fail Refusal { reason: :too_soon, net, clash } }
+  if shared <= min(step, original.step) { fail MoveRefusal { reason: :too_soon, net, clash } }
 
-  landed = now.bounces.get(bounce) else fail Refusal { reason: :missed, net }
-  if landed.step > step { fail Refusal { reason: :missed, net } }
+  landed = now.bounces.get(bounce) else fail MoveRefusal { reason: :missed, net }
+  if landed.step > step { fail MoveRefusal { reason: :missed, net } }
   if landed.net != original.net {
-    fail Refusal { reason: :intercepted, net, clash: landed.olive.at }
+    fail MoveRefusal { reason: :intercepted, net, clash: landed.olive.at }
   }
 
   if landed.step < step {
-    fail Refusal { reason: :too_soon, net, clash: landed.olive.at }
+    fail MoveRefusal { reason: :too_soon, net, clash: landed.olive.at }
   }
 }
 
@@ -216,7 +216,7 @@ fn check_other_branches(before: [Flight], after: [Flight], branch: Size, net: Ne
 
   for i, was in before {
     if i != branch and after[i] != was {
-      fail Refusal {
+      fail MoveRefusal {
         reason: :blocks_branch,
         net,
         clash: was.path.get(steps_in_common(was, after[i])),

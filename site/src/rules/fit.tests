@@ -1,12 +1,12 @@
 import ./geometry { Point, Segment }
 import ./grove { Branch, Grove }
-import ./move_refusal { Reason }
+import ./move_refusal { MoveReason }
 import ./samples { Placement, grove_with, net_at, tangled_grove }
 
 // The olive strikes this at step 100, and flies off to the right.
 fn ramp() -> Net { net_at(300, 250, tilt: 45) }
 
-fn refusal(grove: Grove, bounce: Size, tick: Int) -> Reason? {
+fn refusal(grove: Grove, bounce: Size, tick: Int) -> MoveReason? {
   _ = fit(Score(grove), 0, bounce, tick) catch refused { return refused.reason }
   none
 }

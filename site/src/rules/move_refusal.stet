@@ -6,7 +6,7 @@ import ./olive { Olive, gravity }
 import ./promises { differs_by_a_slide, is_shared, plays }
 import ./score { Score }
 
-pub table Reason     | words: Str {
+pub table MoveReason | words: Str {
   before_drop        | "The olive hasn't dropped yet."
   before_last_bounce | "That isn't after the olive's previous bounce."
   played_earlier     | "This net also plays an earlier bounce, which has to stay."
@@ -21,11 +21,11 @@ pub table Reason     | words: Str {
 }
 
 // To show why, a refusal may have the net as it would have hung, and the place where it goes wrong.
-pub data Refusal { reason: Reason, net: Net? = none, clash: Point? = none }
+pub data MoveRefusal { reason: MoveReason, net: Net? = none, clash: Point? = none }
 
 // `target` is the step to which the bounce was to move.
 pub spec fn is_justified(
-  refusal: Refusal,
+  refusal: MoveRefusal,
   score: Score,
   branch: Int,
   bounce: Int,
@@ -51,13 +51,13 @@ pub spec fn is_justified(
   }
 }
 
-spec fn has_refused_net(tried: Score, score: Score, moved: Int, refusal: Refusal) -> Bool {
+spec fn has_refused_net(tried: Score, score: Score, moved: Int, refusal: MoveRefusal) -> Bool {
   differs_by_a_slide(score.grove, tried.grove, moved) and refusal.net == tried.grove.nets[moved]
 }
 
 // Each of these breaks something that `fit` promises of a move that it allows.
 pub spec fn lands_badly(
-  reason: Reason,
+  reason: MoveReason,
   was: Flight,
   now: Flight,
   bounce: Int,
@@ -77,7 +77,7 @@ pub spec fn lands_badly(
   }
 }
 
-pub spec fn is_off_the_arc(reason: Reason, flight: Flight, bounce: Int, step: Int) -> Bool {
+pub spec fn is_off_the_arc(reason: MoveReason, flight: Flight, bounce: Int, step: Int) -> Bool {
   match reason {
     :before_drop => step <= 0
     :before_last_bounce => bounce > 0 and step <= flight.bounces[bounce - 1].step

@@ -3,12 +3,12 @@
 import ./promises { is_shared }
 import ./score { Score }
 
-pub table Obstacle | words: Str {
-  no_olive         | "No olive is in the air then."
-  full_grove       | "The grove is full, with 32 nets."
-  busy_net         | "Its net plays another bounce too."
-  shared_net       | "Another branch plays one of its nets too."
-  no_way           | "No way was found that keeps every other note."
+pub table RewriteRefusal | words: Str {
+  no_olive               | "No olive is in the air then."
+  full_grove             | "The grove is full, with 32 nets."
+  busy_net               | "Its net plays another bounce too."
+  shared_net             | "Another branch plays one of its nets too."
+  no_way                 | "No way was found that keeps every other note."
 }
 
 // What has to be true for `busy_net`.

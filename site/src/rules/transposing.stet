@@ -2,7 +2,7 @@
 import ./plan { Plan, carry_out, checked, fulfills, plan_from }
 import ./promises { is_recut_in_place, keeps_the_rest, plays, sounds }
 import ./rehanging { full_breadth }
-import ./rewrite_refusal { Obstacle, shares_a_net }
+import ./rewrite_refusal { RewriteRefusal, shares_a_net }
 import ./score { Score }
 import ./sliding { slide_nets }
 import ./tuning { highest_pitch }
@@ -14,7 +14,7 @@ pub fn stays_in_scale(score: Score, branch: Size, steps: Int) -> Bool {
 }
 
 // `steps` is negative to go down.
-pub fn transposed(score: Score, branch: Size, steps: Int) -> Score fails Obstacle {
+pub fn transposed(score: Score, branch: Size, steps: Int) -> Score fails RewriteRefusal {
   require branch < score.flights.size and stays_in_scale(score, branch, steps)
   spec was = score.flights[branch].bounces
 
@@ -41,8 +41,8 @@ pub fn transposed(score: Score, branch: Size, steps: Int) -> Score fails Obstacl
 
   claim if succeeds { result.grove.is_valid() }
   claim if succeeds { not shares_a_net(score, branch) }
-  claim if fails obstacle {
-    obstacle == if shares_a_net(score, branch) { :shared_net } else { :no_way }
+  claim if fails refusal {
+    refusal == if shares_a_net(score, branch) { :shared_net } else { :no_way }
   }
 
   var plan = plan_from(score, branch, 0, 0)
@@ -53,12 +53,13 @@ pub fn transposed(score: Score, branch: Size, steps: Int) -> Score fails Obstacl
         and plan.grove.nets[i].pitch == net.pitch + if plays(was[..at], i) { steps } else { 0 }
     }
 
-    if not plan.is_loose[bounce.net] { fail Obstacle.shared_net }
+    if not plan.is_loose[bounce.net] { fail RewriteRefusal.shared_net }
     plan.grove.nets[bounce.net].pitch = score.grove.nets[bounce.net].pitch + steps
   }
 
   if checked(score, plan, plan.grove.nets) is some(in_place) { return in_place }
-  var found = slid(score, plan) else carry_out(score, plan, full_breadth) else fail Obstacle.no_way
+  var found =
+    slid(score, plan) else carry_out(score, plan, full_breadth) else fail RewriteRefusal.no_way
   while with_a_net_put_back(score, plan, found) is some(nearer) {
     invariant found.grove.is_valid() and fulfills(found, plan, score)
 

@@ -105,13 +105,13 @@ test "a net through a tip still plays as each olive drops" {
 test "a lane isn't transposed if another branch plays one of its nets" {
   var duet = grove_with([net_at(300, 250, tilt: 45), net_at(460, 310, pitch: 5)])
   duet.branches.push(Branch { x: 500, y: 100, variety: :picual })
-  expect transposed(Score(duet), each(0, 1), each(-1, 1)) fails Obstacle.shared_net
+  expect transposed(Score(duet), each(0, 1), each(-1, 1)) fails RewriteRefusal.shared_net
 }
 
 test "there's no way if a net has no room between two other branches' paths" {
   var trio = grove_with([net_at(300, 250)])
   for x in [245, 355] { trio.branches.push(Branch { x, y: 100, variety: :picual }) }
-  expect transposed(Score(trio), 0, -2) fails Obstacle.no_way
+  expect transposed(Score(trio), 0, -2) fails RewriteRefusal.no_way
 }
 
 test "in any grove, transposing keeps every time, and moves no net that could stay" (

@@ -4,8 +4,8 @@ import ../rules/composing { erased, moved, retuned, starting_pitch, written }
 import ../rules/fit { fit, open_ticks }
 import ../rules/grove { Grove, Net }
 import ../rules/meter { LoopTick, steps_per_tick }
-import ../rules/move_refusal { Refusal }
-import ../rules/rewrite_refusal { Obstacle }
+import ../rules/move_refusal { MoveRefusal }
+import ../rules/rewrite_refusal { RewriteRefusal }
 import ../rules/score { Note, Score }
 import ../rules/snapping { snapped }
 import ../rules/transposing { transposed }
@@ -41,7 +41,11 @@ pub fn Wish.branch(self) -> Size {
 data Request { wish: Wish, revision: Int }
 
 // A score that merely fits may have changed the later notes.
-pub type Outcome = keeps_tune(Score) | fits(Score) | refused(Refusal) | blocked(Obstacle)
+pub type Outcome =
+  | keeps_tune(Score)
+  | fits(Score)
+  | move_refused(MoveRefusal)
+  | rewrite_refused(RewriteRefusal)
 
 pub var keeps_later_notes = true
 
@@ -62,7 +66,7 @@ pub live wish = if @is_standing { @latest?.wish } else { none }
 pub live held = @wish?.note()
 pub live is_snap = @wish is some(:snap(_, _))
 pub live openings = @held.map(note => open_ticks(@current, note.branch, note.bounce)) else []
-pub live outcome = outcome_of(@wish) catch obstacle { some(Outcome.blocked(obstacle)) }
+pub live outcome = outcome_of(@wish) catch refusal { some(Outcome.rewrite_refused(refusal)) }
 
 pub live proposed: Score? = if @outcome is some(:keeps_tune(score) | :fits(score)) {
   score
@@ -76,7 +80,7 @@ pub live new_net: Net? = @proposed?.grove.nets.get(@current.grove.nets.size)
 pub var is_auditioning = false
 pub live sounding = if @is_auditioning and @proposed is some(score) { score } else { editor.score }
 
-fn outcome_of(wish: Wish?) -> Outcome? fails Obstacle {
+fn outcome_of(wish: Wish?) -> Outcome? fails RewriteRefusal {
   match try wish {
     :hold(_) | :transpose(_, 0) => none
     :move(note, tick) => outcome_of_move(note, tick)
@@ -93,7 +97,10 @@ fn outcome_of_move(note: Note, tick: Int) -> Outcome {
     return :keeps_tune(kept)
   }
 
-  score = fit(@current, note.branch, note.bounce, tick) catch refusal { return :refused(refusal) }
+  score = fit(@current, note.branch, note.bounce, tick) catch refusal {
+    return :move_refused(refusal)
+  }
+
   :fits(score)
 }
 

@@ -2,7 +2,7 @@
 import ../rules/geometry { Point }
 import ../rules/grove { Net }
 import ../rules/meter { steps_per_tick }
-import ../rules/move_refusal { Refusal }
+import ../rules/move_refusal { MoveRefusal }
 import ../rules/plan { impacts }
 import ../rules/score { Note, Score }
 import ../state/editor
@@ -16,10 +16,10 @@ pub view Preview() {
 
   match proposal.outcome {
     some(:keeps_tune(score) | :fits(score)) => <Fitted branch={wish.branch()} score={score}/>
-    some(:refused(refusal)) => if proposal.held is some(note) {
+    some(:move_refused(refusal)) => if proposal.held is some(note) {
       <Refused note={note} refusal={refusal}/>
     }
-    some(:blocked(_)) | none => {}
+    some(:rewrite_refused(_)) | none => {}
   }
 }
 
@@ -29,8 +29,8 @@ pub fn supersedes(index: Size) -> Bool {
     // While a proposal is heard, the grove has its nets already.
     some(:keeps_tune(score) | :fits(score)) => not proposal.is_auditioning
       and proposal.proposed_index(index).map(it => score.grove.nets[it]) != editor.grove.nets[index]
-    some(:refused(refusal)) => refusal.net is not none and proposal.held?.net == index
-    some(:blocked(_)) | none => false
+    some(:move_refused(refusal)) => refusal.net is not none and proposal.held?.net == index
+    some(:rewrite_refused(_)) | none => false
   }
 }
 
@@ -61,7 +61,7 @@ view Fitted(branch: Size, score: Score) {
   </g>
 }
 
-view Refused(note: Note, refusal: Refusal) {
+view Refused(note: Note, refusal: MoveRefusal) {
   <g class="preview refused">
     if refusal.net is some(net) { <SlidNet index={note.net} net={net}/> }
     if refusal.clash is some(at) { <Cross at={at}/> }

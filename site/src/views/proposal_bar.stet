@@ -156,13 +156,13 @@ view Verdict(wish: Wish, outcome: Outcome) {
       }
       if proposal.held is some(note) { <LaterBounces note={note} fitted={score}/> }
     }
-    :refused(refusal) => {
+    :move_refused(refusal) => {
       <strong class="refusal">{denial}</strong>
       <p>{refusal.reason.words}</p>
     }
-    :blocked(obstacle) => {
+    :rewrite_refused(refusal) => {
       <strong class="refusal">{denial}</strong>
-      <p>{obstacle.words}</p>
+      <p>{refusal.words}</p>
     }
   }
 }

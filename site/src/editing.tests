@@ -77,7 +77,7 @@ test "Hang a net hangs one in the grove that the page opens with" {
   expect tab.count(css(".net")) == 12 and tab.count(css("#net-11.selected")) == 1
 }
 
-test "Snap to ticks fits each stray bounce" {
+test "Snap to ticks fits each hollow bounce" {
   tab = open_grove(stairs())
   tab.click(css(".lane .name"))
   tab.click("Snap to ticks")
@@ -103,7 +103,7 @@ test "Snap to ticks owns up to the bounces that it can't fit" {
   tab.click(css(".lane .name"))
   tab.click("Snap to ticks")
   tab.click("Accept")
-  expect tab.has_text(css(".toast"), "{tab.count(css(".loose"))} bounces couldn't be snapped.")
+  expect tab.has_text(css(".toast"), "{tab.count(css(".hollow"))} bounces couldn't be snapped.")
 }
 
 test "Snap to ticks proposes nothing if no bounce can be snapped" {

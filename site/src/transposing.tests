@@ -62,7 +62,7 @@ test "a press past the top of the scale leaves the earlier presses standing" {
   expect melody(tab, lane: "arbequina") == "A5 4½, G5 6, C6 8"
 }
 
-type Step = past_bottom | past_top | dismiss | short_pause | long_pause
+type Act = past_bottom | past_top | dismiss | short_pause | long_pause
 
 fn press_past_end(tab: BrowserTab, lane: Str, key: Str, notice: Str) {
   tab.press_in(css(".{lane} button.note:nth-of-type(1)"), key)
@@ -71,7 +71,7 @@ fn press_past_end(tab: BrowserTab, lane: Str, key: Str, notice: Str) {
 }
 
 test "each press past the scale's end is answered, and no notice ever shows twice" (
-  steps: [Step; 6],
+  acts: [Act; 6],
 ) {
   set_time_limit(120s)
   tab = open_tab("/")
@@ -79,8 +79,8 @@ test "each press past the scale's end is answered, and no notice ever shows twic
   top = "The scale ends at C6, so Arbequina can't go any higher."
   tab.focus("G5 on beat 8")
   for _ in 0..2 { tab.press("shift+up") }
-  for step in steps {
-    match step {
+  for act in acts {
+    match act {
       :past_bottom => press_past_end(tab, "kalamata", "shift+down", bottom)
       :past_top => press_past_end(tab, "arbequina", "shift+up", top)
       :dismiss => if not notices(tab).is_empty() { tab.click(css(".toast:first-child button")) }
@@ -135,7 +135,7 @@ test "hollow notes keep their exact times, and a silent net is left alone" {
   drag(tab, (745, 200), (855, 200))
   before = Score(saved_grove(tab))
   expect before.grove.nets == [net_at(300, 250, pitch: 8), net_at(800, 200, pitch: 8)]
-  expect tab.count(css(".note.loose")) > 16
+  expect tab.count(css(".note.hollow")) > 16
   transpose(tab, "kalamata", "up")
   tab.click("Accept")
   after = Score(saved_grove(tab))

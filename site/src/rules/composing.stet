@@ -134,7 +134,7 @@ fn written_at(score: Score, branch: Size, age: Int, pitch: Pitch?, share: Size) 
   var plan = plan_from(score, branch, bounce, age)
   plan.cues.insert(bounce, Cue { step: age, net: score.grove.nets.size, at: olive.at, force })
   plan.grove.nets.push(net)
-  plan.is_loose.push(true)
+  plan.may_move.push(true)
   carry_out(score, plan, share)
 }
 
@@ -240,7 +240,7 @@ pub fn erased(score: Score, branch: Size, bounce: Size) -> Score fails RewriteRe
   plan.is_pivoted = bounce > 0
   net = plan.cues.remove(bounce).net
   _ = plan.grove.nets.remove(net)
-  _ = plan.is_loose.remove(net)
+  _ = plan.may_move.remove(net)
   for edit cue in plan.cues {
     if cue.net > net { cue.net -= 1 }
   }

@@ -12,10 +12,10 @@ fn heard(score: Score, branch: Size) -> List<(Int, Int)> {
 // alone plays, and not before the bounce `first`.
 fn expect_the_rest_kept(before: Score, after: Score, branch: Size, first: Size, parting: Int) {
   expect after.grove.is_valid()
-  var loose = before.flights[branch].bounces.map(bounce => bounce.net)
+  var movable = before.flights[branch].bounces.map(bounce => bounce.net)
   for other, was in before.flights {
     kept = if other == branch { was.bounces[..first] } else { was.bounces[..] }
-    loose.retain(net => kept.all(bounce => bounce.net != net))
+    movable.retain(net => kept.all(bounce => bounce.net != net))
     if other == branch {
       expect after.flights[other].path[..parting + 1] == was.path[..parting + 1]
     } else {
@@ -23,7 +23,7 @@ fn expect_the_rest_kept(before: Score, after: Score, branch: Size, first: Size, 
     }
   }
 
-  for i, net in before.grove.nets { expect loose.has(i) or after.grove.nets.has(net) }
+  for i, net in before.grove.nets { expect movable.has(i) or after.grove.nets.has(net) }
 }
 
 fn checked_move(score: Score, branch: Size, bounce: Size, tick: Int) -> Score? {

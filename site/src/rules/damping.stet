@@ -6,21 +6,24 @@ import ./score { Note }
 const most_ringing = 24
 
 // `ringing` is the number of steps from the note's start until it's damped.
-pub data Cue { note: Note, ringing: Int }
+pub data DampedNote { note: Note, ringing: Int }
 
 // The loop's notes, in the order that they start.
-pub fn cues_for(notes: [Note]) -> List<Cue> {
+pub fn with_damping(notes: [Note]) -> List<DampedNote> {
   // However crowded they are, no note is left out or changed.
-  claim is_permutation(result.map(cue => cue.note), notes)
+  claim is_permutation(result.map(damped => damped.note), notes)
 
   // A note is never damped before it starts, and outside a crowd it has a whole loop to ring.
-  claim every cue in result { cue.ringing >= 0 }
+  claim every damped in result { damped.ringing >= 0 }
   claim if notes.size <= most_ringing {
-    every cue in result { cue.ringing >= steps_per_loop }
+    every damped in result { damped.ringing >= steps_per_loop }
   }
 
   ordered = notes.sorted_by(note => note.step())
-  List.filled_by(ordered.size, i => Cue { note: ordered[i], ringing: ringing_of(ordered, i) })
+  List.filled_by(ordered.size, i => DampedNote {
+    note: ordered[i],
+    ringing: ringing_of(ordered, i),
+  })
 }
 
 fn ringing_of(ordered: [Note], index: Size) -> Int {

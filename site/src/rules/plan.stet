@@ -14,7 +14,7 @@ pub data Plan {
   // The grove with just the note's own net edited.
   grove: Grove,
   // Whether each of its nets may be slid and tilted.
-  is_loose: List<Bool>,
+  may_move: List<Bool>,
   branch: Size,
   // There's one for each bounce of the new flight.
   cues: List<Cue>,
@@ -26,11 +26,11 @@ pub data Plan {
   parting: Int,
 }
 
-// A plan to play the tune as it is, in which the nets are loose from this bounce on.
+// A plan to play the tune as it is, in which the nets may move from this bounce on.
 pub fn plan_from(score: Score, branch: Size, settled: Size, parting: Int) -> Plan {
   Plan {
     grove: score.grove,
-    is_loose: List.filled_by(score.grove.nets.size, net => may_rehang(score, branch, settled, net)),
+    may_move: List.filled_by(score.grove.nets.size, net => may_rehang(score, branch, settled, net)),
     branch,
     cues: score.flights[branch].bounces.map(it => Cue {
       step: it.step,
@@ -63,7 +63,7 @@ pub spec fn fulfills(after: Score, plan: Plan, before: Score) -> Bool {
     and after.grove.nets.size == plan.grove.nets.size
     and every i, was in plan.grove.nets {
       after.grove.nets[i].pitch == was.pitch
-        and (after.grove.nets[i] == was or plan.is_loose.get(i) == true)
+        and (after.grove.nets[i] == was or plan.may_move.get(i) == true)
     }
 }
 
@@ -96,7 +96,7 @@ pub fn checked(score: Score, plan: Plan, nets: [Net]) -> Score? {
     }
   }
 
-  if not moves_only_loose_nets(plan, nets) { return none }
+  if not moves_only_what_may_move(plan, nets) { return none }
   tried = Score(Grove { ..score.grove, nets })
   is_faithful = tried.grove.is_valid()
     and follows_cues(tried.flights[plan.branch], plan.cues)
@@ -105,15 +105,15 @@ pub fn checked(score: Score, plan: Plan, nets: [Net]) -> Score? {
   if is_faithful { tried } else { none }
 }
 
-fn moves_only_loose_nets(plan: Plan, nets: [Net]) -> Bool {
+fn moves_only_what_may_move(plan: Plan, nets: [Net]) -> Bool {
   claim result
     == (nets.size == plan.grove.nets.size and every i, was in plan.grove.nets {
-      nets[i].pitch == was.pitch and (nets[i] == was or plan.is_loose.get(i) == true)
+      nets[i].pitch == was.pitch and (nets[i] == was or plan.may_move.get(i) == true)
     })
 
   if nets.size != plan.grove.nets.size { return false }
   for i, was in plan.grove.nets {
-    if nets[i].pitch != was.pitch or (nets[i] != was and not plan.is_loose[i]) { return false }
+    if nets[i].pitch != was.pitch or (nets[i] != was and not plan.may_move[i]) { return false }
   }
 
   true

@@ -68,7 +68,7 @@ fn first_way(score: Score, plan: Plan) -> Way? {
 
   var cords = List<Segment?>()
   for i, net in plan.grove.nets {
-    cords.push(if plan.is_loose[i] { none } else { net.cord() })
+    cords.push(if plan.may_move[i] { none } else { net.cord() })
   }
 
   approach = try open_arc(olive, plan.cues, plan.settled, cords)
@@ -164,7 +164,7 @@ fn take_turn(way: Way, turn: Turn, plan: Plan, bounce: Size) -> Way? {
     places = if plan.is_pivoted and bounce == plan.settled {
       pivots_for(way.nets[index], turn.tilt, stride)
     } else {
-      places_for(way.nets[index], turn.tilt, stride)
+      places_on_stride(way.nets[index], turn.tilt, stride)
     }
 
     try cheapest_place(way, index, places, onward)
@@ -186,7 +186,7 @@ fn take_turn(way: Way, turn: Turn, plan: Plan, bounce: Size) -> Way? {
 }
 
 // The net where it is, as near to there as the stride allows, and then struck all along its length.
-fn places_for(net: Net, tilt: Tilt, stride: Segment) -> List<Net> {
+fn places_on_stride(net: Net, tilt: Tilt, stride: Segment) -> List<Net> {
   tilted = Net { ..net, tilt }
   direction = tilted.cord().span()
   reach = length_of(net.pitch) * pixel / 2 - knot_room

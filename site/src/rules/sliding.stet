@@ -20,7 +20,7 @@ pub fn slide_nets(score: Score, plan: Plan) -> List<Net>? {
   course = course_of(score, plan)
   var nets = plan.grove.nets
   for index, net in plan.grove.nets {
-    if plan.is_loose[index] and not course.suits(net, index) {
+    if plan.may_move[index] and not course.suits(net, index) {
       nets[index] = try best_place(course, nets, index)
     }
   }
@@ -62,7 +62,7 @@ fn best_place(course: Course, nets: [Net], index: Size) -> Net? {
   var others = nets.map(it => it.cord())
   direction = others.remove(index).span()
   reach = direction.length() / 2 - knot_room
-  places_for(net, strides)
+  slides_of(net, strides)
     .filter(place => course.suits(place, index))
     .min_by(
       place => (
@@ -75,7 +75,7 @@ fn best_place(course: Course, nets: [Net], index: Size) -> Net? {
 
 // Each pixel along the net's own line, and along the line beside it that best cuts every stride.
 // A recut cord's ends are rounded afresh, so the olive may have strayed a little from its old path.
-fn places_for(net: Net, strides: [Segment]) -> List<Net> {
+fn slides_of(net: Net, strides: [Segment]) -> List<Net> {
   direction = net.cord().span()
   across = Point { x: direction.y, y: -direction.x }
   var low = Int.min_value(), high = Int.max_value()

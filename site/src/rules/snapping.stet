@@ -1,22 +1,22 @@
-// Snap to ticks, which makes a plain move of each note that falls between two.
+// Snap to ticks, which fits each hollow note. A note is hollow if it falls between two ticks.
 import ./fit { fit }
 import ./flight { Bounce }
 import ./meter { nearest_tick, steps_per_tick }
 import ./promises { differs_by_slides, keeps_net_numbers, keeps_the_rest }
 import ./score { Score }
 
-// Fits each of a branch's stray bounces to a tick beside it. Going in order works because a fit
+// Fits each of a branch's hollow bounces to a tick beside it. Going in order works because a fit
 // leaves earlier bounces alone.
 pub fn snapped(score: Score, branch: Size) -> Score {
   require branch < score.flights.size
-  spec settled = first_stray(score.flights[branch].bounces)
+  spec settled = first_hollow(score.flights[branch].bounces)
 
   // Like a single fit, it leaves alone all that comes earlier, and only slides nets.
   claim keeps_the_rest(score, result, branch, settled, last_step(score, branch, settled))
   claim keeps_net_numbers(score, result, branch, settled)
   claim differs_by_slides(score.grove, result.grove)
 
-  // It doesn't just give up. The first stray bounce ends on a tick, if one beside it is open.
+  // It doesn't just give up. The first hollow bounce ends on a tick, if one beside it is open.
   claim if can_snap(score, branch, settled) { is_snapped(score, result, branch, settled) }
 
   var tidy = score, bounce = 0
@@ -27,7 +27,7 @@ pub fn snapped(score: Score, branch: Size) -> Score {
       is_snapped(score, tidy, branch, settled)
     }
 
-    // No bounce before the first stray one is ever fitted, and each fit keeps those before its own.
+    // No bounce before the first hollow one is fitted, and each fit keeps those before its own.
     invariant keeps_the_rest(score, tidy, branch, settled, last_step(score, branch, settled))
     invariant keeps_net_numbers(score, tidy, branch, settled)
 
@@ -45,10 +45,10 @@ pub fn snapped(score: Score, branch: Size) -> Score {
 
 fn snap_bounce(score: Score, branch: Size, bounce: Size) -> Score? {
   require branch < score.flights.size and bounce < score.flights[branch].bounces.size
-  spec is_stray = score.flights[branch].bounces[bounce].step % steps_per_tick != 0
-  claim if is_stray and can_snap(score, branch, bounce) { result is not none }
+  spec is_hollow = score.flights[branch].bounces[bounce].step % steps_per_tick != 0
+  claim if is_hollow and can_snap(score, branch, bounce) { result is not none }
   claim if result is some(fitted) {
-    is_stray
+    is_hollow
       and differs_by_slides(score.grove, fitted.grove)
       and is_snapped(score, fitted, branch, bounce)
       and keeps_the_rest(score, fitted, branch, bounce, last_step(score, branch, bounce))
@@ -71,11 +71,11 @@ fn snap_bounce(score: Score, branch: Size, bounce: Size) -> Score? {
   none
 }
 
-pub fn stray_count(score: Score, branch: Size) -> Int {
+pub fn hollow_count(score: Score, branch: Size) -> Int {
   score.flights[branch].bounces.count(bounce => bounce.step % steps_per_tick != 0)
 }
 
-spec fn first_stray(bounces: [Bounce]) -> Int {
+spec fn first_hollow(bounces: [Bounce]) -> Int {
   bounces.find_where(bounce => bounce.step % steps_per_tick != 0) else bounces.size
 }
 
@@ -85,8 +85,8 @@ spec fn last_step(score: Score, branch: Int, count: Int) -> Int {
 }
 
 spec fn can_snap(score: Score, branch: Size, bounce: Size) -> Bool {
-  score.flights[branch].bounces.get(bounce) is some(stray) and any tick: Int {
-    (tick * steps_per_tick - stray.step).abs() < steps_per_tick
+  score.flights[branch].bounces.get(bounce) is some(hollow) and any tick: Int {
+    (tick * steps_per_tick - hollow.step).abs() < steps_per_tick
       and fit(score, branch, bounce, tick) succeeds
   }
 }

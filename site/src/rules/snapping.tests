@@ -3,7 +3,7 @@ import ./samples { grove_with, net_at }
 
 fn steps(score: Score) -> List<Int> { score.flights[0].bounces.map(bounce => bounce.step) }
 
-test "each stray bounce is snapped to the nearer tick" {
+test "each hollow bounce is snapped to the nearer tick" {
   stairs = Score(grove_with([net_at(300, 250, tilt: 45), net_at(460, 310, pitch: 5)]))
   expect steps(stairs) == [100, 158]
   expect steps(snapped(stairs, 0)) == [96, 160]

@@ -53,7 +53,7 @@ pub fn transposed(score: Score, branch: Size, steps: Int) -> Score fails Rewrite
         and plan.grove.nets[i].pitch == net.pitch + if plays(was[..at], i) { steps } else { 0 }
     }
 
-    if not plan.is_loose[bounce.net] { fail RewriteRefusal.shared_net }
+    if not plan.may_move[bounce.net] { fail RewriteRefusal.shared_net }
     plan.grove.nets[bounce.net].pitch = score.grove.nets[bounce.net].pitch + steps
   }
 

@@ -3,7 +3,7 @@ import widgets/shortcuts { Command, Listener }
 import ../rules/score { Note }
 import ./editor
 import ./note_edits
-import ./pieces
+import ./piece_edits
 import ./proposal
 
 // Where the focus is. A dialog keeps its keys to itself, but an open menu is just `elsewhere`.
@@ -38,7 +38,7 @@ pub fn press(event: KeyEvent, focus: Focus) {
     // Here it's meant for the net itself, even if one of its notes is held.
     :net => {
       proposal.cancel()
-      if is_shortcut { pieces.remove_selected() }
+      if is_shortcut { piece_edits.remove_selected() }
     }
 
     // A note selects its net too, but Delete is still meant for the note, or for its lane's
@@ -46,7 +46,7 @@ pub fn press(event: KeyEvent, focus: Focus) {
     :elsewhere if not is_shortcut => {}
     :elsewhere if is_held_notes_net_selected() => note_edits.erase()
     :elsewhere if is_transposing() and editor.selected is some(:net(_)) => proposal.cancel()
-    :elsewhere => pieces.remove_selected()
+    :elsewhere => piece_edits.remove_selected()
   }
 }
 

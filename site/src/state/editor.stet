@@ -51,7 +51,7 @@ pub fn discard_draft() { @draft = none }
 pub fn commit(edited: Grove, promises_undo: Bool = false) {
   @draft = none
 
-  // A promise needs a step of its own, even if the same grove is opened again.
+  // A promise needs an entry of its own, even if the same grove is opened again.
   if (edited == @saved and not promises_undo) or has_missed_an_edit() { return }
   @history.record(@saved, promises_undo)
   save(edited)
@@ -65,12 +65,12 @@ pub fn open(other: Grove, promises_undo: Bool) {
 
 pub fn undo() {
   if not @can_undo or has_missed_an_edit() { return }
-  step = @history.undo(@saved) else return
-  if step.crosses_other_tab {
+  entry = @history.undo(@saved) else return
+  if entry.crosses_other_tab {
     toasts.show("Undo set aside another tab's work. Redo returns to it.")
   }
 
-  restore(step.grove)
+  restore(entry.grove)
 }
 
 pub fn redo() {
@@ -91,7 +91,7 @@ fn save(edited: Grove) {
 }
 
 // A tab that was frozen has missed what the others saved meanwhile. If so, it gives way here. This
-// comes before any change to the history, so that a refused Undo doesn't use up its step.
+// comes before any change to the history, so that a refused Undo doesn't use up its entry.
 fn has_missed_an_edit() -> Bool {
   known = copy @saved
   @slot.read_again()

@@ -87,5 +87,5 @@ pub fn snap(branch: Size) {
     return
   }
 
-  notices.report_strays(score, branch)
+  notices.report_hollow_notes(score, branch)
 }

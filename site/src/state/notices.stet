@@ -2,7 +2,7 @@
 import widgets/toasts
 import ../rules/grove { most_nets }
 import ../rules/score { Score }
-import ../rules/snapping { stray_count }
+import ../rules/snapping { hollow_count }
 import ../rules/tuning { Pitch, highest_pitch }
 import ./editor
 
@@ -14,11 +14,11 @@ pub fn explain_missing_net() {
   }
 }
 
-pub fn report_strays(score: Score, branch: Size) {
-  strays = stray_count(score, branch)
-  if strays > 0 {
+pub fn report_hollow_notes(score: Score, branch: Size) {
+  left = hollow_count(score, branch)
+  if left > 0 {
     toasts.show(
-      "{strays.with_noun("bounce", "bounces")} couldn't be snapped. Drag a hollow note to see why."
+      "{left.with_noun("bounce", "bounces")} couldn't be snapped. Drag a hollow note to see why."
     )
   }
 }

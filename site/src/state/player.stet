@@ -1,5 +1,5 @@
 // Runs the loop.
-import ../rules/damping { Cue, cues_for }
+import ../rules/damping { DampedNote, with_damping }
 import ../rules/geometry { pixel }
 import ../rules/grove { Net, Variety, width }
 import ../rules/pace { Pace, next_sounding }
@@ -19,7 +19,7 @@ var pace = Pace { step: 0.0, seconds: 0.0, tempo: 96 }
 var first_unsent_step = 0
 
 live tempo = editor.grove.tempo
-live cues = cues_for(proposal.sounding.notes())
+live damped_notes = with_damping(proposal.sounding.notes())
 
 pub fn toggle() {
   @is_playing = not @is_playing
@@ -53,7 +53,7 @@ task keep_sounding {
 
 fn send_notes(from: Int, to: Int) {
   score = proposal.sounding
-  for Cue { note, ringing } in @cues {
+  for DampedNote { note, ringing } in @damped_notes {
     step = next_sounding(note, from)
     if step >= to { continue }
     loudness = min(0.35 + F64(note.force) / 450.0, 1.0)

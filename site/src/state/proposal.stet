@@ -145,7 +145,7 @@ pub fn audition(is_on: Bool) { @is_auditioning = is_on }
 
 pub fn accept() {
   score = @proposed else return
-  if @is_snap and @held is some(note) { notices.report_strays(score, note.branch) }
+  if @is_snap and @held is some(note) { notices.report_hollow_notes(score, note.branch) }
 
   // Nets are known by their positions, which shift when one is taken down.
   if @wish is some(:erase(_)) { editor.select(none) }

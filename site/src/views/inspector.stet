@@ -2,12 +2,12 @@
 import icons { Icon }
 import ../rules/grove { Branch, Net, most_branches }
 import ../rules/meter { Interval, LoopTick }
-import ../rules/snapping { stray_count }
+import ../rules/snapping { hollow_count }
 import ../rules/tuning { highest_pitch, length_of }
 import ../state/editor { Piece }
 import ../state/legibility
 import ../state/note_edits
-import ../state/pieces
+import ../state/piece_edits
 import ../state/proposal
 import ./slider { Slider }
 import ./wording { beat_name }
@@ -43,7 +43,10 @@ view Introduction() {
       " Move, write, retune or erase a note. See how the nets would be rehung, and then accept or cancel."
     </li>
   </ol>
-  <button disabled={editor.grove.branches.size == most_branches} on.click={pieces.add_branch()}>
+  <button
+    disabled={editor.grove.branches.size == most_branches}
+    on.click={piece_edits.add_branch()}
+  >
     <Icon name={icons.plus}/>"Add a branch"
   </button>
 }
@@ -77,7 +80,7 @@ view NetPanel(index: Size) {
       min="0"
       max={highest_pitch}
       value={net.pitch}
-      on.input={pieces.adjust_net(index, Net { ..net, pitch: value })}
+      on.input={piece_edits.adjust_net(index, Net { ..net, pitch: value })}
     />
   </Slider>
   <Slider>
@@ -88,10 +91,12 @@ view NetPanel(index: Size) {
       min="-90"
       max="90"
       value={net.tilt}
-      on.input={pieces.adjust_net(index, Net { ..net, tilt: value })}
+      on.input={piece_edits.adjust_net(index, Net { ..net, tilt: value })}
     />
   </Slider>
-  <button on.click={pieces.remove_selected()}><Icon name={icons.scissors}/>"Take it down"</button>
+  <button on.click={piece_edits.remove_selected()}>
+    <Icon name={icons.scissors}/>"Take it down"
+  </button>
   if variety is none {
     <p>"No olive lands here, so it's silent. Drag it onto a flight path."</p>
   }
@@ -107,7 +112,7 @@ view BranchPanel(index: Size) {
     aria-label="How often it drops"
     value={branch.interval}
     on.change={
-      pieces.adjust_branch(index, Branch { ..branch, interval: value })
+      piece_edits.adjust_branch(index, Branch { ..branch, interval: value })
       editor.keep_draft()
     }
   >
@@ -122,14 +127,14 @@ view BranchPanel(index: Size) {
       min="0"
       max={branch.interval.ticks - 1}
       value={drop_tick}
-      on.input={pieces.adjust_branch(index, Branch { ..branch, drop_tick: value })}
+      on.input={piece_edits.adjust_branch(index, Branch { ..branch, drop_tick: value })}
     />
   </Slider>
   <div class="pair">
-    <button on.click={pieces.hang_net(index)}><Icon name={icons.plus}/>"Hang a net"</button>
+    <button on.click={piece_edits.hang_net(index)}><Icon name={icons.plus}/>"Hang a net"</button>
     <button
       data-tip="Fit each hollow note to a tick beside it"
-      disabled={stray_count(editor.score, index) == 0}
+      disabled={hollow_count(editor.score, index) == 0}
       on.click={
         note_edits.snap(index)
         if proposal.is_snap { Window.focus("accept") }
@@ -150,7 +155,7 @@ view BranchPanel(index: Size) {
       "Transpose down"
     </button>
   </div>
-  <button disabled={editor.grove.branches.size == 1} on.click={pieces.remove_selected()}>
+  <button disabled={editor.grove.branches.size == 1} on.click={piece_edits.remove_selected()}>
     <Icon name={icons.scissors}/>"Prune this branch"
   </button>
 }

@@ -48,7 +48,7 @@
   font-weight: 700;
   transition: box-shadow 0.4s, scale 0.4s;
 }
-.loose { background: var(--well); color: var(--tint); }
+.hollow { background: var(--well); color: var(--tint); }
 .sounding { box-shadow: 0 0 14px 2px var(--tint); scale: 1.12; transition: none; }
 
 /* In a crowded lane, fading every glow would take time that the sound needs. */

@@ -118,7 +118,7 @@ view NoteChip(note: Note, top: F64) {
   <button
     id={note_id(note)}
     class="plain note"
-    class.loose={not @shown.is_on_tick()}
+    class.hollow={not @shown.is_on_tick()}
     class.sounding={@is_sounding and not would_replace(note)}
     class.moving={@is_moving}
     class.refused={@is_moving and proposal.proposed is none}

@@ -4,7 +4,7 @@ import ../rules/meter { steps_per_loop }
 import ../rules/score { Note, Score }
 import ../state/player
 import ./drawing { px }
-import ./pieces { Bough, Fruit, Hammock }
+import ./shapes { Bough, Fruit, Hammock }
 
 // These are in steps.
 const ringing_time = 56.0

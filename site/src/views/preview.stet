@@ -9,7 +9,7 @@ import ../state/editor
 import ../state/proposal
 import ./drawing { px, xy }
 import ./paths { Marks, line_through }
-import ./pieces { Hammock }
+import ./shapes { Hammock }
 
 pub view Preview() {
   wish = proposal.wish else return

@@ -4,7 +4,7 @@ import ../rules/grove { height, width }
 import ../state/deleting
 import ../state/editor
 import ../state/hand
-import ../state/pieces
+import ../state/piece_edits
 import ../state/proposal
 import ./inspector { inspect }
 import ./motion { Olives, RingingNet, RipeningBough }
@@ -70,7 +70,7 @@ view NetPiece(index: Size) {
     on.focus={editor.select(:net(index))}
     on.keydown={
       deleting.press(event, :net)
-      pieces.nudge(:net(index), event)
+      piece_edits.nudge(:net(index), event)
     }
     on.keydown.enter={inspect(:net(index))}
   >
@@ -91,7 +91,7 @@ view BranchPiece(index: Size) {
     role="group"
     aria-label="{branch.variety.label} branch"
     on.focus={editor.select(:branch(index))}
-    on.keydown={pieces.nudge(:branch(index), event)}
+    on.keydown={piece_edits.nudge(:branch(index), event)}
     on.keydown.enter={inspect(:branch(index))}
   >
     <RipeningBough score={editor.score} index={index}/>

@@ -1,7 +1,8 @@
 import json
 import test_tabs { css, open_tab, wait }
 import ./rules/grove { Grove }
-import ./visits { net_names, note_names, open_grove, saved_grove, stairs }
+import ./rules/samples { stairs }
+import ./visits { net_names, note_names, open_grove, saved_grove }
 
 with test_tabs
 

@@ -1,8 +1,7 @@
 import test_tabs { css, open_tab }
-import ./rules/grove { Branch }
-import ./rules/samples { grove_with, net_at }
+import ./rules/samples { duet, grove_with, net_at, stairs, trampoline }
 import ./sound/speaker { Speaker }
-import ./visits { Ear, net_names, note_names, open_grove, saved_grove, stairs }
+import ./visits { Ear, net_names, note_names, open_grove, saved_grove }
 
 with test_tabs, Speaker = Ear {}
 
@@ -99,7 +98,7 @@ test "Snap to ticks says which note it would lose, and can be canceled" {
 }
 
 test "Snap to ticks owns up to the bounces that it can't fit" {
-  tab = open_grove(grove_with([net_at(300, 250)]))
+  tab = open_grove(trampoline())
   tab.click(css(".lane .name"))
   tab.click("Snap to ticks")
   tab.click("Accept")
@@ -107,9 +106,7 @@ test "Snap to ticks owns up to the bounces that it can't fit" {
 }
 
 test "Snap to ticks proposes nothing if no bounce can be snapped" {
-  var shared = grove_with([net_at(300, 250, tilt: 45)])
-  shared.branches.push(Branch { x: 310, y: 100, variety: :picual })
-  tab = open_grove(shared)
+  tab = open_grove(duet())
   tab.click(css(".kalamata .name"))
   tab.click("Snap to ticks")
   expect tab.has_text(css(".toast"), "1 bounce couldn't be snapped.")

@@ -1,6 +1,5 @@
 import test_tabs { css, open_tab }
-import ./rules/grove { Branch }
-import ./rules/samples { grove_with, net_at }
+import ./rules/samples { duet }
 import ./rules/tunes { presets }
 import ./sound/speaker { Speaker }
 import ./visits { Ear, expect_same_backing, melody, message, open_grove, saved_grove }
@@ -68,16 +67,14 @@ test "a note isn't erased if the olive would land before the next" {
 }
 
 test "a net that two branches play is only retuned or taken down by hand" {
-  var duet = grove_with([net_at(300, 250, tilt: 45)])
-  duet.branches.push(Branch { x: 310, y: 100, variety: :picual })
-  tab = open_grove(duet)
+  tab = open_grove(duet())
   tab.press_in(css(".kalamata button.note"), "up")
   expect message(tab) == "A4 can't be retuned to C5. Its net plays another bounce too."
   expect tab.is_disabled("Accept")
   tab.press("delete")
   tab.press("enter")
   expect message(tab) == "A4 can't be erased. Its net plays another bounce too."
-  expect tab.is_disabled("Accept") and saved_grove(tab) == duet
+  expect tab.is_disabled("Accept") and saved_grove(tab) == duet()
   tab.press_in(css(".net"), "delete")
   expect saved_grove(tab).nets.is_empty()
 }

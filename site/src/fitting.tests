@@ -1,10 +1,8 @@
-import test_tabs { BrowserTab, css, role }
-import ./rules/grove { Branch, Grove, TipX }
-import ./rules/samples { grove_with, net_at }
+import test_tabs { css }
+import ./rules/grove { Grove }
+import ./rules/samples { grove_with, net_at, ramp, stairs, steep, trampoline, with_branch_at }
 import ./sound/speaker { Speaker }
-import ./visits {
-  Ear, drag_to, hold_at, message, note_names, open_grove, saved_grove, stairs, track, x_of,
-}
+import ./visits { Ear, drag_to, hold_at, message, note_names, open_grove, saved_grove, track, x_of }
 
 with test_tabs, Speaker = Ear {}
 
@@ -73,14 +71,13 @@ test "a note that's brought back to its own tick leaves nothing to accept" {
 }
 
 test "a move that would block an earlier arc is refused, and the clash is marked" {
-  steep = grove_with([net_at(300, 400, tilt: 10), net_at(600, 400, pitch: 0)])
-  tab = open_grove(steep)
+  tab = open_grove(steep())
   drag_to(tab, css(".note", text: "C3"), 12)
   expect message(tab) == "C3 can't move to beat 4. The net would block an earlier arc."
   expect (tab.attribute(css(".clash"), "transform") else "").starts_with("translate(300 ")
   expect tab.is_disabled("Accept")
   tab.press("enter")
-  expect saved_grove(tab) == steep
+  expect saved_grove(tab) == steep()
 }
 
 // Moves the last note of the first lane with an arrow key, and reads why it can't go there.
@@ -94,16 +91,10 @@ fn reason_given(grove: Grove, key: Str, presses: Int) -> Text {
   reason
 }
 
-fn with_branch_at(take grove: Grove, x: TipX) -> Grove {
-  grove.branches.push(Branch { x, y: 100, variety: :picual })
-  grove
-}
-
 test "each kind of refusal is explained in its own words" {
-  ramp = grove_with([net_at(300, 250, tilt: 45)])
-  expect reason_given(ramp, "left", 7) == "The olive hasn't dropped yet."
-  expect reason_given(ramp, "right", 4) == "There's no room for the net there."
-  expect reason_given(ramp, "right", 5) == "The olive is gone by then."
+  expect reason_given(ramp(), "left", 7) == "The olive hasn't dropped yet."
+  expect reason_given(ramp(), "right", 4) == "There's no room for the net there."
+  expect reason_given(ramp(), "right", 5) == "The olive is gone by then."
   expect reason_given(stairs(), "left", 4) == "That isn't after the olive's previous bounce."
 
   stacked = grove_with([net_at(300, 250, tilt: 45), net_at(300, 330)])
@@ -112,11 +103,10 @@ test "each kind of refusal is explained in its own words" {
   shelf = grove_with([net_at(300, 250, tilt: 40), net_at(480, 310, tilt: 12)])
   expect reason_given(shelf, "left", 3) == "The olive would only graze the net."
 
-  steep = grove_with([net_at(300, 400, tilt: 10), net_at(600, 400, pitch: 0)])
-  expect reason_given(steep, "left", 6) == "The net would cross this arc sooner, before that tick."
+  expect reason_given(steep(), "left", 6)
+    == "The net would cross this arc sooner, before that tick."
 
-  trampoline = grove_with([net_at(300, 250)])
-  expect reason_given(trampoline, "left", 1)
+  expect reason_given(trampoline(), "left", 1)
     == "This net also plays an earlier bounce, which has to stay."
 
   narrow = grove_with([net_at(300, 250, tilt: 45), net_at(430, 290, pitch: 15)])

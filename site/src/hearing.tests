@@ -1,7 +1,8 @@
 import test_tabs { BrowserTab, css, wait }
 import ./rules/grove { Branch, Grove }
+import ./rules/samples { stairs }
 import ./sound/speaker { Speaker, Strike, now }
-import ./visits { Ear, net_names, open_grove, stairs }
+import ./visits { Ear, net_names, open_grove }
 
 with test_tabs, Speaker = Ear {}
 
@@ -113,9 +114,9 @@ test "a proposal is still heard after a change of tempo, at the new tempo" {
 }
 
 test "two branches sound one net at the same pitch, each in its own tone" {
-  var duet = stairs()
-  duet.branches.push(Branch { ..duet.branches[0], variety: :picual, drop_tick: 2 })
-  open_grove(duet).click("Play")
+  var twins = stairs()
+  twins.branches.push(Branch { ..twins.branches[0], variety: :picual, drop_tick: 2 })
+  open_grove(twins).click("Play")
   wait(2s)
   expect pitches() == [440.0, 440.0, 262.0, 262.0]
   expect heard().map(strike => strike.variety) == [:kalamata, :picual, :kalamata, :picual]

@@ -1,6 +1,7 @@
 import test_tabs { css }
+import ./rules/samples { stairs }
 import ./sound/speaker { Speaker }
-import ./visits { Ear, drag, net_names, note_names, open_grove, pull, saved_grove, stairs }
+import ./visits { Ear, drag, net_names, note_names, open_grove, pull, saved_grove }
 
 with test_tabs, Speaker = Ear {}
 

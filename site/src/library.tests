@@ -1,6 +1,7 @@
 import test_tabs { BrowserTab, css, open_tab, role }
+import ./rules/samples { stairs }
 import ./rules/tunes { presets }
-import ./visits { net_names, open_grove, open_laptop, saved_grove, stairs }
+import ./visits { net_names, open_grove, open_laptop, saved_grove }
 
 with test_tabs
 

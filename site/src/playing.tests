@@ -1,7 +1,8 @@
 import test_tabs { BrowserTab, css, wait }
 import ./rules/grove { Grove }
+import ./rules/samples { stairs }
 import ./sound/speaker { Speaker }
-import ./visits { Ear, open_grove, stairs }
+import ./visits { Ear, open_grove }
 
 with test_tabs, Speaker = Ear {}
 

@@ -2,11 +2,11 @@
 import json
 import test_tabs { BrowserTab, css }
 import ./hands { Hand, is_within, open_window }
-import ./rules/grove { Branch, Grove }
-import ./rules/samples { grove_with, net_at }
+import ./rules/grove { Grove }
+import ./rules/samples { grove_with, net_at, stairs, trio }
 import ./rules/tunes { presets }
 import ./sound/speaker { Speaker }
-import ./visits { Ear, stairs }
+import ./visits { Ear }
 
 with test_tabs, Speaker = Ear {}
 
@@ -112,9 +112,7 @@ test "the longest proposals and refusals show whole, in windows of every width" 
   expect tab.is_visible("Erase C4 near beat 3½?")
   expect_readable(hand, 6)
 
-  var trio = grove_with([net_at(300, 250)])
-  for x in [245, 355] { trio.branches.push(Branch { x, y: 100, variety: :picual }) }
-  press_on_note(tab, trio, 1, ["shift+down", "shift+down"])
+  press_on_note(tab, trio(), 1, ["shift+down", "shift+down"])
   expect tab.is_visible("Kalamata can't be transposed down 2 steps.")
   expect_readable(hand, 2)
 

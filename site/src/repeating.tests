@@ -2,8 +2,7 @@
 import json
 import test_tabs { css, wait }
 import ./hands { Hand, is_within, open_window, scroll_page }
-import ./rules/grove { Branch }
-import ./rules/samples { grove_with, net_at }
+import ./rules/samples { trio }
 import ./sound/speaker { Speaker }
 import ./visits { Ear, melody, notices }
 
@@ -160,9 +159,7 @@ test "wherever Higher and Lower are in any window, they stay there and the quest
 test "wherever the Transpose buttons are in any window, they stay there and the verdict shows" {
   set_time_limit(120s)
   hand = open_any_window()
-  var trio = grove_with([net_at(300, 250)])
-  for x in [240, 360] { trio.branches.push(Branch { x, y: 100, variety: :picual }) }
-  hand.tab.store(:local, "grove", json.encode(trio))
+  hand.tab.store(:local, "grove", json.encode(trio(left: 240, right: 360)))
   hand.tap(css(".kalamata .name"))
   kept = "Every note keeps its time."
   refusal =

@@ -1,8 +1,8 @@
 // Reads back the drawings that a player steers by.
 import test_tabs { BrowserTab, css, open_tab }
 import ./rules/grove { Branch }
-import ./rules/samples { grove_with, net_at }
-import ./visits { drag_to, open_grove, pull, stairs }
+import ./rules/samples { grove_with, net_at, ramp, stairs, steep, trampoline }
+import ./visits { drag_to, open_grove, pull }
 
 with test_tabs
 
@@ -49,8 +49,7 @@ test "the previewed arc has the tick marks that it will have once it's accepted"
 }
 
 test "nets are drawn at their own lengths and tilts, and paths from their own branches" {
-  var pair = stairs()
-  pair.nets.truncate(1)
+  var pair = ramp()
   pair.branches.push(Branch { x: 900, y: 60, variety: :picual })
   tab = open_grove(pair)
   expect outline(tab, ".cord") == "M-50 0Q0 0 50 0"
@@ -78,7 +77,7 @@ test "a lane shows each step of its melody" {
 }
 
 test "no note hides another in a crowded lane, on a desktop or a phone" {
-  var crowd = grove_with([net_at(300, 250)])
+  var crowd = trampoline()
   crowd.branches[0].interval = :one_beat
   tab = open_grove(crowd)
   tab.resize(each(1280, 390), 800)
@@ -122,7 +121,7 @@ test "a net that's drawn anew in a preview shows only its new name, until that's
 }
 
 test "a net whose move is refused shows its name only where it was tried" {
-  tab = open_grove(grove_with([net_at(300, 400, tilt: 10), net_at(600, 400, pitch: 0)]))
+  tab = open_grove(steep())
   drag_to(tab, css(".note", text: "C3"), 12)
   expect names_of(tab, ".net") == "A4" and names_of(tab, ".preview.refused") == "C3"
 }

@@ -1,8 +1,8 @@
 import test_tabs { BrowserTab, css }
 import ./rules/grove { Branch, Grove }
-import ./rules/samples { net_at }
+import ./rules/samples { net_at, stairs }
 import ./sound/speaker { Speaker }
-import ./visits { Ear, open_grove, saved_grove, stairs }
+import ./visits { Ear, open_grove, saved_grove }
 
 with test_tabs, Speaker = Ear {}
 

@@ -1,9 +1,8 @@
 import json
 import test_tabs { css }
-import ./rules/grove { Grove }
-import ./rules/samples { grove_with, net_at }
+import ./rules/samples { grove_with, net_at, stairs }
 import ./sound/speaker { Speaker }
-import ./visits { Ear, drag, net_names, note_names, open_grove, pull, saved_grove, stairs }
+import ./visits { Ear, drag, net_names, note_names, open_grove, pull, saved_grove }
 
 with test_tabs, Speaker = Ear {}
 

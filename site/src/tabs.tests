@@ -2,9 +2,9 @@
 import json
 import test_tabs { BrowserTab, css }
 import ./rules/grove { Grove }
-import ./rules/samples { grove_with }
+import ./rules/samples { grove_with, stairs }
 import ./sound/speaker { Speaker }
-import ./visits { Ear, drag, open_grove, saved_grove, stairs }
+import ./visits { Ear, drag, open_grove, saved_grove }
 
 with test_tabs, Speaker = Ear {}
 

@@ -1,6 +1,6 @@
 import test_tabs { BrowserTab, css, open_tab, wait }
-import ./rules/grove { Branch, Net }
-import ./rules/samples { Placement, grove_with, net_at, tangled_grove }
+import ./rules/grove { Net }
+import ./rules/samples { Placement, net_at, tangled_grove, trio }
 import ./rules/score { Score }
 import ./rules/tunes { presets }
 import ./sound/speaker { Speaker }
@@ -112,13 +112,11 @@ test "Cancel, another edit or coming back leaves nothing to accept, and the coun
 }
 
 test "a transposition that can't be done says why, and can't be accepted" {
-  (neighbors, reason) = each(
-    ([310, 900], "Another branch plays one of its nets too."),
-    ([245, 355], "No way was found that keeps every other note."),
+  (grove, reason) = each(
+    (trio(left: 310, right: 900), "Another branch plays one of its nets too."),
+    (trio(), "No way was found that keeps every other note."),
   )
-  var trio = grove_with([net_at(300, 250)])
-  for x in neighbors { trio.branches.push(Branch { x, y: 100, variety: :picual }) }
-  tab = open_grove(trio)
+  tab = open_grove(grove)
   transpose(tab, "kalamata", "down", presses: 2)
   expect message(tab) == "Kalamata can't be transposed down 2 steps. {reason}"
   expect tab.is_disabled("Accept") and tab.count(css("button.refused")) == 16

@@ -4,9 +4,10 @@ import json
 import random
 import test_tabs { BrowserTab, css, open_tab, wait }
 import ./rules/grove { Grove }
+import ./rules/samples { stairs }
 import ./rules/tunes { presets }
 import ./sound/speaker { Speaker }
-import ./visits { Ear, melody, net_names, open_grove, open_laptop, saved_grove, stairs }
+import ./visits { Ear, melody, net_names, open_grove, open_laptop, saved_grove }
 
 with test_tabs, Speaker = Ear {}
 

@@ -2,7 +2,6 @@
 import json
 import test_tabs { BrowserTab, css, open_blank_tab }
 import ./rules/grove { Grove, read_grove }
-import ./rules/samples { grove_with, net_at }
 import ./sound/speaker { Speaker, Strike }
 
 // This stands in for the synthesizer, and tests read the calls that it gets.
@@ -11,12 +10,6 @@ pub data Ear {}
 pub Ear is Speaker {
   fn wake(self) {}
   fn play(self, _strike: Strike) {}
-}
-
-// Its olive strikes an A4 after 100 steps, and leaves it with a velocity of (277, 23). It has
-// 61.5 pixels to fall from there, which brings it to a C4 at step 158.
-pub fn stairs() -> Grove {
-  grove_with([net_at(300, 250, tilt: 45), net_at(460, 310, pitch: 5)])
 }
 
 pub fn open_grove(grove: Grove) -> BrowserTab {

@@ -1,6 +1,8 @@
-import ./grove { Branch, Grove }
+import ./grove { Grove }
 import ./plan { crossings }
-import ./samples { Placement, grove_with, net_at, tangled_grove }
+import ./samples {
+  Placement, duet, grove_with, net_at, ramp, stairs, stairs_duet, tangled_grove, trampoline,
+}
 import ./tunes { presets }
 
 // The step and pitch of each of a branch's bounces.
@@ -58,13 +60,12 @@ test "in the three tunes, 67 of the 68 short moves keep their later notes" {
 }
 
 test "a move that already keeps the tune slides just one net" {
-  stairs = Score(grove_with([net_at(300, 250, tilt: 45), net_at(460, 310, pitch: 5)]))
-  expect moved(stairs, 0, 1, 12)?.grove == fit(stairs, 0, 1, 12).grove
+  expect moved(Score(stairs()), 0, 1, 12)?.grove == fit(Score(stairs()), 0, 1, 12).grove
 }
 
 test "a hollow note keeps its exact time" {
-  stairs = Score(grove_with([net_at(300, 250, tilt: 45), net_at(460, 310, pitch: 5)]))
-  expect checked_move(stairs, 0, 0, 8).map(it => heard(it, 0)) == some([(128, 9), (158, 5)])
+  expect checked_move(Score(stairs()), 0, 0, 8).map(it => heard(it, 0))
+    == some([(128, 9), (158, 5)])
 }
 
 test "a moved note steers clear of a silent net, and leaves it where it is" {
@@ -74,13 +75,12 @@ test "a moved note steers clear of a silent net, and leaves it where it is" {
 }
 
 test "a later net that another branch plays has to be struck where it hangs" {
-  var duet = grove_with([net_at(300, 250, tilt: 45), net_at(460, 310, pitch: 5)])
-  duet.branches.push(Branch { x: 500, y: 100, variety: :picual })
-  expect checked_move(Score(duet), 0, 0, 2).map(it => it.grove.nets[1]) == duet.nets[1]
+  expect checked_move(Score(stairs_duet()), 0, 0, 2).map(it => it.grove.nets[1])
+    == stairs_duet().nets[1]
 
   // By tick 9, the olive is too far below that net to get back up in time.
-  expect fit(Score(duet), 0, 0, 9) succeeds
-  expect moved(Score(duet), 0, 0, 9) is none
+  expect fit(Score(stairs_duet()), 0, 0, 9) succeeds
+  expect moved(Score(stairs_duet()), 0, 0, 9) is none
 }
 
 test "a note can't pass the next one and keep the order" {
@@ -144,8 +144,7 @@ test "every note of the three tunes can be retuned by a step" {
 }
 
 test "a net that's retuned stays where it is if it can" {
-  ramp = Score(grove_with([net_at(300, 250, tilt: 45)]))
-  expect retuned(ramp, 0, 0, 10).grove.nets == [net_at(300, 250, pitch: 10, tilt: 45)]
+  expect retuned(Score(ramp()), 0, 0, 10).grove.nets == [net_at(300, 250, pitch: 10, tilt: 45)]
 }
 
 test "a net that's struck near its end is slid under the olive when it's shortened" {
@@ -178,9 +177,7 @@ test "most notes of the three tunes can be erased" {
 }
 
 test "a net that plays another bounce can't be retuned or erased" {
-  var duet = grove_with([net_at(300, 250, tilt: 45)])
-  duet.branches.push(Branch { x: 310, y: 100, variety: :picual })
-  score = Score(each(duet, grove_with([net_at(300, 250)])))
+  score = Score(each(duet(), trampoline()))
   expect retuned(score, 0, 0, 10) fails RewriteRefusal.busy_net
   expect erased(score, 0, 0) fails RewriteRefusal.busy_net
 }

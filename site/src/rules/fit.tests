@@ -1,10 +1,7 @@
 import ./geometry { Point, Segment }
 import ./grove { Branch, Grove }
 import ./move_refusal { MoveReason }
-import ./samples { Placement, grove_with, net_at, tangled_grove }
-
-// The olive strikes this at step 100, and flies off to the right.
-fn ramp() -> Net { net_at(300, 250, tilt: 45) }
+import ./samples { Placement, grove_with, net_at, ramp, steep, tangled_grove, trampoline }
 
 fn refusal(grove: Grove, bounce: Size, tick: Int) -> MoveReason? {
   _ = fit(Score(grove), 0, bounce, tick) catch refused { return refused.reason }
@@ -13,7 +10,7 @@ fn refusal(grove: Grove, bounce: Size, tick: Int) -> MoveReason? {
 
 test "a net in open air can be fitted to every tick of the fall" {
   tick = each(1..=9)
-  fitted = fit(Score(grove_with([ramp()])), 0, 0, tick)
+  fitted = fit(Score(ramp()), 0, 0, tick)
   step = tick * 16
   expect fitted.flights[0].bounces[0].step == step
 
@@ -24,22 +21,20 @@ test "a net in open air can be fitted to every tick of the fall" {
 }
 
 test "a bounce can't come before the drop, or after the olive has landed" {
-  expect refusal(grove_with([ramp()]), 0, each(-3, 0)) == :before_drop
-  expect refusal(grove_with([ramp()]), 0, 10) == :no_room
-  expect refusal(grove_with([ramp()]), 0, 11) == :out_of_reach
+  expect refusal(ramp(), 0, each(-3, 0)) == :before_drop
+  expect refusal(ramp(), 0, 10) == :no_room
+  expect refusal(ramp(), 0, 11) == :out_of_reach
 }
 
 test "a bounce can't overtake the one before it" {
-  stairs = grove_with([ramp(), net_at(460, 310)])
-  expect refusal(stairs, 1, 6) == :before_last_bounce
-  expect refusal(stairs, 1, 9) is none
+  two_steps = grove_with(ramp().nets + [net_at(460, 310)])
+  expect refusal(two_steps, 1, 6) == :before_last_bounce
+  expect refusal(two_steps, 1, 9) is none
 }
 
 test "a net can't be slid across the fall that comes before it" {
-  // The olive rebounds steeply, so its second arc stays close to its first.
-  steep = grove_with([net_at(300, 400, tilt: 10), net_at(600, 400, pitch: 0)])
-  expect refusal(steep, 1, 21) is none
-  _ = fit(Score(steep), 0, 1, 12) catch refused {
+  expect refusal(steep(), 1, 21) is none
+  _ = fit(Score(steep()), 0, 1, 12) catch refused {
     expect refused.reason == :blocks_arc and refused.clash?.x == 300_00
     return
   }
@@ -48,12 +43,11 @@ test "a net can't be slid across the fall that comes before it" {
 }
 
 test "a wide net can't wait just past the top of an arc, where it would be hit on the way up" {
-  steep = grove_with([net_at(300, 400, tilt: 10), net_at(600, 400, pitch: 0)])
-  expect refusal(steep, 1, 17) == :too_soon
+  expect refusal(steep(), 1, 17) == :too_soon
 }
 
 test "a net can't be slid past another" {
-  expect refusal(grove_with([ramp(), net_at(300, 330)]), 0, 9) == :intercepted
+  expect refusal(grove_with(ramp().nets + [net_at(300, 330)]), 0, 9) == :intercepted
 }
 
 test "a net can't go where the arc runs along it" {
@@ -70,13 +64,12 @@ test "a net can't go where a slow olive would slip down it, and strike it late" 
 }
 
 test "a net that's struck twice moves only for the first strike" {
-  trampoline = grove_with([net_at(300, 250)])
-  expect refusal(trampoline, 0, 7) is none
-  expect refusal(trampoline, 1, 18) == :played_earlier
+  expect refusal(trampoline(), 0, 7) is none
+  expect refusal(trampoline(), 1, 18) == :played_earlier
 }
 
 test "another branch's arcs and nets are left alone" {
-  var pair = grove_with([ramp(), net_at(430, 290, pitch: 15)])
+  var pair = grove_with(ramp().nets + [net_at(430, 290, pitch: 15)])
   pair.branches.push(Branch { x: 510, y: 100, variety: :picual })
   expect refusal(pair, 1, 10) is none
   expect refusal(pair, 1, 11) == :blocks_branch
@@ -104,8 +97,9 @@ test "in any grove, a fitted net stays clear of the way that the olive came" (
 }
 
 test "the open ticks end where something is in the way" {
-  expect open_ticks(Score(grove_with([ramp()])), 0, 0) == [1, 2, 3, 4, 5, 6, 7, 8, 9]
-  expect open_ticks(Score(grove_with([ramp(), net_at(300, 330)])), 0, 0) == [1, 2, 3, 4, 5, 6, 7]
+  expect open_ticks(Score(ramp()), 0, 0) == [1, 2, 3, 4, 5, 6, 7, 8, 9]
+  expect open_ticks(Score(grove_with(ramp().nets + [net_at(300, 330)])), 0, 0)
+    == [1, 2, 3, 4, 5, 6, 7]
 }
 
 test "a net through the tip can be slid down the fall" {

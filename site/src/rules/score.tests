@@ -1,9 +1,9 @@
 import ./meter { Interval, LoopTick }
-import ./samples { Placement, grove_with, net_at, tangled_grove }
+import ./samples { Placement, grove_with, ramp, tangled_grove }
 
 // Its olives bounce once, 100 steps after they drop.
 fn one_bounce(interval: Interval, drop_tick: LoopTick) -> Score {
-  var simple = grove_with([net_at(300, 250, tilt: 45)])
+  var simple = ramp()
   simple.branches[0].interval = interval
   simple.branches[0].drop_tick = drop_tick
   Score(simple)

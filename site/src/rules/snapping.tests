@@ -1,12 +1,11 @@
 import ./grove { Branch }
-import ./samples { grove_with, net_at }
+import ./samples { grove_with, net_at, stairs }
 
 fn steps(score: Score) -> List<Int> { score.flights[0].bounces.map(bounce => bounce.step) }
 
 test "each hollow bounce is snapped to the nearer tick" {
-  stairs = Score(grove_with([net_at(300, 250, tilt: 45), net_at(460, 310, pitch: 5)]))
-  expect steps(stairs) == [100, 158]
-  expect steps(snapped(stairs, 0)) == [96, 160]
+  expect steps(Score(stairs())) == [100, 158]
+  expect steps(snapped(Score(stairs()), 0)) == [96, 160]
 }
 
 test "a bounce is snapped to the farther tick if there's no room at the nearer" {
@@ -16,8 +15,8 @@ test "a bounce is snapped to the farther tick if there's no room at the nearer" 
 }
 
 test "a bounce that can't be snapped doesn't hold up the next" {
-  var duet = grove_with([net_at(300, 250, tilt: 45), net_at(460, 310, pitch: 15)])
-  duet.branches.push(Branch { x: 330, y: 200, variety: :picual })
-  expect steps(Score(duet)) == [100, 158]
-  expect steps(snapped(Score(duet), 0)) == [100, 160]
+  var pair = grove_with([net_at(300, 250, tilt: 45), net_at(460, 310, pitch: 15)])
+  pair.branches.push(Branch { x: 330, y: 200, variety: :picual })
+  expect steps(Score(pair)) == [100, 158]
+  expect steps(snapped(Score(pair), 0)) == [100, 160]
 }

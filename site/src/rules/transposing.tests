@@ -1,6 +1,8 @@
-import ./grove { Branch, Grove }
+import ./grove { Grove }
 import ./plan { crossings }
-import ./samples { Placement, grove_with, net_at, tangled_grove }
+import ./samples {
+  Placement, grove_with, net_at, stairs_duet, tangled_grove, trampoline, trio, with_branch_at,
+}
 import ./tunes { presets }
 
 // Every branch strikes the same nets at the same steps, and all but this one keep their paths.
@@ -70,9 +72,9 @@ test "the scale's ends are set by the lane's own highest and lowest notes" {
 
 test "a net that's struck many times is recut once, and slid if the olive would miss it" {
   (x, rehung) = each((300, 0), (345, 1))
-  trampoline = Score(grove_with([net_at(x, 250)]))
-  expect trampoline.flights[0].bounces.size == 16
-  expect checked_transposing(trampoline, 0, 2).1 == rehung
+  score = Score(grove_with([net_at(x, 250)]))
+  expect score.flights[0].bounces.size == 16
+  expect checked_transposing(score, 0, 2).1 == rehung
 }
 
 test "a net that's slid keeps its tilt, and isn't struck at a knot" {
@@ -87,9 +89,8 @@ test "a net that would outgrow the grove is slid back in" {
 }
 
 test "a net that would catch another branch's olives is slid clear of them" {
-  var duet = grove_with([net_at(300, 250)])
-  duet.branches.push(Branch { x: 360, y: 100, variety: :picual })
-  expect checked_transposing(Score(duet), 0, -3).0.grove.nets == [net_at(294, 250, pitch: 6)]
+  score = Score(with_branch_at(trampoline(), 360))
+  expect checked_transposing(score, 0, -3).0.grove.nets == [net_at(294, 250, pitch: 6)]
 }
 
 test "a net keeps its place even if it then crosses another" {
@@ -103,15 +104,11 @@ test "a net through a tip still plays as each olive drops" {
 }
 
 test "a lane isn't transposed if another branch plays one of its nets" {
-  var duet = grove_with([net_at(300, 250, tilt: 45), net_at(460, 310, pitch: 5)])
-  duet.branches.push(Branch { x: 500, y: 100, variety: :picual })
-  expect transposed(Score(duet), each(0, 1), each(-1, 1)) fails RewriteRefusal.shared_net
+  expect transposed(Score(stairs_duet()), each(0, 1), each(-1, 1)) fails RewriteRefusal.shared_net
 }
 
 test "there's no way if a net has no room between two other branches' paths" {
-  var trio = grove_with([net_at(300, 250)])
-  for x in [245, 355] { trio.branches.push(Branch { x, y: 100, variety: :picual }) }
-  expect transposed(Score(trio), 0, -2) fails RewriteRefusal.no_way
+  expect transposed(Score(trio()), 0, -2) fails RewriteRefusal.no_way
 }
 
 test "in any grove, transposing keeps every time, and moves no net that could stay" (

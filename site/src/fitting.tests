@@ -1,8 +1,9 @@
 import test_tabs { css }
+import ./pointing { drag_note, pull_note, track, x_of }
 import ./rules/grove { Grove }
 import ./rules/samples { grove_with, net_at, ramp, stairs, steep, trampoline, with_branch_at }
 import ./sound/speaker { Speaker }
-import ./visits { Ear, drag_to, hold_at, message, note_names, open_grove, saved_grove, track, x_of }
+import ./visits { Ear, message, note_names, open_grove, saved_grove }
 
 with test_tabs, Speaker = Ear {}
 
@@ -11,7 +12,7 @@ const untouched: List<Text> = ["A4 near beat 2½", "C4 near beat 3½"]
 test "a dragged note moves its net only once the move is accepted" {
   tab = open_grove(stairs())
   tab.click("Keep later notes")
-  drag_to(tab, "C4 near beat 3½", 12)
+  drag_note(tab, "C4 near beat 3½", 12)
   expect message(tab) == "Move C4 to beat 4? There are no later bounces."
   expect saved_grove(tab) == stairs()
 
@@ -33,10 +34,10 @@ test "the preview shows what happens to later bounces" {
   tab.click("Keep later notes")
 
   // From tick 6, the olive leaves at 236.8 pixels down, and takes 63 more steps to fall to 310.
-  drag_to(tab, "A4 near beat 2½", 6)
+  drag_note(tab, "A4 near beat 2½", 6)
   expect message(tab) == "Move A4 to beat 2½? Later bounces: C4: 0.1 ticks later"
   expect tab.texts(css(".coming")) == ["C4"]
-  drag_to(tab, "A4 on beat 2½", 8)
+  drag_note(tab, "A4 on beat 2½", 8)
   expect message(tab) == "Move A4 to beat 3? Notes would be lost. Later bounces: C4: lost"
   expect tab.count(css(".coming")) == 0
   tab.click("Cancel")
@@ -54,7 +55,7 @@ test "the preview lists a bounce that the move would add" {
 
 test "a drag asks for the tick that's nearest to the note" {
   tab = open_grove(grove_with([net_at(300, 345, tilt: 45)]))
-  hold_at(tab, "A4 on beat 3", 4)
+  pull_note(tab, "A4 on beat 3", 4)
   column = x_of(tab, 1) - x_of(tab, 0)
   for (beyond, name) in [(-0.6, "1¾"), (-0.4, "2"), (0.4, "2"), (0.6, "2¼")] {
     tab.point_at(track(), x_of(tab, 4) + beyond * column, 20.0)
@@ -72,7 +73,7 @@ test "a note that's brought back to its own tick leaves nothing to accept" {
 
 test "a move that would block an earlier arc is refused, and the clash is marked" {
   tab = open_grove(steep())
-  drag_to(tab, css(".note", text: "C3"), 12)
+  drag_note(tab, css(".note", text: "C3"), 12)
   expect message(tab) == "C3 can't move to beat 4. The net would block an earlier arc."
   expect (tab.attribute(css(".clash"), "transform") else "").starts_with("translate(300 ")
   expect tab.is_disabled("Accept")
@@ -128,7 +129,7 @@ test "a note can be dragged to an opening at the other end of the loop" {
   var late = stairs()
   late.branches[0].drop_tick = 26
   tab = open_grove(late)
-  drag_to(tab, "A4 near beat 1", 30)
+  drag_note(tab, "A4 near beat 1", 30)
   tab.click("Accept")
   expect note_names(tab)[0] == "A4 on beat 8½"
 }
@@ -145,7 +146,7 @@ test "the keys move a note, and every olive from the branch follows" {
 
 test "Escape ends a drag, even though the pointer goes on" {
   tab = open_grove(stairs())
-  hold_at(tab, "C4 near beat 3½", 12)
+  pull_note(tab, "C4 near beat 3½", 12)
   tab.press("escape")
   tab.point_at(track(), x_of(tab, 11), 20.0)
   tab.pointer_up()
@@ -182,7 +183,7 @@ test "a proposal is withdrawn as soon as a slider starts to move" {
 
 test "a drag whose note has gone doesn't take hold of the next one" {
   tab = open_grove(stairs())
-  hold_at(tab, "C4 near beat 3½", 12)
+  pull_note(tab, "C4 near beat 3½", 12)
   tab.press("delete")
   tab.press("enter")
   tab.point_at(css("h1"), 10.0, 10.0)

@@ -1,17 +1,16 @@
 // Moves with "Keep later notes".
 import test_tabs { css, open_tab }
+import ./pointing { drag_note }
 import ./rules/tunes { presets }
 import ./sound/speaker { Speaker }
-import ./visits {
-  Ear, drag_to, expect_same_backing, melody, message, open_grove, open_laptop, saved_grove,
-}
+import ./visits { Ear, expect_same_backing, melody, message, open_grove, open_laptop, saved_grove }
 
 with test_tabs, Speaker = Ear {}
 
 test "a move keeps the later notes, and one Undo puts every net back" {
   tab = open_tab("/")
   expect tab.is_checked("Keep later notes")
-  drag_to(tab, "G4 on beat 2½", 7)
+  drag_note(tab, "G4 on beat 2½", 7)
   expect message(tab) == "Move G4 to beat 2¾? Every other note is kept."
   expect tab.count(css("button.leaving")) == 0 and tab.count(css(".coming")) == 0
   previewed = tab.count(css(".preview .hammock"))
@@ -37,7 +36,7 @@ test "with the switch off, a move slides one net" {
 
 test "if the later notes can't be kept, the page says so and offers the plain move" {
   tab = open_grove(presets[0].1)
-  drag_to(tab, "G4 on beat 2½", 11)
+  drag_note(tab, "G4 on beat 2½", 11)
   expect message(tab).starts_with("Move G4 to beat 3¾? The page can't keep the later notes.")
   expect tab.texts(css(".badge.danger"))[..2] == ["C5: lost", "A4: lost"]
   expect tab.is_enabled("Accept")

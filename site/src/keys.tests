@@ -1,7 +1,8 @@
 import test_tabs { css }
+import ./pointing { drag_in_grove, pull_in_grove }
 import ./rules/samples { stairs }
 import ./sound/speaker { Speaker }
-import ./visits { Ear, drag, net_names, note_names, open_grove, pull, saved_grove }
+import ./visits { Ear, net_names, note_names, open_grove, saved_grove }
 
 with test_tabs, Speaker = Ear {}
 
@@ -26,8 +27,8 @@ test "Delete takes down one net, however often it's pressed" {
 
 test "Undo in the middle of a drag ends the drag" {
   tab = open_grove(stairs())
-  drag(tab, (700, 200), (800, 200))
-  pull(tab, (750, 200), (750, 300))
+  drag_in_grove(tab, (700, 200), (800, 200))
+  pull_in_grove(tab, (750, 200), (750, 300))
   tab.press("ctrl+z")
   tab.point_at(css("#grove"), 750.0, 350.0)
   tab.pointer_up()
@@ -36,7 +37,7 @@ test "Undo in the middle of a drag ends the drag" {
 
 test "the arrows move a net that was clicked" {
   tab = open_grove(stairs())
-  drag(tab, (460, 310), (460, 310))
+  drag_in_grove(tab, (460, 310), (460, 310))
   tab.press("right")
   expect saved_grove(tab).nets[1].middle.x == 468_00
 }

@@ -1,7 +1,7 @@
 // A proposal can be read and answered in any window of at least 360 by 360.
 import json
 import test_tabs { BrowserTab, css }
-import ./hands { Hand, is_within, open_window }
+import ./pointing { Hand, is_within, middle_of, open_window }
 import ./rules/grove { Grove }
 import ./rules/samples { grove_with, net_at, stairs, trio }
 import ./rules/tunes { presets }
@@ -40,9 +40,8 @@ test "in a small window, a move's question and the notes that it loses can be re
   tab = hand.tab
   hand.tap("Keep later notes")
   tab.hover("G4 on beat 2½")
-  note = tab.bounding_box("G4 on beat 2½")
   two_ticks = tab.bounding_box(css(".picual .track")).width / 16.0
-  hand.drag((note.x + note.width / 2.0, note.y + note.height / 2.0), -two_ticks)
+  hand.drag(middle_of(tab, "G4 on beat 2½"), -two_ticks)
   expect tab.texts(css(".badge")) == ["C5: lost", "A4: lost", "G4: lost", "D4: lost"]
   expect_whole(hand, css("strong", text: "Move G4 to beat 2?"))
   expect_whole(hand, css(".badge"))

@@ -1,22 +1,12 @@
 // Presses on Transpose up, Transpose down, Higher and Lower add up, so nobody aims afresh for each.
 import json
 import test_tabs { css, wait }
-import ./hands { Hand, is_within, open_window, scroll_page }
+import ./pointing { Hand, is_within, middle_of, open_window, scroll_page }
 import ./rules/samples { trio }
 import ./sound/speaker { Speaker }
 import ./visits { Ear, melody, notices }
 
 with test_tabs, Speaker = Ear {}
-
-fn aim_at(hand: Hand, button: Str) -> (F64, F64) {
-  box = hand.tab.bounding_box(button)
-  (box.x + box.width / 2.0, box.y + box.height / 2.0)
-}
-
-fn tap_at(hand: Hand, point: (F64, F64)) {
-  hand.drag(point, 0.0)
-  wait(500ms)
-}
 
 // These words show whole somewhere in the window, where no notice covers them.
 fn expect_legible(hand: Hand, words: Str) {
@@ -30,9 +20,9 @@ fn expect_legible(hand: Hand, words: Str) {
 fn transpose(hand: Hand, lane: Str, way: Str, taps: Int) {
   hand.tab.set_frame_rate(10)
   hand.tap(css(".{lane.lower_ascii()} .name"))
-  point = aim_at(hand, "Transpose {way}")
+  point = middle_of(hand.tab, "Transpose {way}")
   for steps in 1..=taps {
-    tap_at(hand, point)
+    hand.tap_at(point)
     expect hand.tab.stored(:local, "grove") is none
     expect_legible(hand, "Transpose {lane} {way} {steps.with_noun("step", "steps")}?")
   }
@@ -72,8 +62,8 @@ test "at the very top of the window, two taps on Higher go up two steps" {
   hand.tap("G4 on beat 2½")
   scroll_page(hand.tab, hand.tab.bounding_box("Higher").y)
   expect hand.tab.bounding_box("Higher").y.abs() < 1.0
-  point = aim_at(hand, "Higher")
-  for _ in 0..2 { tap_at(hand, point) }
+  point = middle_of(hand.tab, "Higher")
+  for _ in 0..2 { hand.tap_at(point) }
   expect_legible(hand, "Retune G4 to C5?")
   expect hand.tab.stored(:local, "grove") is none
 }
@@ -85,8 +75,8 @@ test "four presses past the scale's end show one notice" {
   tab = hand.tab
   tab.set_frame_rate(10)
   hand.tap(css(".kalamata .name"))
-  point = aim_at(hand, "Transpose down")
-  for _ in 0..4 { tap_at(hand, point) }
+  point = middle_of(hand.tab, "Transpose down")
+  for _ in 0..4 { hand.tap_at(point) }
   expect notices(tab) == ["The scale ends at C3, so Kalamata can't go any lower."]
   expect not tab.is_visible("Accept") and tab.stored(:local, "grove") is none
 }
@@ -112,10 +102,11 @@ fn scroll_to(hand: Hand, button: Str, place: Place) {
 fn expect_steady(hand: Hand, button: Str, verdicts: [(Str, Str)]) {
   tab = hand.tab
   rows = css(".pair, .note-tools")
-  (before, box, point) = (tab.bounding_boxes(rows), tab.bounding_box(button), aim_at(hand, button))
+  (before, box, point) =
+    (tab.bounding_boxes(rows), tab.bounding_box(button), middle_of(hand.tab, button))
   saved = tab.stored(:local, "grove")
   for (headline, detail) in verdicts {
-    tap_at(hand, point)
+    hand.tap_at(point)
     expect tab.bounding_boxes(rows) == before and tab.stored(:local, "grove") == saved
     for words in [headline, detail] {
       expect_legible(hand, words)
@@ -152,7 +143,7 @@ test "wherever Higher and Lower are in any window, they stay there and the quest
     expect_steady(hand, "Lower", [("Retune G4 to A4?", kept)])
 
     // This one leaves nothing to ask.
-    tap_at(hand, aim_at(hand, "Lower"))
+    hand.tap_at(middle_of(hand.tab, "Lower"))
   }
 }
 

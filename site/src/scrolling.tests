@@ -1,6 +1,8 @@
 // A press or a drag does the same however the page is scrolled.
 import test_tabs { BoundingBox, BrowserTab, becomes_true, css }
-import ./hands { Hand, open_window, page_top, scroll_page }
+import ./pointing {
+  Hand, middle_of, open_window, page_top, place_in_grove, place_of_tick, scroll_page,
+}
 import ./rules/geometry { pixels }
 import ./rules/tunes { presets }
 import ./sound/speaker { Speaker }
@@ -8,19 +10,7 @@ import ./visits { Ear, message, saved_grove }
 
 with test_tabs, Speaker = Ear {}
 
-// Where a point of the grove is in the window.
-fn in_grove(tab: BrowserTab, x: F64, y: F64) -> (F64, F64) {
-  box = tab.bounding_box(css("#grove"))
-  scale = min(box.width / 1080.0, box.height / 600.0)
-  (box.x + box.width / 2.0 + (x - 540.0) * scale, box.y + y * scale)
-}
-
-fn on_picual_tick(tab: BrowserTab, tick: Int) -> (F64, F64) {
-  box = tab.bounding_box(css(".picual .track"))
-  (box.x + box.width * (F64(tick) + 0.5) / 32.0, box.y + box.height / 2.0)
-}
-
-fn g3_net(tab: BrowserTab) -> (F64, F64) { in_grove(tab, 593.0, 463.0) }
+fn g3_net(tab: BrowserTab) -> (F64, F64) { place_in_grove(tab, 593.0, 463.0) }
 
 test "on a phone that has scrolled, a net follows the finger" {
   hand = open_window(390, 844, true)
@@ -54,13 +44,13 @@ test "once the page has scrolled, a click on a net that slips a pixel only selec
 
 test "once the page has scrolled, a click on the sky that slips a pixel hangs no net" {
   hand = after_picuals_olive()
-  hand.drag(in_grove(hand.tab, 350.0, 380.0), 1.0)
+  hand.drag(place_in_grove(hand.tab, 350.0, 380.0), 1.0)
   expect hand.tab.count(css(".net")) == 11 and hand.tab.stored(:local, "grove") is none
 }
 
 test "once the page has scrolled, a click on an empty tick proposes a note there" {
   hand = after_picuals_olive()
-  hand.drag(on_picual_tick(hand.tab, 4), 0.0)
+  hand.drag(place_of_tick(hand.tab, "picual", 4), 0.0)
   expect message(hand.tab) == "Write D4 on beat 2? Every other note is kept."
 }
 
@@ -80,15 +70,13 @@ fn set_up(tab: BrowserTab, start: Start) {
 }
 
 fn place_of(tab: BrowserTab, target: Target) -> (F64, F64) {
-  box = match target {
-    :net => return g3_net(tab)
-    :sky => return in_grove(tab, 350.0, 380.0)
-    :tick => return on_picual_tick(tab, 3)
-    :note => tab.bounding_box("E4 on beat 1")
-    :tilt => tab.bounding_box("Tilt")
+  match target {
+    :net => g3_net(tab)
+    :sky => place_in_grove(tab, 350.0, 380.0)
+    :tick => place_of_tick(tab, "picual", 3)
+    :note => middle_of(tab, "E4 on beat 1")
+    :tilt => middle_of(tab, "Tilt")
   }
-
-  (box.x + box.width / 2.0, box.y + box.height / 2.0)
 }
 
 fn layout(tab: BrowserTab) -> List<BoundingBox> {

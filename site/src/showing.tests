@@ -1,8 +1,9 @@
 // Reads back the drawings that a player steers by.
 import test_tabs { BrowserTab, css, open_tab }
+import ./pointing { drag_note, pull_in_grove }
 import ./rules/grove { Branch }
 import ./rules/samples { grove_with, net_at, ramp, stairs, steep, trampoline }
-import ./visits { drag_to, open_grove, pull }
+import ./visits { open_grove }
 
 with test_tabs
 
@@ -95,7 +96,7 @@ test "a lane doesn't grow until the drag that crowds it has ended" {
   sparse.branches[0].interval = :one_beat
   tab = open_grove(sparse)
   picture = tab.bounding_box(css("#grove"))
-  pull(tab, (150, 250), (400, 250))
+  pull_in_grove(tab, (150, 250), (400, 250))
   expect tab.count(css(".note")) == 128 and tab.bounding_box(css("#grove")) == picture
   tab.pointer_up()
   expect tab.bounding_box(css("#grove")).height < picture.height
@@ -122,6 +123,6 @@ test "a net that's drawn anew in a preview shows only its new name, until that's
 
 test "a net whose move is refused shows its name only where it was tried" {
   tab = open_grove(steep())
-  drag_to(tab, css(".note", text: "C3"), 12)
+  drag_note(tab, css(".note", text: "C3"), 12)
   expect names_of(tab, ".net") == "A4" and names_of(tab, ".preview.refused") == "C3"
 }

@@ -1,10 +1,11 @@
 // A tab that's frozen, or in the browser's back/forward cache, doesn't hear what other tabs save.
 import json
 import test_tabs { BrowserTab, css }
+import ./pointing { drag_in_grove }
 import ./rules/grove { Grove }
 import ./rules/samples { grove_with, stairs }
 import ./sound/speaker { Speaker }
-import ./visits { Ear, drag, open_grove, saved_grove }
+import ./visits { Ear, open_grove, saved_grove }
 
 with test_tabs, Speaker = Ear {}
 
@@ -25,7 +26,7 @@ test "changing the hour in a tab that has slept doesn't bring back its old grove
 
 fn make_edit(tab: BrowserTab, name: Str) {
   match name {
-    "drag" => drag(tab, (460, 310), (600, 300))
+    "drag" => drag_in_grove(tab, (460, 310), (600, 300))
     "nudge" => tab.press_in(css("#net-1"), "up")
     "slide" => tab.type("Tempo", "70")
     "fit" => {

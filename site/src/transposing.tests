@@ -1,12 +1,13 @@
 import test_tabs { BrowserTab, css, open_tab, wait }
+import ./pointing { drag_in_grove, pull_note, track, x_of }
 import ./rules/grove { Net }
 import ./rules/samples { Placement, net_at, tangled_grove, trio }
 import ./rules/score { Score }
 import ./rules/tunes { presets }
 import ./sound/speaker { Speaker }
 import ./visits {
-  Ear, drag, expect_same_backing, hold_at, melody, message, net_names, note_names, notices,
-  open_grove, open_laptop, saved_grove, tab_to, track, x_of,
+  Ear, expect_same_backing, melody, message, net_names, note_names, notices, open_grove,
+  open_laptop, saved_grove, tab_to,
 }
 
 with test_tabs, Speaker = Ear {}
@@ -129,8 +130,8 @@ test "hollow notes keep their exact times, and a silent net is left alone" {
   tab.click(css(".kalamata .name"))
   expect tab.is_disabled("Transpose up") and tab.is_disabled("Transpose down")
 
-  drag(tab, (245, 250), (355, 250))
-  drag(tab, (745, 200), (855, 200))
+  drag_in_grove(tab, (245, 250), (355, 250))
+  drag_in_grove(tab, (745, 200), (855, 200))
   before = Score(saved_grove(tab))
   expect before.grove.nets == [net_at(300, 250, pitch: 8), net_at(800, 200, pitch: 8)]
   expect tab.count(css(".note.hollow")) > 16
@@ -191,7 +192,7 @@ test "a press past the scale's end leaves a move standing" {
 
 test "a transposition ends a drag that's under way" {
   tab = open_tab("/")
-  hold_at(tab, "G4 on beat 2½", 7)
+  pull_note(tab, "G4 on beat 2½", 7)
   tab.press("shift+up")
   tab.point_at(track(), x_of(tab, 8), 20.0)
   tab.pointer_up()

@@ -1,4 +1,5 @@
-// What the page tests share.
+// What the page tests share: ways to open the page, work its controls and read it back. Drags are
+// in pointing.tests, and groves in rules/samples.tests.
 import json
 import test_tabs { BrowserTab, css, open_blank_tab }
 import ./rules/grove { Grove, read_grove }
@@ -37,35 +38,6 @@ pub fn net_names(tab: BrowserTab) -> Text { tab.texts(css(".net")).join(" ") }
 pub fn note_names(tab: BrowserTab, lane: Str = "kalamata") -> List<Text> {
   notes = ".lane.{lane} .track button"
   List.filled_by(tab.count(css(notes)), i => tab.name_of(css("{notes}:nth-of-type({i + 1})")))
-}
-
-// Presses at one place in the grove, and drags to another without letting go.
-pub fn pull(tab: BrowserTab, from: (Int, Int), to: (Int, Int)) {
-  tab.point_at(css("#grove"), F64(from.0), F64(from.1))
-  tab.pointer_down()
-  tab.point_at(css("#grove"), F64(to.0), F64(to.1))
-}
-
-pub fn drag(tab: BrowserTab, from: (Int, Int), to: (Int, Int)) {
-  pull(tab, from, to)
-  tab.pointer_up()
-}
-
-pub fn track(lane: Str = "kalamata") -> Text { css(".{lane} .track") }
-
-pub fn x_of(tab: BrowserTab, tick: Int) -> F64 {
-  tab.bounding_box(track()).width * (F64(tick) + 0.5) / 32.0
-}
-
-pub fn hold_at(tab: BrowserTab, note: Str, tick: Int) {
-  tab.hover(note)
-  tab.pointer_down()
-  tab.point_at(track(), x_of(tab, tick), 20.0)
-}
-
-pub fn drag_to(tab: BrowserTab, note: Str, tick: Int) {
-  hold_at(tab, note, tick)
-  tab.pointer_up()
 }
 
 pub fn message(tab: BrowserTab) -> Text { tab.texts(css(".message > *")).join(" ") }

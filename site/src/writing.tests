@@ -1,18 +1,11 @@
-import test_tabs { BrowserTab, css, open_tab, wait }
+import test_tabs { css, open_tab, wait }
+import ./pointing { click_tick, track, x_of }
 import ./rules/samples { grove_with, net_at }
 import ./rules/tunes { presets }
 import ./sound/speaker { Speaker }
-import ./visits {
-  Ear, expect_same_backing, melody, message, open_grove, saved_grove, tab_to, track, x_of,
-}
+import ./visits { Ear, expect_same_backing, melody, message, open_grove, saved_grove, tab_to }
 
 with test_tabs, Speaker = Ear {}
-
-fn click_tick(tab: BrowserTab, lane: Str, tick: Int) {
-  tab.point_at(track(lane: lane), x_of(tab, tick), 66.0)
-  tab.pointer_down()
-  tab.pointer_up()
-}
 
 test "a click on an empty tick proposes the pitch before it, which Up raises" {
   tab = open_grove(presets[0].1)

@@ -1,6 +1,6 @@
+import ./flight { flights_in }
 import ./geometry { pixels }
 import ./grove { Net, Tilt }
-import ./flight { flights_in }
 import ./samples { Placement, tangled_grove }
 import ./tuning { Pitch }
 

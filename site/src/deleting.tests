@@ -3,7 +3,7 @@ import test_tabs { BrowserTab, css }
 import ./rules/grove { Grove }
 import ./rules/tunes { presets }
 import ./sound/speaker { Speaker }
-import ./visits { Ear, message, open_grove, open_laptop, saved_grove }
+import ./visits { Ear, choose_from_groves, message, open_grove, open_laptop, saved_grove }
 
 with test_tabs, Speaker = Ear {}
 
@@ -44,8 +44,7 @@ test "after Accept and Play, Delete takes down the note's net at once" {
 
 test "Delete leaves a grove's only branch" {
   tab = open_laptop()
-  tab.click("Groves")
-  tab.click("Start from nothing")
+  choose_from_groves(tab, "Start from nothing")
   bare = saved_grove(tab)
   tab.click(css(".kalamata .name"))
   tab.press("delete")

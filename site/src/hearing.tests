@@ -1,8 +1,8 @@
-import test_tabs { BrowserTab, css, wait }
+import test_tabs { css, wait }
 import ./rules/grove { Branch, Grove }
 import ./rules/samples { stairs }
 import ./sound/speaker { Speaker, Strike, now }
-import ./visits { Ear, net_names, open_grove }
+import ./visits { Ear, net_names, open_grove, start_playing }
 
 with test_tabs, Speaker = Ear {}
 
@@ -15,13 +15,6 @@ fn pitches() -> List<F64> { heard().map(strike => strike.hertz.round()) }
 fn gaps() -> List<F64> {
   strikes = heard()
   List.filled_by(strikes.size - 1, i => ((strikes[i + 1].time - strikes[i].time) * 128.0).round())
-}
-
-fn start_playing() -> BrowserTab {
-  tab = open_grove(Grove { ..stairs(), tempo: 120 })
-  tab.set_frame_rate(4)
-  tab.click("Play")
-  tab
 }
 
 test "each bounce sounds once in each loop, at its net's pitch and on time" {

@@ -2,16 +2,9 @@ import test_tabs { BrowserTab, css, wait }
 import ./rules/grove { Grove }
 import ./rules/samples { stairs }
 import ./sound/speaker { Speaker }
-import ./visits { Ear, open_grove }
+import ./visits { Ear, open_grove, start_playing }
 
 with test_tabs, Speaker = Ear {}
-
-// At this tempo there are 128 steps in a second, and the loop takes 4 seconds.
-fn start_playing() -> BrowserTab {
-  tab = open_grove(Grove { ..stairs(), tempo: 120 })
-  tab.click("Play")
-  tab
-}
 
 // A frame can be two steps old, in which an olive moves up to 6 pixels.
 fn has_olive_near(tab: BrowserTab, x: F64, y: F64) -> Bool {
@@ -22,7 +15,7 @@ fn has_olive_near(tab: BrowserTab, x: F64, y: F64) -> Bool {
 }
 
 test "one olive after another passes the same places" {
-  tab = start_playing()
+  tab = start_playing(frame_rate: 60)
   for _ in 0..2 {
     wait(500ms)
     expect has_olive_near(tab, 300.0, 160.5)
@@ -43,7 +36,7 @@ test "while a move is being heard, the olives take its new path" {
 }
 
 test "the playhead keeps time, and only the net that was just struck rings" {
-  tab = start_playing()
+  tab = start_playing(frame_rate: 60)
   wait(1s)
   tab.click("Pause")
 
@@ -53,7 +46,7 @@ test "the playhead keeps time, and only the net that was just struck rings" {
 }
 
 test "Pause holds the olives in the air, and Play goes on from there" {
-  tab = start_playing()
+  tab = start_playing(frame_rate: 60)
   wait(500ms)
   tab.click("Pause")
   wait(10s)

@@ -57,6 +57,25 @@ pub fn open_window(across: Int, down: Int, is_finger: Bool) -> Hand {
   }
 }
 
+// There's a small window for each layout of the page and of the proposal's bar.
+pub fn open_each_small_window() -> Hand {
+  (across, down, is_finger) = each(
+    (360, 360, true),
+    (360, 640, true),
+    (667, 375, true),
+    (740, 360, true),
+    (844, 390, true),
+    (932, 430, true),
+    (800, 360, false),
+    (900, 700, false),
+    (1100, 400, true),
+    (1366, 360, false),
+  )
+  hand = open_window(across, down, is_finger)
+  hand.tab.set_frame_rate(4)
+  hand
+}
+
 pub fn page_top(tab: BrowserTab) -> F64 { tab.bounding_box(css("main")).y }
 
 // The wheel is turned over the grove, which has nothing of its own to scroll.
@@ -71,6 +90,21 @@ pub fn is_within(inner: BoundingBox, outer: BoundingBox) -> Bool {
     and inner.x + inner.width <= outer.x + outer.width + 1.0
     and outer.y - 1.0 <= inner.y
     and inner.y + inner.height <= outer.y + outer.height + 1.0
+}
+
+// These parts of a proposal's words show whole in the window, where no notice covers them. They're
+// read in the floating copy if there is one, and otherwise in the bar.
+pub fn expect_legible(hand: Hand, parts: Str = "strong, p", text: Str? = none) {
+  tab = hand.tab
+  holder = if tab.count(css(".echo")) > 0 { ".echo" } else { ".message" }
+  covers = if tab.count(css(".toast")) > 0 { tab.bounding_boxes(css(".toast")) } else { [] }
+  for box in tab.bounding_boxes(css("{holder} > :is({parts})", text: text)) {
+    expect is_within(box, tab.bounding_box(css(holder))) and is_within(box, hand.window)
+    expect not covers.any(cover => cover.overlaps(box))
+  }
+
+  expect is_within(tab.bounding_box(css(".message")), tab.bounding_box(css(".proposal")))
+  expect not tab.overflows_horizontally(css(holder))
 }
 
 // These three give a place in the window, for a Hand to aim at.

@@ -1,7 +1,9 @@
 // A proposal can be read and answered in any window of at least 360 by 360.
 import json
-import test_tabs { BrowserTab, css }
-import ./pointing { Hand, is_within, middle_of, open_window }
+import test_tabs { BrowserTab, css, wait }
+import ./pointing {
+  Hand, expect_legible, is_within, middle_of, open_each_small_window, open_window,
+}
 import ./rules/grove { Grove }
 import ./rules/samples { grove_with, net_at, stairs, trio }
 import ./rules/tunes { presets }
@@ -10,64 +12,55 @@ import ./visits { Ear }
 
 with test_tabs, Speaker = Ear {}
 
-// These words are in the window, and none is cut off by the bar.
-fn expect_whole(hand: Hand, words: Str) {
+// The buttons are all inside the bar, and the words were read there too unless they may float.
+fn expect_all_in_bar(hand: Hand, buttons: Int, may_float: Bool = false) {
   tab = hand.tab
-  for box in tab.bounding_boxes(words) {
-    expect is_within(box, tab.bounding_box(css(".message"))) and is_within(box, hand.window)
-  }
-
-  expect is_within(tab.bounding_box(css(".message")), tab.bounding_box(css(".proposal")))
-  expect not tab.overflows_horizontally(css(".message"))
-}
-
-fn expect_buttons_in_reach(hand: Hand, count: Int) {
-  tab = hand.tab
+  expect may_float or tab.count(css(".echo")) == 0
   boxes = tab.bounding_boxes(css(".proposal button"))
-  expect boxes.size == count and not tab.overflows_horizontally(css("html"))
+  expect boxes.size == buttons and not tab.overflows_horizontally(css("html"))
   expect boxes.all(box => is_within(box, tab.bounding_box(css(".proposal"))))
-}
-
-fn open_small_window() -> Hand {
-  (across, down, is_finger) =
-    each((844, 390, true), (932, 430, true), (360, 640, true), (900, 700, false))
-  open_window(across, down, is_finger)
 }
 
 test "in a small window, a move's question and the notes that it loses can be read whole" {
   set_time_limit(120s)
-  hand = open_small_window()
+  hand = open_each_small_window()
   tab = hand.tab
   hand.tap("Keep later notes")
   tab.hover("G4 on beat 2½")
   two_ticks = tab.bounding_box(css(".picual .track")).width / 16.0
   hand.drag(middle_of(tab, "G4 on beat 2½"), -two_ticks)
   expect tab.texts(css(".badge")) == ["C5: lost", "A4: lost", "G4: lost", "D4: lost"]
-  expect_whole(hand, css("strong", text: "Move G4 to beat 2?"))
-  expect_whole(hand, css(".badge"))
-  expect_buttons_in_reach(hand, 3)
+  expect_legible(hand, text: "Move G4 to beat 2?")
+  expect_legible(hand, parts: ".badge")
+  expect_all_in_bar(hand, 3)
 }
 
 test "in a small window, a retuning and a transposition can be read and answered" {
   set_time_limit(120s)
-  hand = open_small_window()
+  hand = open_each_small_window()
+
+  // In the lowest windows, a stepper and the bar's words don't both fit.
+  is_lowest = hand.window.height < 390.0
   hand.tap("G4 on beat 2½")
+
+  // Higher may be scrolled to where the note was, and two quick taps there would be a double tap.
+  wait(1s)
   hand.tap("Higher")
-  expect_whole(hand, css("strong", text: "Retune G4 to A4?"))
-  expect_buttons_in_reach(hand, 6)
+  expect_legible(hand, text: "Retune G4 to A4?")
+  expect_all_in_bar(hand, 6, may_float: is_lowest)
 
   hand.tap(css(".kalamata .name"))
   hand.tap("Transpose up")
-  expect_whole(hand, css("strong", text: "Transpose Kalamata up 1 step?"))
-  expect_buttons_in_reach(hand, 3)
+  expect_legible(hand, text: "Transpose Kalamata up 1 step?")
+  expect_all_in_bar(hand, 3, may_float: is_lowest)
 }
 
 // All but the list of later bounces shows whole. A loss may be far down that list, so it also
 // needs words of its own.
 fn expect_readable(hand: Hand, buttons: Int) {
-  expect_whole(hand, css(".message > strong, .message > p:not(:has(+ .badge))"))
-  if hand.tab.count(css(".badge.danger")) > 0 { expect_whole(hand, css("strong", showing: "lost")) }
-  expect_buttons_in_reach(hand, buttons)
+  expect_legible(hand, parts: "strong, p:not(:has(+ .badge))")
+  if hand.tab.count(css(".badge.danger")) > 0 { expect_legible(hand, text: "Notes would be lost.") }
+  expect_all_in_bar(hand, buttons)
   hand.tab.press("escape")
 }
 

@@ -1,20 +1,14 @@
 // Presses on Transpose up, Transpose down, Higher and Lower add up, so nobody aims afresh for each.
 import json
 import test_tabs { css, wait }
-import ./pointing { Hand, is_within, middle_of, open_window, scroll_page }
+import ./pointing {
+  Hand, expect_legible, middle_of, open_each_small_window, open_window, scroll_page,
+}
 import ./rules/samples { trio }
 import ./sound/speaker { Speaker }
 import ./visits { Ear, melody, notices }
 
 with test_tabs, Speaker = Ear {}
-
-// These words show whole somewhere in the window, where no notice covers them.
-fn expect_legible(hand: Hand, words: Str) {
-  tab = hand.tab
-  covers = if tab.count(css(".toast")) > 0 { tab.bounding_boxes(css(".toast")) } else { [] }
-  expect tab.bounding_boxes(css("strong, p", text: words))
-    .any(box => is_within(box, hand.window) and not covers.any(cover => cover.overlaps(box)))
-}
 
 // Taps a lane's olive, and then one point again and again.
 fn transpose(hand: Hand, lane: Str, way: Str, taps: Int) {
@@ -24,7 +18,7 @@ fn transpose(hand: Hand, lane: Str, way: Str, taps: Int) {
   for steps in 1..=taps {
     hand.tap_at(point)
     expect hand.tab.stored(:local, "grove") is none
-    expect_legible(hand, "Transpose {lane} {way} {steps.with_noun("step", "steps")}?")
+    expect_legible(hand, text: "Transpose {lane} {way} {steps.with_noun("step", "steps")}?")
   }
 }
 
@@ -64,7 +58,7 @@ test "at the very top of the window, two taps on Higher go up two steps" {
   expect hand.tab.bounding_box("Higher").y.abs() < 1.0
   point = middle_of(hand.tab, "Higher")
   for _ in 0..2 { hand.tap_at(point) }
-  expect_legible(hand, "Retune G4 to C5?")
+  expect_legible(hand, text: "Retune G4 to C5?")
   expect hand.tab.stored(:local, "grove") is none
 }
 
@@ -109,32 +103,15 @@ fn expect_steady(hand: Hand, button: Str, verdicts: [(Str, Str)]) {
     hand.tap_at(point)
     expect tab.bounding_boxes(rows) == before and tab.stored(:local, "grove") == saved
     for words in [headline, detail] {
-      expect_legible(hand, words)
+      expect_legible(hand, text: words)
       expect not tab.bounding_boxes(css("strong, p", text: words)).any(it => it.overlaps(box))
     }
   }
 }
 
-// There's a low window for each layout of the page and of the proposal's bar.
-fn open_any_window() -> Hand {
-  (across, down, is_finger) = each(
-    (360, 360, true),
-    (360, 640, true),
-    (667, 375, true),
-    (740, 360, true),
-    (844, 390, true),
-    (800, 360, false),
-    (1100, 400, true),
-    (1366, 360, false),
-  )
-  hand = open_window(across, down, is_finger)
-  hand.tab.set_frame_rate(4)
-  hand
-}
-
 test "wherever Higher and Lower are in any window, they stay there and the question shows" {
   set_time_limit(120s)
-  hand = open_any_window()
+  hand = open_each_small_window()
   kept = "Every other note is kept."
   hand.tap("G4 on beat 2½")
   for place in Place.all {
@@ -149,7 +126,7 @@ test "wherever Higher and Lower are in any window, they stay there and the quest
 
 test "wherever the Transpose buttons are in any window, they stay there and the verdict shows" {
   set_time_limit(120s)
-  hand = open_any_window()
+  hand = open_each_small_window()
   hand.tab.store(:local, "grove", json.encode(trio(left: 240, right: 360)))
   hand.tap(css(".kalamata .name"))
   kept = "Every note keeps its time."

@@ -6,8 +6,8 @@ import ./rules/score { Score }
 import ./rules/tunes { presets }
 import ./sound/speaker { Speaker }
 import ./visits {
-  Ear, expect_same_backing, melody, message, net_names, note_names, notices, open_grove,
-  open_laptop, saved_grove, tab_to,
+  Ear, choose_from_groves, expect_same_backing, melody, message, net_names, note_names, notices,
+  open_grove, open_laptop, saved_grove, tab_to,
 }
 
 with test_tabs, Speaker = Ear {}
@@ -125,8 +125,7 @@ test "a transposition that can't be done says why, and can't be accepted" {
 
 test "hollow notes keep their exact times, and a silent net is left alone" {
   tab = open_tab("/")
-  tab.click("Groves")
-  tab.click("Start from nothing")
+  choose_from_groves(tab, "Start from nothing")
   tab.click(css(".kalamata .name"))
   expect tab.is_disabled("Transpose up") and tab.is_disabled("Transpose down")
 
@@ -222,8 +221,7 @@ fn expect_whole_panel(tab: BrowserTab) {
 test "with four lanes on a laptop, every button of a branch's panel shows whole" {
   tab = open_tab("/")
   tab.resize(each(1366, 1280), 800)
-  tab.click("Groves")
-  tab.click("Harvest dance")
+  choose_from_groves(tab, "Harvest dance")
   tab.click(css(".picual .name"))
   expect_whole_panel(tab)
   expect not tab.overflows_horizontally(css(".scroller"))

@@ -1,5 +1,4 @@
 // The page promises that Undo brings back a grove that another has replaced.
-import codec
 import json
 import random
 import test_tabs { BrowserTab, css, open_tab, wait }
@@ -7,7 +6,9 @@ import ./rules/grove { Grove }
 import ./rules/samples { stairs }
 import ./rules/tunes { presets }
 import ./sound/speaker { Speaker }
-import ./visits { Ear, melody, net_names, open_grove, open_laptop, saved_grove }
+import ./visits {
+  Ear, choose_from_groves, link_to, melody, net_names, open_grove, open_laptop, saved_grove,
+}
 
 with test_tabs, Speaker = Ear {}
 
@@ -20,13 +21,6 @@ fn make_my_grove(tab: BrowserTab) -> Grove {
   tab.click("Accept")
   expect melody(tab) == my_melody
   saved_grove(tab)
-}
-
-fn link_to(grove: Grove) -> Text { "/#{codec.base64(json.encode(grove))}" }
-
-fn choose(tab: BrowserTab, tune: Str) {
-  tab.click("Groves")
-  tab.click(tune)
 }
 
 // Presses Undo or Redo until it's disabled, and returns each grove that it saved.
@@ -45,7 +39,7 @@ test "Undo brings my grove back after an edit in another tab, and Redo returns t
   mine = make_my_grove(first)
   is_by_link = each(true, false)
   second = open_tab(if is_by_link { link_to(harvest_dance) } else { "/" })
-  if not is_by_link { choose(second, "Harvest dance") }
+  if not is_by_link { choose_from_groves(second, "Harvest dance") }
   second.click("Open it")
   first.click("Night")
   at_night = net_names(first)
@@ -62,10 +56,10 @@ test "Undo reaches each grove that was replaced, after more edits than it rememb
   set_time_limit(5m)
   tab = open_tab("/")
   mine = make_my_grove(tab)
-  choose(tab, "Harvest dance")
+  choose_from_groves(tab, "Harvest dance")
   tab.click("Open it")
   tab.type("Tempo", "100")
-  choose(tab, "Moonlit press")
+  choose_from_groves(tab, "Moonlit press")
   tab.click("Open it")
   tab.focus(css("#net-0"))
   tab.key_down("shift")
@@ -84,10 +78,10 @@ test "Undo reaches each grove that was replaced, after more edits than it rememb
 test "two tabs that have each replaced a grove can each bring theirs back" {
   first = open_grove(stairs())
   second = open_tab("/")
-  choose(first, "Harvest dance")
+  choose_from_groves(first, "Harvest dance")
   first.click("Open it")
   second.click("Night")
-  choose(second, "Moonlit press")
+  choose_from_groves(second, "Moonlit press")
   second.click("Open it")
   expect press_to_the_end(first, "Undo") == [stairs()]
   expect press_to_the_end(second, "Undo") == [Grove { ..harvest_dance, hour: :night }]
@@ -96,7 +90,7 @@ test "two tabs that have each replaced a grove can each bring theirs back" {
 
 test "a tab that has missed an edit gives way first, and its next Undo brings my grove back" {
   tab = open_grove(stairs())
-  choose(tab, "Harvest dance")
+  choose_from_groves(tab, "Harvest dance")
   tab.click("Open it")
   theirs = Grove { ..harvest_dance, tempo: 133 }
   tab.store(:local, "grove", json.encode(theirs), is_heard: false)
@@ -107,10 +101,10 @@ test "a tab that has missed an edit gives way first, and its next Undo brings my
 
 test "the promise holds even if the grove that's opened is the same as mine" {
   tab = open_tab("/")
-  choose(tab, "Start from nothing")
+  choose_from_groves(tab, "Start from nothing")
   mine = saved_grove(tab)
   tab.reload()
-  choose(tab, "Start from nothing")
+  choose_from_groves(tab, "Start from nothing")
   tab.click("Open it")
   tab.store(:local, "grove", json.encode(stairs()))
   expect press_to_the_end(tab, "Undo") == [mine]
@@ -125,7 +119,7 @@ fn make_move(tab: BrowserTab, move: Move, turn: Int) {
   theirs = json.encode(Grove { ..saved_grove(tab), tempo: their_least_tempo + turn })
   match move {
     :nudge => tab.press_in(css("#net-0"), "shift+right")
-    :open_tune => choose(tab, presets[turn % 3].0)
+    :open_tune => choose_from_groves(tab, presets[turn % 3].0)
     :open_link => tab.visit(link_to(Grove { ..stairs(), tempo: 60 + turn }))
     :undo => tab.press("ctrl+z")
     :redo => tab.press("ctrl+shift+z")

@@ -1,8 +1,10 @@
 // What the page tests share: ways to open the page, work its controls and read it back. Drags are
 // in pointing.tests, and groves in rules/samples.tests.
+import codec
 import json
 import test_tabs { BrowserTab, css, open_blank_tab }
 import ./rules/grove { Grove, read_grove }
+import ./rules/samples { stairs }
 import ./sound/speaker { Speaker, Strike }
 
 // This stands in for the synthesizer, and tests read the calls that it gets.
@@ -26,6 +28,23 @@ pub fn open_laptop() -> BrowserTab {
   tab.resize(1366, 800)
   tab.visit("/")
   tab
+}
+
+// The stairs, at a tempo that makes 128 steps a second and a loop of 4 seconds. With few frames, a
+// test is quicker.
+pub fn start_playing(frame_rate: Int = 4) -> BrowserTab {
+  tab = open_grove(Grove { ..stairs(), tempo: 120 })
+  tab.set_frame_rate(frame_rate)
+  tab.click("Play")
+  tab
+}
+
+// This is spelled out, so a test fails if the page stops reading the links that are already shared.
+pub fn link_to(grove: Grove) -> Text { "/#{codec.base64(json.encode(grove))}" }
+
+pub fn choose_from_groves(tab: BrowserTab, item: Str) {
+  tab.click("Groves")
+  tab.click(item)
 }
 
 pub fn saved_grove(tab: BrowserTab) -> Grove {

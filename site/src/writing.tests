@@ -3,7 +3,9 @@ import ./pointing { click_tick, track, x_of }
 import ./rules/samples { grove_with, net_at }
 import ./rules/tunes { presets }
 import ./sound/speaker { Speaker }
-import ./visits { Ear, expect_same_backing, melody, message, open_grove, saved_grove, tab_to }
+import ./visits {
+  Ear, choose_from_groves, expect_same_backing, melody, message, open_grove, saved_grove, tab_to,
+}
 
 with test_tabs, Speaker = Ear {}
 
@@ -43,8 +45,7 @@ test "no note is written in a full grove" {
 
 test "a tune is written from nothing, with the keyboard alone" {
   tab = open_tab("/")
-  tab.click("Groves")
-  tab.click("Start from nothing")
+  choose_from_groves(tab, "Start from nothing")
   tab_to(tab, "Write a note for Kalamata")
   for _ in 0..14 { tab.press("right") }
   tab.press("enter")

@@ -1,11 +1,44 @@
 // What Delete does depends on the focus, on what's selected and on what's proposed.
 import test_tabs { BrowserTab, css }
 import ./rules/grove { Grove }
+import ./rules/samples { stairs }
 import ./rules/tunes { presets }
 import ./sound/speaker { Speaker }
-import ./visits { Ear, choose_from_groves, message, open_grove, open_laptop, saved_grove }
+import ./visits {
+  Ear, choose_from_groves, message, net_names, open_grove, open_laptop, saved_grove,
+}
 
 with test_tabs, Speaker = Ear {}
+
+test "Delete takes down one net, however often it's pressed" {
+  tab = open_grove(stairs())
+  key = each("delete", "backspace")
+  tab.press_in(css(".net", text: "A4"), key)
+  tab.press(key)
+  expect net_names(tab) == "C4"
+  tab.press("ctrl+z")
+  expect net_names(tab) == "A4 C4"
+  tab.press("ctrl+shift+z")
+  expect net_names(tab) == "C4"
+}
+
+test "Delete doesn't take down a note's net at once after a click on a button" {
+  tab = open_grove(presets[0].1)
+  tab.set_frame_rate(2)
+  tab.press_in("C5 on beat 3½", "delete")
+  tab.click(each("Cancel", "Hear it first", "Higher", "Play"))
+  tab.press("delete")
+  expect saved_grove(tab) == presets[0].1
+}
+
+test "Delete doesn't take down a transposed note's net at once after a click on a button" {
+  tab = open_grove(presets[0].1)
+  tab.set_frame_rate(2)
+  tab.press_in("C5 on beat 3½", "shift+up")
+  tab.click(each("Hear it first", "Play"))
+  tab.press("delete")
+  expect saved_grove(tab) == presets[0].1 and not tab.is_visible("Accept")
+}
 
 test "Delete prunes the selected branch at once, even under a proposal or an open menu" {
   tab = open_laptop()

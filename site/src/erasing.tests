@@ -40,15 +40,6 @@ test "while an erasure is heard, each of the other nets is drawn as itself" {
   expect tab.texts(css(".net.arbequina .hammock")) == ["E5", "D5", "G5"]
 }
 
-test "Delete doesn't take down a note's net at once after a click on a button" {
-  tab = open_grove(presets[0].1)
-  tab.set_frame_rate(2)
-  tab.press_in("C5 on beat 3½", "delete")
-  tab.click(each("Cancel", "Hear it first", "Higher", "Play"))
-  tab.press("delete")
-  expect saved_grove(tab) == presets[0].1
-}
-
 test "Enter still accepts after a click on the proposal's words" {
   tab = open_tab("/")
   tab.press_in("C5 on beat 3½", "delete")

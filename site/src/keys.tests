@@ -13,18 +13,6 @@ test "Space plays and pauses once, even while the Play button has the focus" {
   expect tab.is_visible("Play")
 }
 
-test "Delete takes down one net, however often it's pressed" {
-  tab = open_grove(stairs())
-  key = each("delete", "backspace")
-  tab.press_in(css(".net", text: "A4"), key)
-  tab.press(key)
-  expect net_names(tab) == "C4"
-  tab.press("ctrl+z")
-  expect net_names(tab) == "A4 C4"
-  tab.press("ctrl+shift+z")
-  expect net_names(tab) == "C4"
-}
-
 test "Undo in the middle of a drag ends the drag" {
   tab = open_grove(stairs())
   drag_in_grove(tab, (700, 200), (800, 200))

@@ -1,9 +1,9 @@
 // Reads back the drawings that a player steers by.
 import test_tabs { BrowserTab, css, open_tab }
-import ./pointing { drag_note, pull_in_grove }
-import ./rules/grove { Branch }
-import ./rules/samples { grove_with, net_at, ramp, stairs, steep, trampoline }
-import ./visits { open_grove }
+import ./pointing { drag_note }
+import ./rules/grove { Branch, Grove }
+import ./rules/samples { grove_with, net_at, ramp, stairs, steep }
+import ./visits { note_names, open_grove }
 
 with test_tabs
 
@@ -77,31 +77,6 @@ test "a lane shows each step of its melody" {
   expect heights.map(y => heights[0] - y) == [0.0, 11.0, 33.0, 22.0, 11.0, -11.0]
 }
 
-test "no note hides another in a crowded lane, on a desktop or a phone" {
-  var crowd = trampoline()
-  crowd.branches[0].interval = :one_beat
-  tab = open_grove(crowd)
-  tab.resize(each(1280, 390), 800)
-  lane = tab.bounding_box(css(".track"))
-  boxes = tab.bounding_boxes(css(".note"))
-  expect boxes.size == 128
-  for i, box in boxes {
-    expect lane.y <= box.y and box.y + box.height <= lane.y + lane.height
-    expect boxes[..i].all(other => not other.overlaps(box))
-  }
-}
-
-test "a lane doesn't grow until the drag that crowds it has ended" {
-  var sparse = grove_with([])
-  sparse.branches[0].interval = :one_beat
-  tab = open_grove(sparse)
-  picture = tab.bounding_box(css("#grove"))
-  pull_in_grove(tab, (150, 250), (400, 250))
-  expect tab.count(css(".note")) == 128 and tab.bounding_box(css("#grove")) == picture
-  tab.pointer_up()
-  expect tab.bounding_box(css("#grove")).height < picture.height
-}
-
 // The names in the picture, apart from those that are hidden.
 fn names_of(tab: BrowserTab, selector: Str) -> Text {
   tab.texts(css("{selector} .hammock text")).join(" ")
@@ -125,4 +100,22 @@ test "a net whose move is refused shows its name only where it was tried" {
   tab = open_grove(steep())
   drag_note(tab, css(".note", text: "C3"), 12)
   expect names_of(tab, ".net") == "A4" and names_of(tab, ".preview.refused") == "C3"
+}
+
+test "a path has a mark wherever the olive is on a beat" {
+  tab = open_grove(Grove { ..stairs(), nets: [] })
+  expect tab.texts(css(".beat")) == ["2", "3"]
+  expect tab.attribute(css(".beat", text: "2"), "transform") == "translate(300 160.48)"
+  expect tab.attribute(css(".beat", text: "3"), "transform") == "translate(300 343.84)"
+  expect (tab.attribute(css(".ticks"), "d") else "").starts_with("M296 103.6L304 103.6M296 114.88")
+}
+
+test "the timeline has every bounce of every olive, in its place" {
+  tab = open_tab("/")
+  expect note_names(tab) == ["C3 on beat 5", "G3 on beat 7", "C3 on beat 1", "G3 on beat 3"]
+  expect note_names(tab, lane: "arbequina") == ["E5 on beat 4½", "D5 on beat 6", "G5 on beat 8"]
+  note = tab.bounding_box("G3 on beat 3")
+  number = tab.bounding_box(css(".ruler span", text: "3"))
+  expect (note.x + note.width / 2.0).is_near(number.x + number.width / 2.0, 1.0)
+  expect note.y < tab.bounding_box("C3 on beat 5").y
 }

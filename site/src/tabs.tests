@@ -1,16 +1,24 @@
-// A tab that's frozen, or in the browser's back/forward cache, doesn't hear what other tabs save.
+// Two tabs share one grove. What Undo has promised across them is in undoing.tests.
 import json
 import test_tabs { BrowserTab, css }
 import ./pointing { drag_in_grove }
 import ./rules/grove { Grove }
 import ./rules/samples { grove_with, stairs }
 import ./sound/speaker { Speaker }
-import ./visits { Ear, open_grove, saved_grove }
+import ./visits { Ear, net_names, open_grove, saved_grove }
 
 with test_tabs, Speaker = Ear {}
 
+test "another tab's edit is shown, and leaves nothing to undo here if no grove was promised" {
+  tab = open_grove(stairs())
+  tab.click("Dusk")
+  tab.store(:local, "grove", json.encode(Grove { ..stairs(), hour: :night }))
+  expect net_names(tab) == "F4 A3" and tab.is_disabled("Undo")
+}
+
 fn theirs() -> Grove { Grove { ..grove_with([]), tempo: 133 } }
 
+// A tab that's frozen, or in the browser's back/forward cache, doesn't hear what other tabs save.
 fn miss_their_edit(tab: BrowserTab) {
   tab.hide()
   tab.store(:local, "grove", json.encode(theirs()), is_heard: false)

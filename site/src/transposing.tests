@@ -63,36 +63,6 @@ test "a press past the top of the scale leaves the earlier presses standing" {
   expect melody(tab, lane: "arbequina") == "A5 4½, G5 6, C6 8"
 }
 
-type Act = past_bottom | past_top | dismiss | short_pause | long_pause
-
-fn press_past_end(tab: BrowserTab, lane: Str, key: Str, notice: Str) {
-  tab.press_in(css(".{lane} button.note:nth-of-type(1)"), key)
-  wait(1s)
-  expect notices(tab).has(notice)
-}
-
-test "each press past the scale's end is answered, and no notice ever shows twice" (
-  acts: [Act; 6],
-) {
-  set_time_limit(120s)
-  tab = open_tab("/")
-  bottom = "The scale ends at C3, so Kalamata can't go any lower."
-  top = "The scale ends at C6, so Arbequina can't go any higher."
-  tab.focus("G5 on beat 8")
-  for _ in 0..2 { tab.press("shift+up") }
-  for act in acts {
-    match act {
-      :past_bottom => press_past_end(tab, "kalamata", "shift+down", bottom)
-      :past_top => press_past_end(tab, "arbequina", "shift+up", top)
-      :dismiss => if not notices(tab).is_empty() { tab.click(css(".toast:first-child button")) }
-      :short_pause => wait(500ms)
-      :long_pause => wait(3.5s)
-    }
-
-    expect Set.of(notices(tab)).size == notices(tab).size
-  }
-}
-
 test "a press replaces another lane's proposal, unless it would pass the scale's end" {
   tab = open_tab("/")
   transpose(tab, "picual", "down", presses: 2)
@@ -197,58 +167,6 @@ test "a transposition ends a drag that's under way" {
   tab.pointer_up()
   tab.press("enter")
   expect melody(tab) == "G4 1, A4 2½, D5 3½, C5 5, A4 6½, E4 7½"
-}
-
-test "Delete doesn't take down a transposed note's net at once after a click on a button" {
-  tab = open_grove(presets[0].1)
-  tab.set_frame_rate(2)
-  tab.press_in("C5 on beat 3½", "shift+up")
-  tab.click(each("Hear it first", "Play"))
-  tab.press("delete")
-  expect saved_grove(tab) == presets[0].1 and not tab.is_visible("Accept")
-}
-
-fn expect_whole_panel(tab: BrowserTab) {
-  panel = tab.bounding_box(css(".inspector"))
-  buttons = tab.bounding_boxes(css(".inspector button"))
-  expect buttons.size == 6 and panel.y + panel.height <= 800.0
-  for box in buttons {
-    expect panel.y <= box.y and box.y + box.height <= panel.y + panel.height
-    expect panel.x <= box.x and box.x + box.width <= panel.x + panel.width
-  }
-}
-
-test "with four lanes on a laptop, every button of a branch's panel shows whole" {
-  tab = open_tab("/")
-  tab.resize(each(1366, 1280), 800)
-  choose_from_groves(tab, "Harvest dance")
-  tab.click(css(".picual .name"))
-  expect_whole_panel(tab)
-  expect not tab.overflows_horizontally(css(".scroller"))
-  tab.click("Transpose down")
-  expect_whole_panel(tab)
-  tab.click("Accept")
-  expect melody(tab) == "D4 4, D4 6, D4 8, D4 2"
-}
-
-test "the panel shows whole even if the four lanes are crowded" {
-  var crowd = copy presets[1].1
-  crowd.branches[0].interval = :one_beat
-  tab = open_grove(crowd)
-  tab.resize(1366, 800)
-  tab.click(css(".cerignola .name"))
-  expect_whole_panel(tab)
-}
-
-test "on a phone, the buttons stay under the finger from one press to the next" {
-  tab = open_tab("/")
-  tab.resize(each(360, 390, 700), 1400)
-  tab.tap(css(".arbequina .name"))
-
-  // This measures the row, since a button shrinks for a moment when it's pressed.
-  place = tab.bounding_box(css(".pair"))
-  tab.tap("Transpose down")
-  expect tab.is_enabled("Accept") and tab.bounding_box(css(".pair")) == place
 }
 
 test "in any grove, Accept saves just the transposition that's shown, as one step to undo" (

@@ -1,4 +1,4 @@
-// The page promises that Undo brings back a grove that another has replaced.
+// Undo and Redo, and the promise that Undo brings back a grove that another has replaced.
 import json
 import random
 import test_tabs { BrowserTab, css, open_tab, wait }
@@ -32,6 +32,31 @@ fn press_to_the_end(tab: BrowserTab, button: Str) -> List<Grove> {
   }
 
   passed
+}
+
+test "each edit is one step to undo, and choosing the same thing twice is one edit" {
+  tab = open_grove(stairs())
+  tab.click("Dusk")
+  tab.click("Dusk")
+  tab.type("Tempo", "140")
+  tab.click("Undo")
+  expect tab.value("Tempo") == "96" and net_names(tab) == "C5 D4"
+  tab.click("Undo")
+  expect saved_grove(tab) == stairs() and tab.is_disabled("Undo")
+  tab.click("Redo")
+  tab.click("Redo")
+  expect tab.is_visible("140 bpm") and tab.is_disabled("Redo")
+}
+
+test "a new edit ends Redo, and takes the place of the one that was undone" {
+  tab = open_laptop()
+  tab.click("Dusk")
+  tab.click("Undo")
+  expect tab.is_enabled("Redo")
+  tab.click("Night")
+  expect tab.is_disabled("Redo")
+  expect press_to_the_end(tab, "Undo") == [presets[0].1]
+  expect tab.attribute("Morning", "aria-pressed") == "true"
 }
 
 test "Undo brings my grove back after an edit in another tab, and Redo returns to that edit" {
@@ -162,15 +187,4 @@ test "whatever happens after the promise, Undo keeps it, and owns up to setting 
 
   passed = press_to_the_end(tab, "Undo")
   expect owed.all(grove => passed.has(grove))
-}
-
-test "a new edit ends Redo, and takes the place of the one that was undone" {
-  tab = open_laptop()
-  tab.click("Dusk")
-  tab.click("Undo")
-  expect tab.is_enabled("Redo")
-  tab.click("Night")
-  expect tab.is_disabled("Redo")
-  expect press_to_the_end(tab, "Undo") == [presets[0].1]
-  expect tab.attribute("Morning", "aria-pressed") == "true"
 }

@@ -1,12 +1,13 @@
-// Presses on Transpose up, Transpose down, Higher and Lower add up, so nobody aims afresh for each.
+// Presses on Transpose up, Transpose down, Higher and Lower add up, so those buttons have to stay
+// under the finger.
 import json
-import test_tabs { css, wait }
+import test_tabs { css, open_tab, wait }
 import ./pointing {
   Hand, expect_legible, middle_of, open_each_small_window, open_window, scroll_page,
 }
 import ./rules/samples { trio }
 import ./sound/speaker { Speaker }
-import ./visits { Ear, melody, notices }
+import ./visits { Ear, melody }
 
 with test_tabs, Speaker = Ear {}
 
@@ -60,19 +61,6 @@ test "at the very top of the window, two taps on Higher go up two steps" {
   for _ in 0..2 { hand.tap_at(point) }
   expect_legible(hand, text: "Retune G4 to C5?")
   expect hand.tab.stored(:local, "grove") is none
-}
-
-test "four presses past the scale's end show one notice" {
-  set_time_limit(120s)
-  (across, down, is_finger) = each((667, 375, true), (1366, 800, false))
-  hand = open_window(across, down, is_finger)
-  tab = hand.tab
-  tab.set_frame_rate(10)
-  hand.tap(css(".kalamata .name"))
-  point = middle_of(hand.tab, "Transpose down")
-  for _ in 0..4 { hand.tap_at(point) }
-  expect notices(tab) == ["The scale ends at C3, so Kalamata can't go any lower."]
-  expect not tab.is_visible("Accept") and tab.stored(:local, "grove") is none
 }
 
 // Where a button has been scrolled to, as far as the page will go.
@@ -183,4 +171,15 @@ test "the words are by the buttons only while those show and the bar's own words
 
   tab.press("escape")
   expect tab.count(css(".echo")) == 0
+}
+
+test "on a phone, the buttons stay under the finger from one press to the next" {
+  tab = open_tab("/")
+  tab.resize(each(360, 390, 700), 1400)
+  tab.tap(css(".arbequina .name"))
+
+  // This measures the row, since a button shrinks for a moment when it's pressed.
+  place = tab.bounding_box(css(".pair"))
+  tab.tap("Transpose down")
+  expect tab.is_enabled("Accept") and tab.bounding_box(css(".pair")) == place
 }

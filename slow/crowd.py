@@ -11,7 +11,7 @@ import unittest
 sys.path.append(str(pathlib.Path(__file__).parent.parent / "test"))
 
 import studio
-from sound import trampolines
+from groves import trampolines
 
 
 class Crowd(unittest.TestCase):

@@ -1,24 +1,18 @@
 #!/usr/bin/env python3
 """Plays crowded groves in the built page, and looks at each note that it sends to the speakers."""
 import itertools
-import json
 import math
 import random
 import unittest
 
-from sound import VARIETIES, between, mixed, net, peak, play, record, trampolines
+from groves import VARIETIES, net, trampolines
+from recording import between, list_notes, mixed, peak, record
 
 # That's 24 that ring, and at worst a whole beat's 64 that fade.
 MOST_AT_ONCE = 88
 
 # How many seconds the four tones last when nothing cuts them short.
 FULL_LENGTHS = {1.2, 1.8, 2.4, 2.8}
-
-
-def list_notes(grove, seconds, **options):
-    """Returns the notes that were played, and those on the timeline."""
-    report = json.loads(play(grove, seconds, lists_notes=True, **options))
-    return report["played"], report["shown"]
 
 
 def most_at_once(played):

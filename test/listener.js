@@ -1,5 +1,5 @@
-// slow/crowd.py loads this ahead of the built page, along with a `scene`. It presses Play, listens
-// on the real clock, and sends back how well the sound kept up.
+// slow/crowd.py runs this. It presses Play, listens on the real clock, and sends back how well the
+// sound kept up.
 
 const wait = seconds => new Promise(resolve => setTimeout(resolve, seconds * 1000))
 
@@ -36,14 +36,9 @@ async function listen() {
   starts = []
   await wait(scene.seconds)
   const [passed, played, gaps] = read().map((value, i) => value - before[i])
-  const notes = document.querySelectorAll("button.note").length
+  const notes = all("button.note").length
   const least_lead = leads.reduce((a, b) => Math.min(a, b))
   return JSON.stringify({ notes, passed, played, gaps, least_lead, starts })
 }
 
-const send = (address, body) => fetch(address, { method: "POST", body })
-
-localStorage.setItem("grove", JSON.stringify(scene.grove))
-addEventListener("error", event => send("/error", event.message))
-addEventListener("unhandledrejection", event => send("/error", String(event.reason)))
-addEventListener("load", async () => send("/report", await listen()))
+report(listen)

@@ -1,5 +1,5 @@
-// sound.py loads this ahead of the built page, along with a `scene`. It presses Play, and sends back
-// the samples that would have reached the speakers, or else a list of the notes that make them up.
+// recording.py runs this, for sound.py and damping.py. It presses Play, and sends back the samples
+// that would have reached the speakers, or else a list of the notes that make them up.
 //
 // Every audio node is the browser's own. Only the clocks are stand-ins, so that a recording comes
 // out the same however busy the machine is.
@@ -75,20 +75,8 @@ function keyOf(samples) {
 
 const notesPlayed = () => played.map(({ start, stop, samples }) => ({ start, stop, key: keyOf(samples) }))
 
-const all = selector => [...document.querySelectorAll(selector)]
-
-// Opens one of the tunes while the loop plays, and turns the tempo right up.
-async function openTune(name) {
-  for (const words of ["Groves", name, "Open it"]) {
-    const button = all("button, [role=menuitem]").find(it => it.innerText.includes(words))
-    for (const type of ["pointerdown", "pointerup", "click"]) {
-      button.dispatchEvent(new PointerEvent(type, { bubbles: true }))
-    }
-
-    await new Promise(requestAnimationFrame)
-    await wait(0.1)
-  }
-
+async function openAtTopSpeed(tune) {
+  await openTune(tune, () => new Promise(requestAnimationFrame).then(() => wait(0.1)))
   const tempo = document.querySelector("[aria-label=Tempo]")
   tempo.value = tempo.max
   tempo.dispatchEvent(new Event("input", { bubbles: true }))
@@ -102,7 +90,7 @@ async function record() {
   document.querySelector("button.play").click()
   if (scene.then_open) {
     await wait(1)
-    await openTune(scene.then_open)
+    await openAtTopSpeed(scene.then_open)
     played.length = 0
   }
 
@@ -113,9 +101,4 @@ async function record() {
   return new Blob([sound.getChannelData(0), sound.getChannelData(1)])
 }
 
-const send = (address, body) => fetch(address, { method: "POST", body })
-
-localStorage.setItem("grove", JSON.stringify(scene.grove))
-addEventListener("error", event => send("/error", event.message))
-addEventListener("unhandledrejection", event => send("/error", String(event.reason)))
-addEventListener("load", async () => send("/sound", await record()))
+report(record)

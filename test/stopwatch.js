@@ -1,5 +1,5 @@
-// speed.py loads this ahead of the built page, along with a `scene`. It tries edits on the timeline,
-// and sends back how long each held the page, and what the page then said.
+// speed.py runs this. It tries edits on the timeline, and sends back how long each held the page,
+// and what the page then said.
 
 const settle = () => new Promise(resolve => {
   const channel = new MessageChannel()
@@ -7,7 +7,6 @@ const settle = () => new Promise(resolve => {
   channel.port2.postMessage(null)
 })
 const nextFrame = () => new Promise(requestAnimationFrame).then(settle)
-const all = (selector, within = document) => [...within.querySelectorAll(selector)]
 const press = (target, keys) => target.dispatchEvent(new KeyboardEvent("keydown", {
   key: keys.replace("Shift+", ""), shiftKey: keys.startsWith("Shift+"), bubbles: true,
 }))
@@ -40,12 +39,7 @@ async function writeNote(pen, tick) {
 
 async function measure() {
   while (!document.querySelector(".lane")) await nextFrame()
-  if (scene.tune) {
-    all("button").find(button => button.innerText.includes("Groves")).click()
-    await nextFrame()
-    all("[role=menuitem]").find(item => item.innerText.includes(scene.tune)).click()
-    await nextFrame()
-  }
+  if (scene.tune) await openTune(scene.tune, nextFrame)
 
   for (const lane of all(".lane").slice(0, scene.lanes)) {
     for (const note of all("button.note", lane).slice(0, scene.notes)) await editNote(note)
@@ -55,9 +49,4 @@ async function measure() {
   return JSON.stringify(timings)
 }
 
-const send = (address, body) => fetch(address, { method: "POST", body })
-
-if (scene.grove) localStorage.setItem("grove", JSON.stringify(scene.grove))
-addEventListener("error", event => send("/error", event.message))
-addEventListener("unhandledrejection", event => send("/error", String(event.reason)))
-addEventListener("load", async () => send("/timings", await measure()))
+report(measure)

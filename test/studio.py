@@ -24,8 +24,7 @@ class Studio(http.server.SimpleHTTPRequestHandler):
             page = (SITE / "index.html").read_text("utf-8")
             self.reply("text/html", page.replace("</head>", '<script src="/added.js"></script></head>'))
         elif self.path == "/added.js":
-            scene = json.dumps(self.server.scene)
-            self.reply("text/javascript", f"const scene = {scene}\n{self.server.script.read_text('utf-8')}")
+            self.reply("text/javascript", self.server.added)
         else:
             super().do_GET()
 
@@ -61,10 +60,10 @@ def start_chromium(profile, address):
 
 
 def run(script, scene):
-    """Runs a script from this folder, which sees `scene`, and returns the bytes that it posts."""
+    """Runs a script from this folder after `scene` and common.js, and returns the bytes of its report."""
+    sources = [pathlib.Path(__file__).with_name(name).read_text("utf-8") for name in ("common.js", script)]
     server = http.server.ThreadingHTTPServer(("127.0.0.1", 0), Studio)
-    server.script = pathlib.Path(__file__).with_name(script)
-    server.scene = scene
+    server.added = "\n".join([f"const scene = {json.dumps(scene)}", *sources])
     server.posts = queue.Queue()
     threading.Thread(target=server.serve_forever, args=[0.05], daemon=True).start()
     with server, tempfile.TemporaryDirectory(ignore_cleanup_errors=True) as profile:

@@ -33,7 +33,7 @@ pub fn report_scale_end(branch: Size, is_top: Bool) {
 // answer the new press, since it may be about to go, and a screen reader wouldn't say it again.
 //
 // widgets/toasts has no call that replaces or dismisses a plain toast, so this clicks the old one's
-// ×. That relies on the widget's markup, and the tests of this notice fail if that changes.
+// ×. That relies on the widget's markup, and notices.tests fails if that changes.
 action renew(notice: Text) {
   queue if running
 
